@@ -1,0 +1,3 @@
+# txstream
+
+Turns a PostgreSQL logical replication stream (`pgoutput`) into its committed transactions.

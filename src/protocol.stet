@@ -1,0 +1,73 @@
+// The messages of PostgreSQL's logical replication protocol (pgoutput), versions 1 and 2.
+//
+// A small transaction is sent whole, between `begin` and `commit`. A large one is sent while it's
+// still running, in blocks between `stream_start` and `stream_stop`, and ends with a
+// `stream_commit` or a `stream_abort`. The limits here are the sizes of the protocol's fields.
+
+pub const max_columns = 0xffff
+pub const max_value_bytes = 0x7fff_ffff
+
+// The id of a transaction or a savepoint.
+pub type Xid = u32
+
+// The id of a table or a type.
+pub type Oid = u32
+
+// A position in the server's log.
+pub type Lsn = u64
+
+// Names are in the server's encoding, which needn't be UTF-8.
+pub type Name = List<u8> where not it.has(0)
+
+pub type Payload = List<u8> where it.size <= max_value_bytes
+
+pub type Value = null | text(Payload) | binary(Payload)
+
+// The server leaves out a large value that an update didn't change.
+pub type Cell = sent(Value) | unchanged
+
+pub type Row = List<Cell> where it.size <= max_columns
+
+// Which of a table's columns identify a row: its primary key, none, all, or those of an index.
+pub table Identity | code: u8 {
+  default          | 'd'
+  nothing          | 'n'
+  full             | 'f'
+  index            | 'i'
+}
+
+// The modifier is the part of a type that's in parentheses, as in varchar(80), or -1 for none.
+pub data ColumnType { oid: Oid, modifier: i32 = -1 }
+
+pub data Column { name: Name, type: ColumnType, is_key: Bool = false }
+
+pub type Columns = List<Column> where it.size <= max_columns
+
+pub data Layout { table: Oid, schema: Name, name: Name, identity: Identity, columns: Columns }
+
+// The row before a change. If it isn't whole, only its key columns mean anything, and the others
+// are sent as null.
+pub data OldRow { is_whole: Bool, cells: Row }
+
+// An update has an old row only if its key changed, or the table's identity is `full`.
+pub type RowChange = insert(Row) | update(OldRow?, Row) | delete(OldRow)
+
+pub data TruncateOptions { cascade: Bool = false, restart_identity: Bool = false }
+
+pub type Tables = List<Oid> where it.size <= 0xffff_ffff
+
+// What a transaction is made of.
+pub type Content = layout(Layout) | row(Oid, RowChange) | truncate(Tables, TruncateOptions)
+
+// Where and when a transaction committed. The time is in microseconds since the start of 2000, UTC.
+pub data Commit { lsn: Lsn, time: Int }
+
+pub type Message =
+  | begin(Xid, Commit)
+  | commit(Commit)
+  | stream_start(xid: Xid, is_first: Bool)
+  | stream_stop
+  | stream_commit(Xid, Commit)
+  | stream_abort(xid: Xid, savepoint: Xid)  // The whole transaction aborts if the two are equal.
+  // In a block, the owner is the transaction or one of its savepoints.
+  | content(owner: Xid?, Content)
