@@ -1,0 +1,211 @@
+// Assembles interleaved messages into transactions, and holds each one back until it commits.
+import ./protocol { Commit, Content, Layout, Lsn, Message, Oid, RowChange, TruncateOptions, Xid }
+import ./undo_log { Entry, Rank, UndoLog }
+
+// One thing that a transaction did. A change keeps the layout that applied when it arrived.
+pub type Step =
+  | layout(Frozen<Layout>)
+  | row(Frozen<Layout>, RowChange)
+  | truncate(List<Frozen<Layout>>, TruncateOptions)
+
+pub data Transaction { xid: Xid, commit: Commit, steps: List<Step> }
+
+// What a message made final. `described` is a layout that came outside any transaction.
+pub type Outcome = nothing | described(Frozen<Layout>) | committed(Transaction)
+
+// Why a message makes no sense where it is.
+pub type Refusal =
+  | inside_transaction(Xid)
+  | outside_transaction
+  | outside_block
+  | already_started(Xid)
+  | not_started(Xid)
+  | already_rolled_back(Xid)
+  | commit_differs_from_begin
+  | commit_out_of_order
+  | no_layout(Oid)
+  | repeated_column(Oid)
+  | wrong_width(table: Oid, columns: Int, values: Int)
+
+pub fn Refusal.message(self) -> Text {
+  match self {
+    :inside_transaction(xid) => "this message can't come in the middle of transaction {xid}"
+    :outside_transaction => "this message can't come outside a transaction"
+    :outside_block => "a block stops, but none was started"
+    :already_started(xid) => "transaction {xid} starts twice"
+    :not_started(xid) => "transaction {xid} hasn't started, or has already ended"
+    :already_rolled_back(xid) => "savepoint {xid} is used after it was rolled back"
+    :commit_differs_from_begin => "the commit isn't at the position that its begin announced"
+    :commit_out_of_order => "the commit's position isn't after that of the commit before it"
+    :no_layout(table) => "no layout applies to table {table}"
+    :repeated_column(table) => "table {table} has two columns with the same name"
+    :wrong_width(table, columns, values) =>
+      "table {table} has {columns.with_noun("column", "columns")}, but the row has {values}"
+  }
+}
+
+// A transaction that hasn't ended.
+type Pending {
+  steps: UndoLog<Step>,
+  // The layouts that were sent in this transaction, which no other can see.
+  layouts: Map<Oid, UndoLog<Frozen<Layout>>>,
+  rolled_back: Set<Xid>,
+}
+
+// Whose messages the stream is in the middle of.
+type Place = between | whole(Xid, Commit) | block(Xid)
+
+pub type Assembler {
+  place: Place = :between,
+  pending: Map<Xid, Pending> = Map(),
+  committed_layouts: Map<Oid, Frozen<Layout>> = Map(),
+  last_commit: Lsn? = none,
+}
+
+pub fn Assembler.new() -> Assembler { Assembler {} }
+
+pub fn Assembler.accept(edit self, take message: Message) -> Outcome {
+  match take message {
+    :begin(xid, commit) => {
+      @check_is_between()
+      @start(xid)
+      @place = :whole(xid, commit)
+    }
+    :commit(commit) => {
+      if @place is not :whole(_, _) { @check_is_between() }
+      :whole(xid, announced) = @place else fail Refusal.outside_transaction
+      if commit.lsn != announced.lsn { fail Refusal.commit_differs_from_begin }
+      transaction = @commit(xid, commit)
+      @place = :between
+      return :committed(transaction)
+    }
+    :stream_start(xid, is_first) => {
+      @check_is_between()
+      if is_first { @start(xid) } else if not @pending.has(xid) { fail Refusal.not_started(xid) }
+      @place = :block(xid)
+    }
+    :stream_stop => {
+      if @place is not :block(_) { fail Refusal.outside_block }
+      @place = :between
+    }
+    :stream_commit(xid, commit) => {
+      @check_is_between()
+      return :committed(@commit(xid, commit))
+    }
+    :stream_abort(xid, savepoint) => {
+      @check_is_between()
+      @abort(xid, savepoint)
+    }
+    :content(owner, content) => {
+      xid = @current() else return :described(@describe_for_all(content))
+      edit pending = @pending.get(xid) else panic("the current transaction is pending")
+      savepoint = owner else xid
+      if pending.rolled_back.has(savepoint) { fail Refusal.already_rolled_back(savepoint) }
+      pending.add(undo_log.rank(xid, savepoint), content, @committed_layouts)
+    }
+  }
+
+  :nothing
+}
+
+// Lists the transactions that have started and not ended.
+pub fn Assembler.unfinished(self) -> List<Xid> { @pending.keys().sorted() }
+
+fn Assembler.current(self) -> Xid? {
+  match @place {
+    :between => none
+    :whole(xid, _) | :block(xid) => xid
+  }
+}
+
+fn Assembler.check_is_between(self) {
+  if @current() is some(xid) { fail Refusal.inside_transaction(xid) }
+}
+
+fn Assembler.start(edit self, xid: Xid) {
+  if @pending.has(xid) { fail Refusal.already_started(xid) }
+  @pending[xid] = Pending { steps: UndoLog(), layouts: Map(), rolled_back: Set() }
+}
+
+fn Assembler.commit(edit self, xid: Xid, commit: Commit) -> Transaction {
+  // A replayed transaction would be printed twice, and filled in from rows that came after it.
+  if @last_commit is some(last) and commit.lsn <= last { fail Refusal.commit_out_of_order }
+  pending = @pending.swap_remove(xid) else fail Refusal.not_started(xid)
+  @last_commit = commit.lsn
+  steps = (take pending.steps).into_items()
+  for step in steps {
+    if step is :layout(layout) { @committed_layouts[layout.table] = layout }
+  }
+
+  Transaction { xid, commit, steps }
+}
+
+// An abort of a transaction that was never sent has nothing to discard, so it does no harm.
+fn Assembler.abort(edit self, xid: Xid, savepoint: Xid) {
+  if savepoint == xid {
+    @pending.swap_remove(xid)
+  } else if edit @pending.get(xid) is some(pending) {
+    pending.rolled_back.add(savepoint)
+    pending.roll_back(undo_log.rank(xid, savepoint))
+  }
+}
+
+fn Assembler.describe_for_all(edit self, take content: Content) -> Frozen<Layout> {
+  :layout(described) = take content else fail Refusal.outside_transaction
+  layout = checked_layout(described)
+  @committed_layouts[layout.table] = layout
+  layout
+}
+
+fn Pending.roll_back(edit self, savepoint: Rank) {
+  @steps.roll_back(savepoint)
+  for _, edit layouts in @layouts { layouts.roll_back(savepoint) }
+}
+
+fn Pending.add(edit self, rank: Rank, take content: Content, committed: Map<Oid, Frozen<Layout>>) {
+  step: Step = match take content {
+    :layout(described) => {
+      layout = checked_layout(described)
+      is_repeat =
+        committed.get(layout.table) == layout and @layout_of(layout.table, committed) == layout
+      @layouts.get_or_insert(layout.table, UndoLog()).push(Entry { rank, item: layout })
+
+      // The server repeats a layout in each transaction that it sends in blocks. That's not a
+      // change, so committing it mustn't undo another transaction's.
+      if is_repeat { return }
+      :layout(layout)
+    }
+    :row(table, change) => {
+      layout = @layout_of(table, committed)
+      check_widths(layout, change)
+      :row(layout, change)
+    }
+    :truncate(tables, options) =>
+      :truncate(tables.map(table => @layout_of(table, committed)), options)
+  }
+
+  @steps.push(Entry { rank, item: step })
+}
+
+// A transaction's own latest layout applies to it, or else the latest that's committed.
+fn Pending.layout_of(self, table: Oid, committed: Map<Oid, Frozen<Layout>>) -> Frozen<Layout> {
+  if @layouts.get(table) is some(own) and own.entries.last() is some(latest) { return latest.item }
+  committed.get(table) else fail Refusal.no_layout(table)
+}
+
+fn checked_layout(take layout: Layout) -> Frozen<Layout> {
+  names = Set.of(layout.columns.map(column => column.name))
+  if names.size < layout.columns.size { fail Refusal.repeated_column(layout.table) }
+  Frozen.of(layout)
+}
+
+fn check_widths(layout: Layout, change: RowChange) {
+  if change is :insert(row) | :update(_, row) { check_width(layout, row.size) }
+  if change is :update(some(before), _) | :delete(before) { check_width(layout, before.cells.size) }
+}
+
+fn check_width(layout: Layout, values: Int) {
+  if values != layout.columns.size {
+    fail Refusal.wrong_width(layout.table, layout.columns.size, values)
+  }
+}

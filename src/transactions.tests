@@ -1,0 +1,161 @@
+import ./protocol { Column, ColumnType }
+
+// Describes table 1, which has one column.
+fn describe(owner: Xid?, column: Str) -> Message {
+  columns: List<Column> = [Column { name: column.bytes, type: ColumnType { oid: 25 } }]
+  :content(owner, :layout(Layout { table: 1, schema: [], name: [], identity: :default, columns }))
+}
+
+fn insert(owner: Xid?, value: Str) -> Message {
+  :content(owner, :row(1, :insert([:sent(:text(value.bytes))])))
+}
+
+fn at(lsn: Lsn) -> Commit { Commit { lsn, time: 0 } }
+
+fn block(xid: Xid, is_first: Bool, contents: [Message]) -> List<Message> {
+  [[Message.stream_start(xid, is_first)], contents, [:stream_stop]].flat_map(part => copy part)
+}
+
+fn whole(xid: Xid, lsn: Lsn, contents: [Message]) -> List<Message> {
+  [[Message.begin(xid, at(lsn))], contents, [:commit(at(lsn))]].flat_map(part => copy part)
+}
+
+// Starts with a column named "a", and lists each inserted row as "xid column=value".
+fn assemble(parts: [List<Message>]) -> List<Text> {
+  var assembler = Assembler(), rows = List<Text>()
+  _ = assembler.accept(describe(none, "a"))
+  for message in parts.flat_map(part => part) {
+    :committed(transaction) = assembler.accept(message) else continue
+    for step in transaction.steps {
+      :row(layout, :insert([:sent(:text(value))])) = step else continue
+      rows.push("{transaction.xid} {layout.columns[0].name.utf8_lossy()}={value.utf8_lossy()}")
+    }
+  }
+
+  rows
+}
+
+test "transactions come in commit order, without the aborted and the unfinished" {
+  expect assemble([
+    block(10, true, [insert(10, "first")]),
+    block(20, true, [insert(20, "aborted")]),
+    block(30, true, [insert(30, "unfinished")]),
+    whole(40, 1, [insert(none, "small")]),
+    block(10, false, [insert(10, "second")]),
+    [:stream_abort(20, 20), :stream_commit(10, at(2))],
+  ]) == ["40 a=small", "10 a=first", "10 a=second"]
+}
+
+test "a rollback takes nested savepoints with it, even those that wrote first" {
+  expect assemble([
+    block(10, true, [insert(11, "released"), insert(13, "inner"), insert(12, "outer")]),
+    block(10, false, [insert(14, "inner too")]),
+    [:stream_abort(10, 12)],
+    block(10, false, [insert(15, "later"), insert(10, "last")]),
+    [:stream_commit(10, at(1))],
+  ]) == ["10 a=released", "10 a=later", "10 a=last"]
+}
+
+test "a rollback of a savepoint that wrote nothing itself takes its nested ones" {
+  expect assemble([
+    block(10, true, [insert(10, "kept"), insert(12, "inner")]),
+    [:stream_abort(10, 11), :stream_commit(10, at(1))],
+  ]) == ["10 a=kept"]
+}
+
+test "a layout is private until it commits, and earlier rows keep theirs" {
+  expect assemble([
+    block(10, true, [insert(10, "1"), describe(10, "b"), insert(10, "2")]),
+    whole(20, 1, [insert(none, "3")]),
+    [:stream_commit(10, at(2))],
+    whole(30, 3, [insert(none, "4")]),
+  ]) == ["20 a=3", "10 a=1", "10 b=2", "30 b=4"]
+}
+
+test "a layout is rolled back with its savepoint or its transaction" {
+  expect assemble([
+    block(10, true, [describe(10, "b"), describe(11, "c"), insert(11, "1")]),
+    block(20, true, [describe(20, "d")]),
+    [:stream_abort(10, 11), :stream_abort(20, 20)],
+    whole(30, 1, [insert(none, "2")]),
+    block(10, false, [insert(10, "3")]),
+    [:stream_commit(10, at(2))],
+    whole(40, 3, [insert(none, "4")]),
+  ]) == ["30 a=2", "10 b=3", "40 b=4"]
+}
+
+test "committing a repeated layout doesn't undo a change" {
+  expect assemble([
+    block(10, true, [describe(10, "a"), insert(10, "1")]),
+    whole(20, 1, [describe(none, "b")]),
+    [:stream_commit(10, at(2))],
+    whole(30, 3, [insert(none, "2")]),
+  ]) == ["10 a=1", "30 b=2"]
+}
+
+test "a transaction can change a layout and change it back" {
+  expect assemble([
+    whole(10, 1, [describe(none, "b"), describe(none, "a")]),
+    whole(20, 2, [insert(none, "1")]),
+  ]) == ["20 a=1"]
+}
+
+test "an abort of a transaction that was never sent is passed over" {
+  expect assemble([[:stream_abort(10, each(10, 11))]]) == []
+}
+
+test "messages that are out of place are refused" {
+  opening: Message = each(:begin(10, at(1)), :stream_start(10, true))
+  intruder: Message = each(
+    :begin(20, at(1)),
+    :stream_start(20, true),
+    :stream_commit(10, at(1)),
+    :stream_abort(10, 10),
+  )
+  expect assemble([[opening, intruder]]) fails Refusal.inside_transaction(10)
+  expect assemble([block(10, true, []), [opening]]) fails Refusal.already_started(10)
+  expect assemble([block(10, true, [:commit(at(1))])]) fails Refusal.inside_transaction(10)
+  expect assemble([[:commit(at(1))]]) fails Refusal.outside_transaction
+  expect assemble([[insert(none, "")]]) fails Refusal.outside_transaction
+  expect assemble([whole(10, 1, [:stream_stop])]) fails Refusal.outside_block
+  expect assemble([block(10, false, [])]) fails Refusal.not_started(10)
+}
+
+test "what was rolled back can't go on" {
+  started = block(10, true, [])
+  expect assemble([
+    started,
+    [:stream_abort(10, 10), :stream_commit(10, at(1))],
+  ]) fails Refusal.not_started(10)
+  expect assemble([
+    started,
+    [:stream_abort(10, 11)],
+    block(10, false, [insert(11, "")]),
+  ]) fails Refusal.already_rolled_back(11)
+}
+
+test "a commit in the wrong position is refused" {
+  expect assemble([[:begin(10, at(1)), :commit(at(2))]]) fails Refusal.commit_differs_from_begin
+  expect assemble([whole(10, 2, []), whole(20, each(1, 2), [])]) fails Refusal.commit_out_of_order
+}
+
+test "a change has to fit a layout" {
+  empty = protocol.OldRow { is_whole: false, cells: [] }
+  change: RowChange =
+    each(:insert([]), :update(none, []), :update(empty, [:unchanged]), :delete(empty))
+  expect assemble([whole(10, 1, [:content(none, :row(1, change))])]) fails Refusal.wrong_width(
+    1,
+    1,
+    0,
+  )
+  expect assemble([whole(10, 1, [:content(none, :row(2, change))])]) fails Refusal.no_layout(2)
+  expect assemble([
+    whole(10, 1, [:content(none, :truncate([1, 2], TruncateOptions {}))]),
+  ]) fails Refusal.no_layout(2)
+}
+
+test "a layout can't repeat a column" {
+  column = Column { name: "a".bytes, type: ColumnType { oid: 25 } }
+  layout = Layout { table: 1, schema: [], name: [], identity: :default, columns: [column, column] }
+  expect assemble([[:content(none, :layout(layout))]]) fails Refusal.repeated_column(1)
+}
