@@ -3,12 +3,14 @@ import cli
 import io
 import system
 import ./reader { Reader }
+import ./report
+import ./transactions { Assembler, Transaction }
 
 // Reads a PostgreSQL logical replication stream (pgoutput).
 data Options { command: Command }
 
 type Command =
-  | decode(Decode)  // count a stream's messages
+  | decode(Decode)  // print a stream's committed transactions
 
 data Decode { stream: cli.FileOrDash? }
 
@@ -18,27 +20,60 @@ Decode is cli.Cli { stream as "STREAM" }
 const exit_bad_input: u8 = 1
 const exit_io_failure: u8 = 2
 
-fn report(exit_code: u8, message: Str) -> u8 {
+// Prints the message on standard error, and returns the code.
+fn tell(exit_code: u8, message: Str) -> u8 {
   io.report(exit_code, "txstream: {system.unquoted_line(message)}")
 }
 
-fn decode(options: Decode) -> u8 {
-  var stream = Reader(io.reader_or_stdin(options.stream?.path())), count = 0
-  {
-    while stream.next() is not none { count += 1 }
-  } catch reader.Damage(damage) {
-    return report(exit_bad_input, "byte {stream.offset}: {damage.message}")
+fn print_transaction(transaction: Transaction, print: fn([u8]) fails io.Error) {
+  var line = List<u8>()
+  report.put_begin(edit line, transaction)
+  for step in transaction.steps {
+    print(line)
+    line.clear()
+    match step {
+      :layout(_) => {}
+      :row(layout, change) => report.put_row_change(edit line, layout.value, change)
+      :truncate(tables, options) => report.put_truncate(edit line, tables, options)
+    }
   }
 
-  Console.print(count.with_noun("message", "messages"))
+  report.put_commit(edit line, transaction)
+  print(line)
+}
+
+fn decode(options: Decode) -> u8 {
+  var stream = Reader(io.reader_or_stdin(options.stream?.path())), assembler = Assembler()
+  io.with_stdout(print => {
+    while stream.next() is some(message) {
+      if assembler.accept(message) is :committed(transaction) {
+        print_transaction(transaction, print)
+      }
+    }
+  }) catch e {
+    return match e {
+      reader.Damage(damage) => tell(exit_bad_input, "byte {stream.offset}: {damage.message}")
+      transactions.Refusal(refusal) =>
+        tell(exit_bad_input, "byte {stream.offset}: {refusal.message()}")
+      io.Error(failure) => fail failure
+    }
+  }
+
+  // A capture has to stop somewhere, so this isn't a failure.
+  for xid in assembler.unfinished() {
+    _ = tell(0, "transaction {xid} is unfinished, and isn't shown")
+  }
+
   0
 }
 
 fn main() -> u8 {
   options = cli.read<Options>("txstream") catch e { return cli.report(e) }
-  match options.command {
-    :decode(decoding) => decode(decoding)
+  {
+    match options.command {
+      :decode(decoding) => decode(decoding)
+    }
   } catch e {
-    report(exit_io_failure, "{e}")
+    tell(exit_io_failure, "{e}")
   }
 }

@@ -1,13 +1,80 @@
 // These tests run the real main on a simulated machine.
 import server/scenarios { CommandResult, run_command }
+import ./protocol { Cell, Column, ColumnType, Commit, Content, Layout, Message, OldRow }
+import ./protocol { TruncateOptions }
+import ./writer
 
 fn with_tool(scene: fn()) { scenarios.run(main, autostart: false, scene) }
 
 test "a stream that can't be read is refused" with scenarios {
   with_tool(() => {
-    expect run_command("decode", input: "S\0\0\0\0\0\nZ")
+    expect run_command("decode", input: "S\0\0\0\0\u{1}\nZ")
       == CommandResult { exit_code: 1, stderr: "txstream: byte 7: unknown kind of message\n" }
     expect run_command("decode x")
       == CommandResult { exit_code: 2, stderr: "txstream: \"x\": no such file or folder\n" }
+  })
+}
+
+fn stream_of(messages: [Message]) -> List<u8> {
+  var stream = List<u8>()
+  for message in messages { writer.put_message(edit stream, message) }
+  stream
+}
+
+const commit = Commit { lsn: 0x1000, time: 0 }
+
+// Starts transaction 7, and describes table 1.
+fn opening() -> List<Message> {
+  columns: List<Column> = [
+    Column { name: "id".bytes, type: ColumnType { oid: 23 }, is_key: true },
+    Column { name: "the body".bytes, type: ColumnType { oid: 25 } },
+  ]
+  layout = Layout { table: 1, schema: "s".bytes, name: "t".bytes, identity: :default, columns }
+  [:begin(7, commit), :content(none, :layout(layout))]
+}
+
+test "each kind of change is printed" with scenarios {
+  one: Cell = :sent(:text("1".bytes))
+  two: Cell = :sent(:text("2".bytes))
+  changes: List<Content> = [
+    :row(1, :update(none, [one, :unchanged])),
+    :row(1, :update(OldRow { is_whole: false, cells: [one, :sent(:null)] }, [two, :sent(:null)])),
+    :row(1, :delete(OldRow { is_whole: true, cells: [two, :sent(:null)] })),
+    :row(1, :insert([one, :sent(:text([]))])),
+    :truncate([1, 1], TruncateOptions { cascade: true, restart_identity: true }),
+  ]
+  contents = changes.map(change => Message.content(none, change))
+  stdout = """
+    BEGIN 7
+      UPDATE s.t id='1' "the body"=unchanged(unknown)
+      UPDATE s.t id='2' "the body"=null OLD KEY id='1'
+      DELETE s.t OLD ROW id='2' "the body"=null
+      INSERT s.t id='1' "the body"=''
+      TRUNCATE s.t, s.t RESTART IDENTITY CASCADE
+    COMMIT 7 lsn 0/1000 time 2000-01-01T00:00:00.000000Z
+
+    """
+  input = stream_of(opening() + contents + [:commit(commit)])
+  with_tool(() => {
+    expect run_command("decode", input: input) == CommandResult { stdout }
+  })
+}
+
+test "an unfinished transaction is named, and not printed" with scenarios {
+  with_tool(() => {
+    expect run_command("decode -", input: stream_of(opening()))
+      == CommandResult { stderr: "txstream: transaction 7 is unfinished, and isn't shown\n" }
+    expect run_command("decode") == CommandResult {}
+  })
+}
+
+test "what committed before a refusal is still printed" with scenarios {
+  input = stream_of([:begin(7, commit), :commit(commit), :stream_stop])
+  with_tool(() => {
+    expect run_command("decode", input: input) == CommandResult {
+      exit_code: 1,
+      stdout: "BEGIN 7\nCOMMIT 7 lsn 0/1000 time 2000-01-01T00:00:00.000000Z\n",
+      stderr: "txstream: byte 49: a block stops, but none was started\n",
+    }
   })
 }

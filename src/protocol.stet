@@ -49,8 +49,24 @@ pub data Layout { table: Oid, schema: Name, name: Name, identity: Identity, colu
 // are sent as null.
 pub data OldRow { is_whole: Bool, cells: Row }
 
-// An update has an old row only if its key changed, or the table's identity is `full`.
+pub fn OldRow.covers(self, column: Column) -> Bool { @is_whole or column.is_key }
+
+// An update can leave out the old row if its key didn't change.
 pub type RowChange = insert(Row) | update(OldRow?, Row) | delete(OldRow)
+
+pub fn RowChange.old_row(self) -> read OldRow? {
+  match self {
+    :insert(_) | :update(none, _) => none
+    :update(some(row), _) | :delete(row) => row
+  }
+}
+
+pub fn RowChange.new_row(self) -> [Cell]? {
+  match self {
+    :insert(row) | :update(_, row) => row
+    :delete(_) => none
+  }
+}
 
 pub data TruncateOptions { cascade: Bool = false, restart_identity: Bool = false }
 

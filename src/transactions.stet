@@ -200,8 +200,8 @@ fn checked_layout(take layout: Layout) -> Frozen<Layout> {
 }
 
 fn check_widths(layout: Layout, change: RowChange) {
-  if change is :insert(row) | :update(_, row) { check_width(layout, row.size) }
-  if change is :update(some(before), _) | :delete(before) { check_width(layout, before.cells.size) }
+  if change.old_row() is some(row) { check_width(layout, row.cells.size) }
+  if change.new_row() is some(row) { check_width(layout, row.size) }
 }
 
 fn check_width(layout: Layout, values: Int) {

@@ -1,0 +1,71 @@
+// The lines that `decode` prints.
+import ./literals { put_name, put_value }
+import ./protocol { Cell, Layout, OldRow, RowChange, TruncateOptions }
+import ./transactions { Transaction }
+
+pub fn put_begin(edit out: List<u8>, transaction: Transaction) {
+  out.extend("BEGIN {transaction.xid}\n")
+}
+
+pub fn put_commit(edit out: List<u8>, transaction: Transaction) {
+  lsn = literals.lsn_text(transaction.commit.lsn)
+  time = literals.time_text(transaction.commit.time)
+  out.extend("COMMIT {transaction.xid} lsn {lsn} time {time}\n")
+}
+
+table verb(change: RowChange) -> Str {
+  :insert(_)    => "  INSERT "
+  :update(_, _) => "  UPDATE "
+  :delete(_)    => "  DELETE "
+}
+
+pub fn put_row_change(edit out: List<u8>, layout: Layout, change: RowChange) {
+  out.extend(verb(change))
+  put_table(edit out, layout)
+  if change.new_row() is some(row) {
+    for at, cell in row { put_field(edit out, layout.columns[at].name, cell) }
+  }
+
+  if change.old_row() is some(row) {
+    out.extend(if row.is_whole { " OLD ROW" } else { " OLD KEY" })
+    for at, column in layout.columns {
+      if row.covers(column) { put_field(edit out, column.name, row.cells[at]) }
+    }
+  }
+
+  out.push('\n')
+}
+
+pub fn put_truncate(edit out: List<u8>, tables: [Frozen<Layout>], options: TruncateOptions) {
+  out.extend("  TRUNCATE")
+  for at, layout in tables {
+    out.extend(if at == 0 { " " } else { ", " })
+    put_table(edit out, layout.value)
+  }
+
+  if options.restart_identity { out.extend(" RESTART IDENTITY") }
+  if options.cascade { out.extend(" CASCADE") }
+  out.push('\n')
+}
+
+fn put_table(edit out: List<u8>, layout: Layout) {
+  // The protocol leaves out the name of the system's own schema.
+  if layout.schema.is_empty() {
+    out.extend("pg_catalog")
+  } else {
+    put_name(edit out, layout.schema)
+  }
+
+  out.push('.')
+  put_name(edit out, layout.name)
+}
+
+fn put_field(edit out: List<u8>, name: [u8], cell: Cell) {
+  out.push(' ')
+  put_name(edit out, name)
+  out.push('=')
+  match cell {
+    :sent(value) => put_value(edit out, value)
+    :unchanged => out.extend("unchanged(unknown)")
+  }
+}
