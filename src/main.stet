@@ -2,6 +2,7 @@
 import cli
 import io
 import system
+import ./memory { Memory }
 import ./reader { Reader }
 import ./report
 import ./transactions { Assembler, Transaction }
@@ -25,7 +26,7 @@ fn tell(exit_code: u8, message: Str) -> u8 {
   io.report(exit_code, "txstream: {system.unquoted_line(message)}")
 }
 
-fn print_transaction(transaction: Transaction, print: fn([u8]) fails io.Error) {
+fn print_transaction(transaction: Transaction, edit rows: Memory, print: fn([u8]) fails io.Error) {
   var line = List<u8>()
   report.put_begin(edit line, transaction)
   for step in transaction.steps {
@@ -33,8 +34,14 @@ fn print_transaction(transaction: Transaction, print: fn([u8]) fails io.Error) {
     line.clear()
     match step {
       :layout(_) => {}
-      :row(layout, change) => report.put_row_change(edit line, layout.value, change)
-      :truncate(tables, options) => report.put_truncate(edit line, tables, options)
+      :row(layout, change) => {
+        before = rows.apply(layout, change)
+        report.put_row_change(edit line, layout.value, change, before)
+      }
+      :truncate(tables, options) => {
+        for layout in tables { rows.truncate(layout.table) }
+        report.put_truncate(edit line, tables, options)
+      }
     }
   }
 
@@ -43,11 +50,12 @@ fn print_transaction(transaction: Transaction, print: fn([u8]) fails io.Error) {
 }
 
 fn decode(options: Decode) -> u8 {
-  var stream = Reader(io.reader_or_stdin(options.stream?.path())), assembler = Assembler()
+  var stream = Reader(io.reader_or_stdin(options.stream?.path()))
+  var assembler = Assembler(), rows = Memory()
   io.with_stdout(print => {
     while stream.next() is some(message) {
       if assembler.accept(message) is :committed(transaction) {
-        print_transaction(transaction, print)
+        print_transaction(transaction, edit rows, print)
       }
     }
   }) catch e {

@@ -41,6 +41,7 @@ test "each kind of change is printed" with scenarios {
     :row(1, :update(OldRow { is_whole: false, cells: [one, :sent(:null)] }, [two, :sent(:null)])),
     :row(1, :delete(OldRow { is_whole: true, cells: [two, :sent(:null)] })),
     :row(1, :insert([one, :sent(:text([]))])),
+    :row(1, :update(none, [one, :unchanged])),
     :truncate([1, 1], TruncateOptions { cascade: true, restart_identity: true }),
   ]
   contents = changes.map(change => Message.content(none, change))
@@ -50,6 +51,7 @@ test "each kind of change is printed" with scenarios {
       UPDATE s.t id='2' "the body"=null OLD KEY id='1'
       DELETE s.t OLD ROW id='2' "the body"=null
       INSERT s.t id='1' "the body"=''
+      UPDATE s.t id='1' "the body"=unchanged('')
       TRUNCATE s.t, s.t RESTART IDENTITY CASCADE
     COMMIT 7 lsn 0/1000 time 2000-01-01T00:00:00.000000Z
 

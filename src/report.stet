@@ -1,6 +1,6 @@
 // The lines that `decode` prints.
 import ./literals { put_name, put_value }
-import ./protocol { Cell, Layout, OldRow, RowChange, TruncateOptions }
+import ./protocol { Cell, Layout, OldRow, RowChange, TruncateOptions, Value }
 import ./transactions { Transaction }
 
 pub fn put_begin(edit out: List<u8>, transaction: Transaction) {
@@ -19,17 +19,20 @@ table verb(change: RowChange) -> Str {
   :delete(_)    => "  DELETE "
 }
 
-pub fn put_row_change(edit out: List<u8>, layout: Layout, change: RowChange) {
+// `before` has what was known of each column before the change.
+pub fn put_row_change(edit out: List<u8>, layout: Layout, change: RowChange, before: [Value?]) {
   out.extend(verb(change))
   put_table(edit out, layout)
   if change.new_row() is some(row) {
-    for at, cell in row { put_field(edit out, layout.columns[at].name, cell) }
+    for at, cell in row {
+      put_field(edit out, layout.columns[at].name, cell, before[at])
+    }
   }
 
   if change.old_row() is some(row) {
     out.extend(if row.is_whole { " OLD ROW" } else { " OLD KEY" })
     for at, column in layout.columns {
-      if row.covers(column) { put_field(edit out, column.name, row.cells[at]) }
+      if row.covers(column) { put_field(edit out, column.name, row.cells[at], before[at]) }
     }
   }
 
@@ -60,12 +63,20 @@ fn put_table(edit out: List<u8>, layout: Layout) {
   put_name(edit out, layout.name)
 }
 
-fn put_field(edit out: List<u8>, name: [u8], cell: Cell) {
+fn put_field(edit out: List<u8>, name: [u8], cell: Cell, before: Value?) {
   out.push(' ')
   put_name(edit out, name)
   out.push('=')
+  put_cell(edit out, cell, before)
+}
+
+fn put_cell(edit out: List<u8>, cell: Cell, before: Value?) {
   match cell {
     :sent(value) => put_value(edit out, value)
-    :unchanged => out.extend("unchanged(unknown)")
+    :unchanged => {
+      out.extend("unchanged(")
+      if before is some(value) { put_value(edit out, value) } else { out.extend("unknown") }
+      out.push(')')
+    }
   }
 }

@@ -1,0 +1,106 @@
+import ./protocol { Column, ColumnType, Identity, OldRow }
+
+// Takes the columns' names. A key column's starts with *, and an integer column's ends with #.
+fn layout_of(names: Str, identity: Identity = :default, table: Oid = 1) -> Frozen<Layout> {
+  columns = names.words().map(word => Column {
+    name: word.trim_prefix("*").trim_suffix("#").bytes,
+    type: ColumnType { oid: if word.ends_with("#") { 23 } else { 25 } },
+    is_key: word.starts_with("*"),
+  })
+
+  Frozen.of(Layout { table, schema: [], name: [], identity, columns })
+}
+
+// Takes the values, with - for null and ~ for unchanged.
+fn cells(values: Str) -> List<Cell> {
+  values.words().map(word => match word {
+    "-" => Cell.sent(:null)
+    "~" => :unchanged
+    else => :sent(:text(word.bytes))
+  })
+}
+
+fn key(values: Str) -> OldRow { OldRow { is_whole: false, cells: cells(values) } }
+fn whole(values: Str) -> OldRow { OldRow { is_whole: true, cells: cells(values) } }
+
+fn Memory.insert(edit self, layout: Frozen<Layout>, values: Str) {
+  expect @apply(layout, :insert(cells(values))).all(value => value is none)
+}
+
+// Returns the row before the update, with ? for what isn't known.
+fn Memory.update(edit self, layout: Frozen<Layout>, values: Str, old_row: OldRow? = none) -> Text {
+  before = @apply(layout, :update(old_row, cells(values)))
+  before
+    .map(value => match value {
+      none => "?"
+      some(:null) => "-"
+      some(:text(bytes) | :binary(bytes)) => bytes.utf8_lossy()
+    })
+    .join(" ")
+}
+
+test "a value is carried from update to update, in its own row and table" {
+  var memory = Memory()
+  docs = layout_of("*id# a b")
+  memory.insert(docs, "1 x y")
+  memory.insert(docs, "2 p q")
+  expect memory.update(docs, "1 ~ -") == "1 x y"
+  expect memory.update(docs, "1 ~ ~") == "1 x -"
+  expect memory.update(docs, "3 ~ z") == "? ? ?"
+  expect memory.update(docs, "3 ~ ~") == "3 ? z"
+  expect memory.update(layout_of("*id# a b", table: 2), "1 ~ ~") == "? ? ?"
+}
+
+test "values follow a row to its new key, and the old key's nulls aren't values" {
+  var memory = Memory()
+  docs = layout_of("*id# a")
+  memory.insert(docs, "1 x")
+  expect memory.update(docs, "2 ~", key("1 -")) == "1 x"
+  expect memory.update(docs, "2 ~") == "2 x"
+  expect memory.update(docs, "1 ~") == "? ?"
+  expect memory.update(docs, "2 ~", key("9 -")) == "9 ?"
+  expect memory.update(docs, "2 ~") == "2 ?"
+}
+
+test "a key can have several columns, and a large one can be unchanged" {
+  var memory = Memory()
+  docs = layout_of("*a *b c")
+  memory.insert(docs, "1 23 x")
+  memory.insert(docs, "12 3 y")
+  expect memory.update(docs, "1 ~ ~", key("1 23 -")) == "1 23 x"
+  expect memory.update(docs, "1 23 ~") == "1 23 x"
+}
+
+test "a whole old row gives values that were never seen before" {
+  var memory = Memory()
+  expect memory.update(layout_of("*id# *a", :full), "2 ~", whole("1 x")) == "1 x"
+}
+
+test "a deleted, truncated or replaced row leaves nothing behind" {
+  var memory = Memory()
+  docs = layout_of("*id# a")
+  memory.insert(docs, "1 x")
+  match each(0..3) {
+    0 => _ = memory.apply(docs, :delete(key("1 -")))
+    1 => memory.truncate(1)
+    else => memory.insert(docs, "1 ~")
+  }
+
+  expect memory.update(docs, "1 ~").ends_with("?")
+}
+
+test "after a change to a row that can't be identified, no value is trusted" {
+  var memory = Memory()
+  docs = layout_of("*name a")
+  memory.insert(docs, "n x")
+  expect memory.update(docs, "~ y") == "? ?"
+  expect memory.update(docs, "n ~") == "? ?"
+}
+
+test "without a key, one row's values aren't given to another" {
+  var memory = Memory()
+  log = layout_of("a b", :nothing)
+  memory.insert(log, "- -")
+  memory.insert(log, "1 x")
+  expect memory.update(log, "1 ~", each(none, key("- -"))) == "? ?"
+}
