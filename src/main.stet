@@ -33,7 +33,7 @@ fn print_transaction(transaction: Transaction, edit rows: Memory, print: fn([u8]
     print(line)
     line.clear()
     match step {
-      :layout(_) => {}
+      :layout(layout) => rows.describe(layout)
       :row(layout, change) => {
         before = rows.apply(layout, change)
         report.put_row_change(edit line, layout.value, change, before)
@@ -54,8 +54,10 @@ fn decode(options: Decode) -> u8 {
   var assembler = Assembler(), rows = Memory()
   io.with_stdout(print => {
     while stream.next() is some(message) {
-      if assembler.accept(message) is :committed(transaction) {
-        print_transaction(transaction, edit rows, print)
+      match assembler.accept(message) {
+        :nothing => {}
+        :described(layout) => rows.describe(layout)
+        :committed(transaction) => print_transaction(transaction, edit rows, print)
       }
     }
   }) catch e {

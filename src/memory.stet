@@ -2,14 +2,18 @@
 //
 // It's given only committed changes, in commit order, so it holds what a replica would. Where it
 // can't be sure which row a value belongs to, it forgets the value.
-import ./protocol { Cell, Layout, Oid, RowChange, Value }
+import ./protocol { Cell, Column, ColumnType, Layout, Oid, RowChange, Value }
 
 // A row's value in each column, or none where that isn't known.
 pub type KnownRow = List<Value?>
 
 type Key = List<Value>
 
-type Table { layout: Frozen<Layout>, key_columns: List<Size>, rows: Map<Key, KnownRow> }
+type Table {
+  layout: Frozen<Layout>,
+  key_columns: List<Size>,
+  rows: Map<Key, KnownRow>,  // A row is short if columns were added after it was stored.
+}
 
 pub type Memory { tables: Map<Oid, Table> = Map() }
 
@@ -18,8 +22,14 @@ pub fn Memory.new() -> Memory { Memory {} }
 // Applies a change, and returns what was known of the row before it.
 pub fn Memory.apply(edit self, layout: Frozen<Layout>, change: RowChange) -> KnownRow {
   edit table = @tables.get_or_insert_by(layout.table, () => Table(layout))
-  if table.layout != layout { table = Table(layout) }
+  table.change_layout(layout)
   table.apply(change)
+}
+
+// Every layout counts, even one that no row uses, or a column that's dropped and added again would
+// get its old values back.
+pub fn Memory.describe(edit self, layout: Frozen<Layout>) {
+  if edit @tables.get(layout.table) is some(table) { table.change_layout(layout) }
 }
 
 pub fn Memory.truncate(edit self, table: Oid) { @tables.swap_remove(table) }
@@ -39,8 +49,57 @@ fn has_key(layout: Layout) -> Bool {
   layout.identity != :full and layout.columns.any(column => column.is_key)
 }
 
+fn Table.change_layout(edit self, layout: Frozen<Layout>) {
+  if @layout == layout { return }
+  previous = replace(edit self, Table(layout))
+  if previous.key_columns == @key_columns
+      and only_adds_columns(previous.layout.value, layout.value) {
+    @rows = take previous.rows
+    return
+  }
+
+  sources = column_sources(previous.layout.columns, layout.columns)
+  var shared_keys = Set<Key>()
+  for _, stored in previous.rows {
+    row: KnownRow = sources.map(source => try stored.get(try source))
+    key = @key_of(row) else continue
+    if @rows.put(key, row) is not none { shared_keys.add(key) }
+  }
+
+  for key in shared_keys { @rows.swap_remove(key) }
+}
+
+fn only_adds_columns(before: Layout, after: Layout) -> Bool {
+  before.columns == after.columns.first_items(before.columns.size)
+}
+
+// Finds where each column was in the layout before, by its name and type.
+//
+// The server never reorders columns. So if two of one type have changed places, their names were
+// swapped or reused, and no name of that type is trusted.
+fn column_sources(before: [Column], after: [Column]) -> List<Size?> {
+  var positions = Map<(List<u8>, ColumnType), Size>()
+  for at, column in before { positions[(column.name, column.type)] = at }
+
+  var sources = List<Size?>(), latest = Map<ColumnType, Size>(), reordered = Set<ColumnType>()
+  for column in after {
+    source: Size? = positions.get((column.name, column.type))
+    sources.push(source)
+    if source is some(at) and latest.put(column.type, at) is some(earlier) and earlier > at {
+      reordered.add(column.type)
+    }
+  }
+
+  for at, column in after {
+    if reordered.has(column.type) { sources[at] = none }
+  }
+
+  sources
+}
+
 fn Table.apply(edit self, change: RowChange) -> KnownRow {
-  var before = if change is :insert(_) { @unknown_row() } else { @remove(@old_key(change)) }
+  var before = if change is :insert(_) { KnownRow() } else { @remove(@old_key(change)) }
+  before.grow_to(@layout.columns.size, none)
   if change.old_row() is some(row) {
     for at, column in @layout.columns {
       if row.covers(column) and row.cells[at] is :sent(value) { before[at] = value }
@@ -79,12 +138,10 @@ fn Table.key_of(self, row: KnownRow) -> Key? {
 }
 
 fn Table.remove(edit self, key: Key?) -> KnownRow {
-  if key is some(known) { return @rows.swap_remove(known) else @unknown_row() }
+  if key is some(known) { return @rows.swap_remove(known) else [] }
   @rows = Map()  // Some row has changed, and it could be any of them.
-  @unknown_row()
+  []
 }
-
-fn Table.unknown_row(self) -> KnownRow { List.filled(@layout.columns.size, none) }
 
 fn filled(cells: [Cell], before: [Value?]) -> KnownRow {
   require cells.size == before.size

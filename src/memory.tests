@@ -104,3 +104,44 @@ test "without a key, one row's values aren't given to another" {
   memory.insert(log, "1 x")
   expect memory.update(log, "1 ~", each(none, key("- -"))) == "? ?"
 }
+
+// Inserts "1 x y" under "*id# a b", goes through the layouts, and returns what's known of the row.
+fn known_after(layouts: [Str], update: Str) -> Text {
+  var memory = Memory()
+  memory.insert(layout_of("*id# a b"), "1 x y")
+  for names in layouts { memory.describe(layout_of(names)) }
+  memory.update(layout_of(layouts[layouts.size - 1]), update)
+}
+
+test "values stay with their columns when others are added or dropped" {
+  expect known_after(["*id# a b c"], "1 ~ ~ ~") == "1 x y ?"
+  expect known_after(["*id# b"], "1 ~") == "1 y"
+  expect known_after(["*id# a b c", "*id# b c"], "1 ~ ~") == "1 y ?"
+}
+
+test "a column that's renamed, retyped or added again starts unknown" {
+  expect known_after(["*id# a c"], "1 ~ ~") == "1 x ?"
+  expect known_after(["*id# a# b"], "1 ~ ~") == "1 ? y"
+  expect known_after(["*id# a", "*id# a b"], "1 ~ ~") == "1 x ?"
+  expect known_after(["*id a b"], "1 ~ ~") == "? ? ?"
+}
+
+test "columns whose names have changed places aren't trusted" {
+  expect known_after(["*id# b a"], "1 ~ ~") == "1 ? ?"
+  expect known_after(["a b *id#"], "~ ~ 1") == "x y 1"
+}
+
+test "rows are found by a new key" {
+  expect known_after(["id# *a b"], "1 x ~") == "1 x y"
+  expect known_after(["id# a b", "*id# a b"], "1 ~ ~") == "1 x y"
+}
+
+test "rows that a new key doesn't tell apart are forgotten" {
+  var memory = Memory()
+  for values in ["1 x p", "2 x q", "3 x r", "4 y s"] {
+    memory.insert(layout_of("*id# a b"), values)
+  }
+
+  expect memory.update(layout_of("id# *a b"), "1 x ~") == "? ? ?"
+  expect memory.update(layout_of("id# *a b"), "4 y ~") == "4 y s"
+}
