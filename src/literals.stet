@@ -62,8 +62,8 @@ pub fn lsn_text(lsn: Lsn) -> Text {
   "{Int(lsn >> 32).hex(1)}/{Int(lsn & 0xffff_ffff).hex(1)}".upper_ascii()
 }
 
-const micros_per_second = 1_000_000
-const unix_seconds_at_2000 = 946_684_800
+pub const micros_per_second = 1_000_000
+pub const unix_seconds_at_2000 = 946_684_800
 
 // Spells a commit's time in RFC 3339, or as its plain count if it's outside the years 0 to 9999.
 pub fn time_text(micros: Int) -> Text {
