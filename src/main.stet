@@ -1,22 +1,34 @@
 // The command line. Only this module and the reader touch files.
 import cli
 import io
+import scan
 import system
+import ./builder { Builder }
 import ./memory { Memory }
 import ./reader { Reader }
 import ./report
+import ./script
 import ./transactions { Assembler, Transaction }
+import ./writer
 
-// Reads a PostgreSQL logical replication stream (pgoutput).
+// Decodes and builds PostgreSQL logical replication streams (pgoutput).
 data Options { command: Command }
 
 type Command =
   | decode(Decode)  // print a stream's committed transactions
+  | build(Build)    // build a stream from a script
 
 data Decode { stream: cli.FileOrDash? }
 
+data Build {
+  script: cli.FileOrDash?,
+  out: cli.FileOrDash?,  // write the stream here, and not to standard output
+  unchecked: Bool,       // build it even if decode would refuse it
+}
+
 Options is cli.Cli { command as "COMMAND" }
 Decode is cli.Cli { stream as "STREAM" }
+Build is cli.Cli { script as "SCRIPT", out as "-o --out" }
 
 const exit_bad_input: u8 = 1
 const exit_io_failure: u8 = 2
@@ -77,11 +89,46 @@ fn decode(options: Decode) -> u8 {
   0
 }
 
+type NotUtf8 {}
+
+fn build(options: Build) -> u8 {
+  source = options.script?.path()
+  out = options.out?.path()
+  if source is some(from) and out is some(to) and io.is_same_file(from, to) {
+    return cli.report(cli.invalid("txstream", "--out is the script itself"))
+  }
+
+  var stream = Builder(), checker = Assembler(), line_number = 0, bytes = List<u8>()
+  io.save_or_print(out, write => io.reader_or_stdin(source).each_line(line => {
+    line_number += 1
+    statement = script.parse_line(line.utf8() else fail NotUtf8 {}) else return
+    for message in take stream.messages_for(statement) {
+      bytes.clear()
+      writer.put_message(edit bytes, message)
+      if not options.unchecked { _ = checker.accept(message) }
+      write(bytes)
+    }
+  })) catch e {
+    reason = match e {
+      NotUtf8(_) => ": the line isn't UTF-8"
+      scan.ParseError(error) => ", column {error.column}: {error.message}"
+      builder.Mistake(mistake) => ": {mistake.message()}"
+      transactions.Refusal(refusal) => ": {refusal.message()}"
+      io.Error(failure) => fail failure
+    }
+
+    return tell(exit_bad_input, "line {line_number}{reason}")
+  }
+
+  0
+}
+
 fn main() -> u8 {
   options = cli.read<Options>("txstream") catch e { return cli.report(e) }
   {
     match options.command {
       :decode(decoding) => decode(decoding)
+      :build(building) => build(building)
     }
   } catch e {
     tell(exit_io_failure, "{e}")

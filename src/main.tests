@@ -1,5 +1,5 @@
 // These tests run the real main on a simulated machine.
-import server/scenarios { CommandResult, run_command }
+import server/scenarios { CommandResult, read_file, run_command, write_file }
 import ./protocol { Cell, Column, ColumnType, Commit, Content, Layout, Message, OldRow }
 import ./protocol { TruncateOptions }
 import ./writer
@@ -78,5 +78,43 @@ test "what committed before a refusal is still printed" with scenarios {
       stdout: "BEGIN 7\nCOMMIT 7 lsn 0/1000 time 2000-01-01T00:00:00.000000Z\n",
       stderr: "txstream: byte 49: a block stops, but none was started\n",
     }
+  })
+}
+
+const demo_script: [u8] = embed "../examples/demo.txt"
+const demo_output: [u8] = embed "../examples/demo.out"
+
+test "the demo is built and decoded" with scenarios {
+  with_tool(() => {
+    write_file("demo.txt", demo_script)
+    expect run_command("build demo.txt -o stream") == CommandResult {}
+    expect run_command("decode stream") == CommandResult { stdout: demo_output.utf8_lossy() }
+  })
+}
+
+fn refused(message: Str) -> CommandResult {
+  CommandResult { exit_code: 1, stderr: "txstream: {message}\n" }
+}
+
+test "a mistake in a script is reported by its line, and leaves the output alone" with scenarios {
+  with_tool(() => {
+    write_file("stream", "as it was")
+    expect run_command("build -o stream", input: "begin 1\n\nbegin x")
+      == refused("line 3, column 7: expected a number from 0 to 4294967295")
+    expect run_command("build -o stream", input: "insert t ()")
+      == refused("line 1: no table statement has defined this table")
+    expect run_command("build -o stream", input: [0xff]) == refused("line 1: the line isn't UTF-8")
+    expect read_file("stream") == "as it was"
+    expect run_command("build stream -o stream").exit_code == 2
+  })
+}
+
+test "a stream that makes no sense is built only on request" with scenarios {
+  input = "table t (a text)\nbegin 1\ninsert t (1, 2)\ncommit"
+  reason = "table 16384 has 1 column, but the row has 2"
+  with_tool(() => {
+    expect run_command("build -o stream", input: input) == refused("line 3: {reason}")
+    expect run_command("build -o stream --unchecked", input: input) == CommandResult {}
+    expect run_command("decode stream") == refused("byte 51: {reason}")
   })
 }
