@@ -1,5 +1,6 @@
 // These tests run the real main on a simulated machine.
 import server/scenarios { CommandResult, read_file, run_command, write_file }
+import ./model
 import ./protocol { Cell, Column, ColumnType, Commit, Content, Layout, Message, OldRow }
 import ./protocol { TruncateOptions }
 import ./writer
@@ -116,5 +117,37 @@ test "a stream that makes no sense is built only on request" with scenarios {
     expect run_command("build -o stream", input: input) == refused("line 3: {reason}")
     expect run_command("build -o stream --unchecked", input: input) == CommandResult {}
     expect run_command("decode stream") == refused("byte 51: {reason}")
+  })
+}
+
+test "a random server's stream decodes as the model says" (seed: u32) with scenarios {
+  server = model.run(seed, steps: 150)
+  with_tool(() => {
+    expect run_command("build -o stream", input: server.script) == CommandResult {}
+    expect run_command("decode stream") == CommandResult { stdout: server.output }
+  })
+}
+
+test "the model reaches rollbacks, layout changes and values that are filled in" {
+  server = model.run(1, steps: 1000)
+  for words in [" savepoint ", "release ", "c text", "truncate "] {
+    expect server.script.count(words) > 5
+  }
+
+  for words in ["unchanged('v", "unchanged('')", "unchanged(null)", "unchanged(unknown)"] {
+    expect server.output.count(words) > 5
+  }
+}
+
+test "a stream that's cut anywhere gives whole transactions from the start of the output"
+    with scenarios {
+  with_tool(() => {
+    expect run_command("build -o stream", input: demo_script) == CommandResult {}
+    stream = scenarios.read_file_bytes("stream") else panic("build saved the stream")
+    for size in 0..stream.size {
+      output = run_command("decode", input: stream[..size]).stdout
+      rest = demo_output.strip_prefix(output)
+      expect rest is some(later) and later.starts_with("BEGIN ")
+    }
   })
 }
