@@ -49,6 +49,8 @@ type Pending {
   steps: UndoLog<Step>,
   // The layouts that were sent in this transaction, which no other can see.
   layouts: Map<Oid, UndoLog<Frozen<Layout>>>,
+  // No layout has a higher rank, so a rollback above it needn't visit every table.
+  top_layout_rank: Rank = 0,
   rolled_back: Set<Xid>,
 }
 
@@ -159,7 +161,9 @@ fn Assembler.describe_for_all(edit self, take content: Content) -> Frozen<Layout
 
 fn Pending.roll_back(edit self, savepoint: Rank) {
   @steps.roll_back(savepoint)
+  if savepoint > @top_layout_rank { return }
   for _, edit layouts in @layouts { layouts.roll_back(savepoint) }
+  @top_layout_rank = if savepoint == 0 { 0 } else { savepoint - 1 }
 }
 
 fn Pending.add(edit self, rank: Rank, take content: Content, committed: Map<Oid, Frozen<Layout>>) {
@@ -168,6 +172,7 @@ fn Pending.add(edit self, rank: Rank, take content: Content, committed: Map<Oid,
       layout = checked_layout(described)
       is_repeat =
         committed.get(layout.table) == layout and @layout_of(layout.table, committed) == layout
+      @top_layout_rank = max(@top_layout_rank, rank)
       @layouts.get_or_insert(layout.table, UndoLog()).push(Entry { rank, item: layout })
 
       // The server repeats a layout in each transaction that it sends in blocks. That's not a

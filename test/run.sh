@@ -19,6 +19,37 @@ expect_text() {
   grep -qF -- "$2" "$1" || { echo "expected '$2' in $1, but got: $(cat "$1")"; exit 1; }
 }
 
+cat > script <<'END'
+table t (id int4 key, body text)
+begin 1
+insert t (1, 'x')
+update t (1, unchanged)
+commit
+END
+cat > expected <<'END'
+BEGIN 1
+  INSERT public.t id='1' body='x'
+  UPDATE public.t id='1' body=unchanged('x')
+COMMIT 1 lsn 0/100 time 2000-01-01T00:00:00.000000Z
+END
+"$PROGRAM" build < script > stream
+expect_exit 0 "$PROGRAM" decode stream
+diff expected out
+
+# A transaction is printed as soon as it commits, while the stream is still open.
+mkfifo live printed
+timeout 30 "$PROGRAM" decode < live > printed &
+exec 3> live 4< printed
+cat stream >&3
+head -n 4 <&4 > out
+exec 3>&-
+wait $!
+diff expected out
+
+head -c 60 stream > cut
+expect_exit 1 "$PROGRAM" decode cut
+expect_text err 'the stream ends inside a message'
+
 expect_exit 2 "$PROGRAM" decode missing
 expect_text err 'no such file or folder'
 

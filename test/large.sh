@@ -1,0 +1,56 @@
+#!/bin/sh
+# Runs large streams through the built program, $PROGRAM. Each takes a second or two, and would take
+# many minutes if the work grew with the square of the input.
+set -e
+
+# Builds and decodes the script that an awk program prints, into the file out.
+run() {
+  awk "BEGIN { $1 }" > script
+  timeout 60 "$PROGRAM" build script -o stream
+  timeout 60 "$PROGRAM" decode stream > out
+}
+
+expect_count() {
+  count=$(grep -cF -- "$2" out || true)
+  [ "$count" = "$1" ] || { echo "expected $1 lines with $2, but got $count"; exit 1; }
+}
+
+table='print "table t (id int4 key, body text)";'
+
+echo "many transactions at once, each filled in from the one before"
+run "$table"'
+  print "begin 1\ninsert t (1, 7)\ncommit"
+  for (x = 2; x <= 100001; x++) print "stream " x "\nupdate t (1, unchanged)\nstop"
+  for (x = 100001; x >= 2; x--) print "commit " x'
+expect_count 100000 "body=unchanged('7')"
+
+echo "many rollbacks in a long transaction with many tables"
+run "$table"'
+  print "stream 1"
+  for (i = 0; i < 50000; i++) print "table t" i " (a text)"
+  for (i = 0; i < 300000; i++) print "insert t (" i ", 7)"
+  for (x = 2; x < 200000; x++) {
+    print "savepoint " x "\ninsert t (0, 8)\nstop\nabort 1 savepoint " x "\nstream 1"
+  }
+  print "stop\ncommit 1"'
+expect_count 300000 "INSERT"
+expect_count 0 "body='8'"
+
+echo "deeply nested savepoints"
+run "$table"'
+  print "stream 1"
+  for (x = 2; x < 200000; x++) print "savepoint " x "\ninsert t (" x ", 7)"
+  print "stop\nabort 1 savepoint 12\ncommit 1"'
+expect_count 10 "INSERT"
+
+echo "the widest table, as a column is dropped"
+run '
+  printf "table t (id int4 key"; for (c = 1; c < 65535; c++) printf ", c%d text", c; print ")"
+  printf "begin 1\ninsert t (0"; for (c = 1; c < 65535; c++) printf ", %d", c; print ")"
+  printf "table t (id int4 key"; for (c = 2; c < 65535; c++) printf ", c%d text", c; print ")"
+  printf "update t (0"; for (c = 2; c < 65535; c++) printf ", unchanged"; print ")\ncommit"'
+expect_count 1 "c65534=unchanged('65534')"
+
+echo "a value of 100 MB"
+run "$table"'print "begin 1\ninsert t (1, \047z\047 * 100000000)\nupdate t (1, unchanged)\ncommit"'
+[ "$(tr -cd z < out | wc -c)" -eq 200000000 ]
