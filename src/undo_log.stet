@@ -19,16 +19,26 @@ pub type UndoLog<T> {
   // since a long transaction may have thousands of rollbacks.
   peaks: List<Rank>,
 }
+  claim @peaks.size == @entries.size
+  claim every at in 0..@peaks.size { every earlier in 0..=at { @entries[earlier].rank <= @peaks[at] } }
 
-pub fn UndoLog.new<T>() -> UndoLog<T> { UndoLog { entries: [], peaks: [] } }
+pub fn UndoLog.new<T>() -> UndoLog<T> {
+  claim result.entries.is_empty()
+
+  UndoLog { entries: [], peaks: [] }
+}
 
 pub fn UndoLog.push(edit self, take entry: Entry<T>) {
+  claim identical(@entries, old @entries + [old entry])
+
   @peaks.push(max(entry.rank, @peaks.last() else 0))
   @entries.push(entry)
 }
 
 // Removes what was done in a savepoint, and in those that were nested in it.
 pub fn UndoLog.roll_back(edit self, savepoint: Rank) {
+  claim identical(@entries, (old @entries).filter(entry => entry.rank < savepoint))
+
   var start = @peaks.size
   while start > 0 and @peaks[start - 1] >= savepoint { start -= 1 }
   @peaks.truncate(start)
@@ -39,6 +49,8 @@ pub fn UndoLog.roll_back(edit self, savepoint: Rank) {
 }
 
 pub fn UndoLog.into_items(take self) -> List<T> {
+  claim identical(result, (old @entries).map(entry => entry.item))
+
   var items = List<T>()
   for entry in take @entries { items.push(take entry.item) }
   items
