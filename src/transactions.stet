@@ -53,6 +53,9 @@ type Pending {
   top_layout_rank: Rank = 0,
   rolled_back: Set<Xid>,
 }
+  claim every table, layouts in @layouts {
+    every entry in layouts.entries { entry.item.table == table and entry.rank <= @top_layout_rank }
+  }
 
 // Whose messages the stream is in the middle of.
 type Place = between | whole(Xid, Commit) | block(Xid)
@@ -63,10 +66,119 @@ pub type Assembler {
   committed_layouts: Map<Oid, Frozen<Layout>> = Map(),
   last_commit: Lsn? = none,
 }
+  claim every table, layout in @committed_layouts { layout.table == table }
 
 pub fn Assembler.new() -> Assembler { Assembler {} }
 
+// What a transaction would show if it committed now.
+spec fn Assembler.held(self, xid: Xid) -> [Entry<Step>] {
+  if @pending.get(xid) is some(pending) { pending.steps.entries } else { [] }
+}
+
+// Whether `after` is `before` and then the content. A layout may be left out, as a repeat.
+spec fn is_added(
+  before: [Entry<Step>],
+  after: [Entry<Step>],
+  rank: Rank,
+  content: Content,
+) -> Bool {
+  if content is :layout(_) and after == before { return true }
+  added = after.last() else return false
+  after == before + [added] and added.rank == rank and match (content, added.item) {
+    (:layout(sent), :layout(layout)) => layout.value == sent
+    (:row(table, sent), :row(layout, change)) => layout.table == table and change == sent
+    (:truncate(tables, sent), :truncate(layouts, options)) =>
+      layouts.map(layout => layout.table) == tables and options == sent
+    else => false
+  }
+}
+
+spec fn Assembler.applies(self, xid: Xid, table: Oid, layout: Frozen<Layout>) -> Bool {
+  pending = @pending.get(xid) else return false
+  if pending.layouts.get(table) is some(own) and own.entries.size > 0 {
+    return own.entries[own.entries.size - 1].item == layout
+  }
+
+  @committed_layouts.get(table) == layout
+}
+
+// The transaction that a message is about.
+spec fn Assembler.subject(self, message: Message) -> Xid? {
+  match message {
+    :begin(xid, _) | :stream_start(xid, _) | :stream_commit(xid, _) | :stream_abort(xid, _) => xid
+    :commit(_) | :stream_stop | :content(_, _) => match @place {
+      :between => none
+      :whole(xid, _) | :block(xid) => xid
+    }
+  }
+}
+
 pub fn Assembler.accept(edit self, take message: Message) -> Outcome {
+  spec subject = (old self).subject(old message)
+
+  // A transaction comes out at its commit and at no other time, with exactly what was held for it.
+  claim if succeeds {
+    (result is :committed(_)) == (old message is :commit(_) | :stream_commit(_, _))
+  }
+
+  claim if succeeds and result is :committed(transaction) {
+    subject == transaction.xid
+      and (old @pending).has(transaction.xid)
+      and not @pending.has(transaction.xid)
+      and transaction.steps == (old self).held(transaction.xid).map(entry => entry.item)
+  }
+
+  // Commits come out in the order of the server's log.
+  claim if succeeds and result is :committed(transaction) {
+    @last_commit == transaction.commit.lsn
+      and if old @last_commit is some(last) { last < transaction.commit.lsn }
+  } else {
+    @last_commit == old @last_commit
+  }
+
+  // An abort discards the transaction, or just the savepoint and those nested in it.
+  claim if succeeds and old message is :stream_abort(xid, savepoint) {
+    if savepoint == xid {
+      not @pending.has(xid)
+    } else {
+      @held(xid) == (old self).held(xid).filter(entry => entry.rank < savepoint -% xid)
+    }
+  }
+
+  // No later row can be read under a layout that was rolled back.
+  claim if succeeds
+      and old message is :stream_abort(xid, savepoint)
+      and @pending.get(xid) is some(pending) {
+    every _, own in pending.layouts {
+      every entry in own.entries { entry.rank < savepoint -% xid }
+    }
+  }
+
+  // Starting or stopping a block adds nothing and loses nothing.
+  claim if old message is :begin(_, _) | :stream_start(_, _) | :stream_stop {
+    every xid: Xid { @held(xid) == (old self).held(xid) }
+  }
+
+  // Content only adds to the end, so a new layout can't change how an earlier row is read.
+  claim if succeeds and old message is :content(owner, content) and subject is some(xid) {
+    is_added((old self).held(xid), @held(xid), (owner else xid) -% xid, content)
+  }
+
+  // A row is read under the layout that applies as it arrives, and has a value for each column.
+  claim if succeeds and old message is :content(_, :row(table, change)) and subject is some(xid) {
+    @held(xid).last() is some(Entry { item: :row(layout, _), .. })
+      and (old self).applies(xid, table, layout)
+      and if change.new_row() is some(row) { row.size == layout.columns.size }
+  }
+
+  // No message touches another transaction.
+  claim every other: Xid {
+    subject == other or identical(@pending.get(other), (old @pending).get(other))
+  }
+
+  // A transaction's layouts reach the others only when it commits.
+  claim if succeeds and result is :nothing { identical(@committed_layouts, old @committed_layouts) }
+
   match take message {
     :begin(xid, commit) => {
       @check_is_between()

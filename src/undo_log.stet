@@ -20,7 +20,9 @@ pub type UndoLog<T> {
   peaks: List<Rank>,
 }
   claim @peaks.size == @entries.size
-  claim every at in 0..@peaks.size { every earlier in 0..=at { @entries[earlier].rank <= @peaks[at] } }
+  claim every at in 0..@peaks.size {
+    every earlier in 0..=at { @entries[earlier].rank <= @peaks[at] }
+  }
 
 pub fn UndoLog.new<T>() -> UndoLog<T> {
   claim result.entries.is_empty()
