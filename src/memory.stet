@@ -97,7 +97,39 @@ fn column_sources(before: [Column], after: [Column]) -> List<Size?> {
   sources
 }
 
+spec fn Table.remembered(self, key: Key, at: Int) -> Value? {
+  row = try @rows.get(key)
+  try row.get(at)
+}
+
 fn Table.apply(edit self, change: RowChange) -> KnownRow {
+  // A value comes from the old row if that has it, or else from the same column of the row with the
+  // same key. There's no other source, so a value that was never seen is unknown.
+  claim result.size >= @layout.columns.size
+  claim every at, column in @layout.columns {
+    result[at]
+      == if change.old_row() is some(row)
+          and row.covers(column)
+          and row.cells.get(at) is some(:sent(value)) {
+            some(value)
+          } else if change is not :insert(_) and (old self).old_key(change) is some(key) {
+            (old self).remembered(key, at)
+          } else {
+            none
+          }
+  }
+
+  // The new row is remembered as it's shown.
+  claim if change.new_row() is some(cells) and @key_of(filled(cells, result)) is some(key) {
+    @rows.get(key) == filled(cells, result)
+  }
+
+  // No other row is given a value.
+  claim every key, row in @rows {
+    (old @rows).get(key) == row
+      or (change.new_row() is some(cells) and @key_of(filled(cells, result)) == key)
+  }
+
   var before = if change is :insert(_) { KnownRow() } else { @remove(@old_key(change)) }
   before.grow_to(@layout.columns.size, none)
   if change.old_row() is some(row) {
@@ -145,6 +177,10 @@ fn Table.remove(edit self, key: Key?) -> KnownRow {
 
 fn filled(cells: [Cell], before: [Value?]) -> KnownRow {
   require cells.size == before.size
+  claim result.size == cells.size
+  claim every at, cell in cells {
+    result[at] == if cell is :sent(value) { some(value) } else { before[at] }
+  }
 
   var after = KnownRow()
   for at, cell in cells {

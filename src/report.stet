@@ -71,6 +71,14 @@ fn put_field(edit out: List<u8>, name: [u8], cell: Cell, before: Value?) {
 }
 
 fn put_cell(edit out: List<u8>, cell: Cell, before: Value?) {
+  spec printed_at = (old out).size
+
+  // Null, empty, unchanged and unknown each have a spelling that nothing else has.
+  claim (out[printed_at..] == "null".bytes) == (cell is :sent(:null))
+  claim (out[printed_at..] == "''".bytes) == (cell is :sent(:text(text)) and text.is_empty())
+  claim out[printed_at..].starts_with("unchanged(") == (cell is :unchanged)
+  claim (out[printed_at..] == "unchanged(unknown)".bytes) == (cell is :unchanged and before is none)
+
   match cell {
     :sent(value) => put_value(edit out, value)
     :unchanged => {
