@@ -1,5 +1,5 @@
 // Turns a script's statements into the messages that a server would send.
-import ./protocol { Commit, Content, Layout, Message, Oid, Xid }
+import ./protocol { Commit, Content, Layout, Message, Oid, Tables, Xid }
 import ./script { CommitOptions, Definition, Statement, TableName }
 
 const first_oid: Oid = 16384  // The server gives this id to the first object that a user makes.
@@ -7,6 +7,7 @@ const lsn_step: u64 = 0x100
 
 pub type Mistake =
   | undefined_table
+  | too_many_tables
   | no_block
   | savepoint_not_open(Xid)
   | id_too_low(Xid)
@@ -15,6 +16,7 @@ pub type Mistake =
 pub fn Mistake.message(self) -> Text {
   match self {
     :undefined_table => "no table statement has defined this table"
+    :too_many_tables => "a truncate can't name more than {protocol.max_truncated_tables} tables"
     :no_block => "a savepoint can only be opened or released between stream and stop"
     :savepoint_not_open(xid) => "savepoint {xid} isn't open in this transaction"
     :id_too_low(xid) => "a savepoint's id has to be above {xid}, the last one in its transaction"
@@ -45,9 +47,10 @@ pub fn Builder.messages_for(edit self, take statement: Statement) -> List<Messag
   match take statement {
     :define(definition) => [@content(:layout(@define(definition)))]
     :row(table, change) => [@content(:row(@oid_of(table), change))]
-    :truncate(tables, options) => [
-      @content(:truncate(tables.map(table => @oid_of(table)), options)),
-    ]
+    :truncate(tables, options) => {
+      oids = Tables.of(tables.map(table => @oid_of(table))) else fail Mistake.too_many_tables
+      [@content(:truncate(oids, options))]
+    }
     :begin(xid, options) => [:begin(xid, @next_commit(options))]
     :commit => [:commit(@last_commit)]
     :stream(xid) => {

@@ -1,4 +1,6 @@
 // The command line. Only this module and the reader touch files.
+must only panic explicitly
+
 import cli
 import io
 import scan
@@ -8,7 +10,7 @@ import ./memory { Memory }
 import ./reader { Reader }
 import ./report
 import ./script
-import ./transactions { Assembler, Transaction }
+import ./transactions { Assembler, RowStep, Transaction }
 import ./writer
 
 // Decodes and builds PostgreSQL logical replication streams (pgoutput).
@@ -46,7 +48,7 @@ fn print_transaction(transaction: Transaction, edit rows: Memory, print: fn([u8]
     line.clear()
     match step {
       :layout(layout) => rows.describe(layout)
-      :row(layout, change) => {
+      :row(RowStep { layout, change }) => {
         before = rows.apply(layout, change)
         report.put_row_change(edit line, layout.value, change, before)
       }

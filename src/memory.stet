@@ -14,6 +14,8 @@ type Table {
   key_columns: List<Size>,
   rows: Map<Key, KnownRow>,  // A row is short if columns were added after it was stored.
 }
+  claim every at in @key_columns { at < @layout.columns.size }
+  claim every _, row in @rows { row.size <= @layout.columns.size }
 
 pub type Memory { tables: Map<Oid, Table> = Map() }
 
@@ -21,6 +23,9 @@ pub fn Memory.new() -> Memory { Memory {} }
 
 // Applies a change, and returns what was known of the row before it.
 pub fn Memory.apply(edit self, layout: Frozen<Layout>, change: RowChange) -> KnownRow {
+  require change.fits(layout.value)
+  claim result.size == layout.columns.size
+
   edit table = @tables.get_or_insert_by(layout.table, () => Table(layout))
   table.change_layout(layout)
   table.apply(change)
@@ -103,9 +108,11 @@ spec fn Table.remembered(self, key: Key, at: Int) -> Value? {
 }
 
 fn Table.apply(edit self, change: RowChange) -> KnownRow {
+  require change.fits(@layout.value)
+
   // A value comes from the old row if that has it, or else from the same column of the row with the
   // same key. There's no other source, so a value that was never seen is unknown.
-  claim result.size >= @layout.columns.size
+  claim result.size == @layout.columns.size
   claim every at, column in @layout.columns {
     result[at]
       == if change.old_row() is some(row)
@@ -148,6 +155,8 @@ fn Table.apply(edit self, change: RowChange) -> KnownRow {
 
 // Returns the key of the row that an update or a delete is about, if the change tells it.
 fn Table.old_key(self, change: RowChange) -> Key? {
+  require change.fits(@layout.value)
+
   cells = match change.old_row() {
     some(row) if @key_columns.all(at => row.covers(@layout.columns[at])) => row.cells[..]
     none if has_key(@layout.value) => try change.new_row()
@@ -164,6 +173,8 @@ fn Table.old_key(self, change: RowChange) -> Key? {
 }
 
 fn Table.key_of(self, row: KnownRow) -> Key? {
+  require row.size == @layout.columns.size
+
   var key = Key()
   for at in @key_columns { key.push(try row[at]) }
   key

@@ -6,6 +6,7 @@
 
 pub const max_columns = 0xffff
 pub const max_value_bytes = 0x7fff_ffff
+pub const max_truncated_tables = 0xffff_ffff
 
 // The id of a transaction or a savepoint.
 pub type Xid = u32
@@ -68,9 +69,19 @@ pub fn RowChange.new_row(self) -> [Cell]? {
   }
 }
 
+// Whether each of the change's rows has a value for each column.
+pub fn RowChange.fits(self, layout: Layout) -> Bool {
+  width = layout.columns.size
+  match self {
+    :insert(row) | :update(none, row) => row.size == width
+    :update(some(before), row) => before.cells.size == width and row.size == width
+    :delete(before) => before.cells.size == width
+  }
+}
+
 pub data TruncateOptions { cascade: Bool = false, restart_identity: Bool = false }
 
-pub type Tables = List<Oid> where it.size <= 0xffff_ffff
+pub type Tables = List<Oid> where it.size <= max_truncated_tables
 
 // What a transaction is made of.
 pub type Content = layout(Layout) | row(Oid, RowChange) | truncate(Tables, TruncateOptions)

@@ -21,6 +21,8 @@ table verb(change: RowChange) -> Str {
 
 // `before` has what was known of each column before the change.
 pub fn put_row_change(edit out: List<u8>, layout: Layout, change: RowChange, before: [Value?]) {
+  require change.fits(layout), before.size == layout.columns.size
+
   out.extend(verb(change))
   put_table(edit out, layout)
   if change.new_row() is some(row) {

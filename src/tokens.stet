@@ -102,9 +102,14 @@ fn read_repeated(edit line: Scanner, bytes: [u8]) -> Payload {
     fail line.error("a value can't have more than {protocol.max_value_bytes} bytes")
   }
 
-  size = bytes.size * times
+  if bytes.is_empty() { return [] }
   var payload = List<u8>()
-  while payload.size < size { payload.extend(bytes) }
+  for done in 0..times {
+    invariant payload.size == done * bytes.size
+
+    payload.extend(bytes)
+  }
+
   payload
 }
 

@@ -2,10 +2,12 @@
 import ./protocol { Commit, Content, Layout, Lsn, Message, Oid, RowChange, TruncateOptions, Xid }
 import ./undo_log { Entry, Rank, UndoLog }
 
+pub data RowStep { layout: Frozen<Layout>, change: RowChange } where change.fits(layout.value)
+
 // One thing that a transaction did. A change keeps the layout that applied when it arrived.
 pub type Step =
   | layout(Frozen<Layout>)
-  | row(Frozen<Layout>, RowChange)
+  | row(RowStep)
   | truncate(List<Frozen<Layout>>, TruncateOptions)
 
 pub data Transaction { xid: Xid, commit: Commit, steps: List<Step> }
@@ -86,7 +88,7 @@ spec fn is_added(
   added = after.last() else return false
   after == before + [added] and added.rank == rank and match (content, added.item) {
     (:layout(sent), :layout(layout)) => layout.value == sent
-    (:row(table, sent), :row(layout, change)) => layout.table == table and change == sent
+    (:row(table, sent), :row(row)) => row.layout.table == table and row.change == sent
     (:truncate(tables, sent), :truncate(layouts, options)) =>
       layouts.map(layout => layout.table) == tables and options == sent
     else => false
@@ -164,11 +166,10 @@ pub fn Assembler.accept(edit self, take message: Message) -> Outcome {
     is_added((old self).held(xid), @held(xid), (owner else xid) -% xid, content)
   }
 
-  // A row is read under the layout that applies as it arrives, and has a value for each column.
-  claim if succeeds and old message is :content(_, :row(table, change)) and subject is some(xid) {
-    @held(xid).last() is some(Entry { item: :row(layout, _), .. })
-      and (old self).applies(xid, table, layout)
-      and if change.new_row() is some(row) { row.size == layout.columns.size }
+  // A row is read under the layout that applies as it arrives.
+  claim if succeeds and old message is :content(_, :row(table, _)) and subject is some(xid) {
+    @held(xid).last() is some(Entry { item: :row(row), .. })
+      and (old self).applies(xid, table, row.layout)
   }
 
   // No message touches another transaction.
@@ -295,7 +296,7 @@ fn Pending.add(edit self, rank: Rank, take content: Content, committed: Map<Oid,
     :row(table, change) => {
       layout = @layout_of(table, committed)
       check_widths(layout, change)
-      :row(layout, change)
+      :row(RowStep { layout, change })
     }
     :truncate(tables, options) =>
       :truncate(tables.map(table => @layout_of(table, committed)), options)
