@@ -4,11 +4,13 @@
 - **Which stream?** SPEC.md names no format. What it describes is PostgreSQL's `pgoutput` (protocol
   versions 1 and 2), so that's what is read and built, framed as `pg_recvlogical` saves it.
   Two-phase commit and parallel streaming (versions 3 and 4) aren't in SPEC.md, and are refused.
+  No server could be run where this was written, so a real capture should be tried and kept as a test.
 - **Is a column the same one after a layout change?** The stream has no column ids, so a column is
   known by its name and type, as a replica knows it. The stream can't show a table rewrite that
   keeps both, or a column that's dropped while another of its type is renamed to take its place.
-  After those, a value that's filled in may be the old column's. The alternative is to forget every
-  value whenever a table is described again, which would make most unchanged values unknown.
+  After those, a value that's filled in may be the old column's, which breaks rule 4. The alternative
+  is to forget a table's values whenever it's described again. The server does that in every large
+  transaction, so most unchanged values would be unknown.
 
 ## Rules that must always hold
 1. Nothing from an aborted or unfinished transaction, or a rolled-back savepoint, appears in the
@@ -20,3 +22,23 @@
 5. A row is read under the layout that applied when it arrived, whatever layouts come later.
 6. A stream that can't be read is refused, with the place and the reason. No transaction is printed
    in part because of it.
+
+## Other rules
+- Savepoints nest in the order of their ids, which wrap around. Rolling one back also discards those
+  with later ids in its transaction, whether or not the stream names them.
+- A change from a savepoint that the stream has already rolled back by name is refused.
+- An abort of a transaction that was never sent is passed over. Any other use of one is refused.
+- A commit whose position isn't after the last one is refused, so a capture in which the server
+  replays transactions after a reconnection is decoded only up to there.
+- A transaction that commits with no changes left is still printed, as `BEGIN` and `COMMIT`.
+- A stream that ends between messages exits with 0. One that ends inside a message exits with 1.
+- Type, origin and application messages are read and not printed.
+- A layout outside any transaction applies at once. One that only repeats the committed layout isn't
+  a change, so it doesn't replace a newer one when its transaction commits.
+- A column's values are forgotten when it's dropped, renamed or given another type or modifier. If
+  columns of one type change places, the values of all columns of that type are forgotten.
+- When a table's key changes, a row is kept if its new key is known and no other row shares it.
+- An update or a delete whose row can't be identified makes the table's values unknown.
+- A commit time outside the years 0 to 9999 is printed as microseconds since 2000.
+- In a script, a table's schema defaults to `public`, and table ids count up from 16384. A commit's
+  position defaults to 0x100 after the last one, and its time to the last one's, or the start of 2000.

@@ -1,3 +1,96 @@
 # txstream
 
-Turns a PostgreSQL logical replication stream (`pgoutput`) into its committed transactions.
+An independent reader for the change stream that PostgreSQL sends to its logical replicas
+(`pgoutput`, protocol versions 1 and 2). It prints the committed transactions in commit order. It
+reads each row under the layout that applied to it, discards what was rolled back, and fills in large
+values that the server left out as unchanged. It also builds streams from a script, for tests.
+
+    stet build -o txstream
+    ./txstream build examples/demo.txt -o demo.stream
+    ./txstream decode demo.stream
+
+That builds [examples/demo.txt](examples/demo.txt), and prints:
+
+    BEGIN 700
+      INSERT public.docs id='1' title='Draft' body='a long text'
+    COMMIT 700 lsn 0/100 time 2027-01-07T09:00:00.000000Z
+    BEGIN 705
+      UPDATE public.docs id='2' title=null body=unchanged(unknown)
+    COMMIT 705 lsn 0/200 time 2027-01-07T09:00:00.000000Z
+    BEGIN 701
+      UPDATE public.docs id='1' title='' body=unchanged('a long text')
+      UPDATE public.docs id='9' body=unchanged('a long text') stars='5' OLD KEY id='1'
+    COMMIT 701 lsn 0/300 time 2027-01-07T09:00:05.000000Z
+
+Both commands read standard input if they're given no file, and print to standard output. They exit
+with 1 for a bad stream or script, naming the byte or the line, and with 2 for a bad option or a file
+that can't be used.
+
+## Decoding
+A stream is the protocol's messages with a line feed after each. That's the form in which
+`pg_recvlogical` saves a `pgoutput` slot, given `-o proto_version=2 -o streaming=on` and a
+publication. It can be a live pipe, since each transaction is printed as it commits.
+
+| A value printed as | Is |
+|-|-|
+| `null` | null |
+| `'text'`, `''` | text, with the escapes `\\`, `\'`, `\n`, `\r`, `\t` and `\xff` |
+| `x'00ff'` | a value that was sent in binary |
+| `unchanged('text')` | left out by the server, and filled in from an earlier row or the old row |
+| `unchanged(unknown)` | left out by the server, and not known |
+
+`OLD KEY` or `OLD ROW` comes before what the server sent of the row as it was. A transaction that's
+unfinished when the stream ends is named on standard error, and isn't printed.
+
+Unfinished transactions and the latest version of every row are kept in memory. A stream of 160 MB,
+with two million changes to a million rows, takes about 1.5 seconds and 350 MB.
+
+## Scripts
+A script has one statement on each line, and `#` starts a comment.
+
+| Statement | What it does |
+|-|-|
+| `table T (id int4 key, body text) [oid N] [identity I]` | Describes a table, or changes its layout. I is `default`, `nothing`, `full` or `index`. To rename a table, give a new name the same `oid` |
+| `begin XID [lsn 0/1A0] [time 2027-01-07T09:00:00Z]` … `commit` | A transaction that's sent whole |
+| `stream XID` … `stop` | One block of a transaction that's sent while it runs |
+| `savepoint XID`, `release XID` | Opens or releases a savepoint, in a block. Its id has to be above the earlier ones in its transaction |
+| `abort XID savepoint XID` | Rolls back and closes an open savepoint, with those inside it |
+| `abort XID`, `commit XID [lsn …] [time …]` | Ends a transaction that was sent in blocks |
+| `insert T (1, 'a')` | |
+| `update T (2, unchanged) [old key (1, null)]` | An old key has every column, with null for those outside the key |
+| `delete T old key (1, null)` | Here and in an update, `old row (1, 'a')` sends a whole old row |
+| `truncate T, U [restart identity] [cascade]` | |
+
+- A value is `null`, `unchanged`, a number, `'text'` or `x'00ff'`. `'ab' * 5000` repeats one.
+- A table is `name` or `schema.name`. A name that isn't letters, digits and `_` goes in `"quotes"`.
+- A type is `bool`, `bytea`, `int2`, `int4`, `int8`, `float4`, `float8`, `numeric`, `text`,
+  `varchar`, `json`, `jsonb`, `uuid`, `date`, `timestamp`, `timestamptz` or a type's numeric id.
+  `modifier N` may follow it. Values aren't checked against types.
+
+A script whose stream `decode` would refuse is refused too, unless you pass `--unchecked`. After a
+mistake, the file that `-o` names is left as it was, but standard output may have part of the stream.
+
+## What's proved, and what's tested
+These are proved of the part that assembles transactions, for every message that it accepts:
+- A transaction is passed on at its commit and at no other time, with exactly the changes that were
+  held for it, in order. Each commit's position is after the one before.
+- An abort discards its transaction. A savepoint's rollback discards just the changes made under its
+  id or a later one, and leaves none of their layouts. No message alters what's held for another
+  transaction.
+- A row keeps the layout that applied when it arrived: its transaction's own latest, or else the
+  committed one. A transaction's layouts don't reach the committed ones before it commits.
+
+These are proved too:
+- Under one layout, a value that's filled in comes from the change's old row, or from the same column
+  of the row that's remembered under its key, and otherwise it's unknown. Working out the key,
+  forgetting deleted rows and carrying values across a layout change are only tested.
+- Null, empty text, unchanged and unknown each have a spelling that no other value has.
+- No input can make an index or a conversion in this program's code fail. Three assumptions that are
+  written as `panic` calls, and the overflow of plain counters, are checked at run time instead.
+
+The rest is only tested: that good streams are accepted, the bytes of the format, scripts, which
+layouts a commit publishes, and the printed lines. One test compares the whole output with that of a
+plain model of a server, which interleaves transactions, savepoints and layout changes at random.
+
+**The format hasn't been tried against a real server.** Its tests use messages written by hand.
+[NOTES.md](NOTES.md) has the open questions, among them a layout change that a stream can't show.
