@@ -156,6 +156,15 @@ pub fn Assembler.accept(edit self, take message: Message) -> Outcome {
     }
   }
 
+  // Content belongs to the transaction that the latest begin or block named, until that one stops.
+  claim if succeeds {
+    @current() == match old message {
+      :begin(xid, _) | :stream_start(xid, _) => some(xid)
+      :content(_, _) => (old self).current()
+      else => none
+    }
+  }
+
   // Starting or stopping a block adds nothing and loses nothing.
   claim if old message is :begin(_, _) | :stream_start(_, _) | :stream_stop {
     every xid: Xid { @held(xid) == (old self).held(xid) }
