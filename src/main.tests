@@ -151,3 +151,62 @@ test "a stream that's cut anywhere gives whole transactions from the start of th
     }
   })
 }
+
+// Builds and decodes a script, and returns the lines of its changes.
+fn changes_in(script: Str) -> List<Text> {
+  expect run_command("build -o stream", input: script) == CommandResult {}
+  decoded = run_command("decode stream")
+  expect decoded.exit_code == 0 and decoded.stderr == ""
+  decoded.stdout.lines().filter_map(line => copy try line.strip_prefix("  "))
+}
+
+test "a column that's dropped and added outside any transaction starts unknown" with scenarios {
+  script = """
+    table t (id int4 key, a text, b text)
+    begin 1
+      insert t (1, 'x', 'y')
+    commit
+    table t (id int4 key, a text)
+    table t (id int4 key, a text, b text)
+    begin 2
+      update t (1, unchanged, unchanged)
+    commit
+    """
+  with_tool(() => {
+    expect changes_in(script)[1..]
+      == ["UPDATE public.t id='1' a=unchanged('x') b=unchanged(unknown)"]
+  })
+}
+
+test "a truncate forgets the rows of each table that it names, and of no other" with scenarios {
+  tables = ["t", "u", "v"]
+  var script = "begin 1\n"
+  for name in tables {
+    script.add("table {name} (id int4 key, a text)\ninsert {name} (1, 'x')\n")
+  }
+
+  script.add("truncate t, v\n")
+  for name in tables { script.add("update {name} (1, unchanged)\n") }
+  with_tool(() => {
+    expect changes_in("{script}commit")[4..] == [
+      "UPDATE public.t id='1' a=unchanged(unknown)",
+      "UPDATE public.u id='1' a=unchanged('x')",
+      "UPDATE public.v id='1' a=unchanged(unknown)",
+    ]
+  })
+}
+
+test "a column keeps its values only while it keeps its modifier" with scenarios {
+  script = """
+    begin 1
+      table t (id int4 key, a varchar modifier 84, b varchar modifier 84, c varchar modifier 84)
+      insert t (1, 'x', 'y', 'z')
+      table t (id int4 key, a varchar modifier 84, b varchar modifier 14, c varchar)
+      update t (1, unchanged, unchanged, unchanged)
+    commit
+    """
+  with_tool(() => {
+    expect changes_in(script)[1..]
+      == ["UPDATE public.t id='1' a=unchanged('x') b=unchanged(unknown) c=unchanged(unknown)"]
+  })
+}
