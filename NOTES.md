@@ -33,8 +33,10 @@
 - A transaction that commits with no changes left is still printed, as `BEGIN` and `COMMIT`.
 - A stream that ends between messages exits with 0. One that ends inside a message exits with 1.
 - Type, origin and application messages are read and not printed.
-- A layout outside any transaction applies at once. One that only repeats the committed layout isn't
-  a change, so it doesn't replace a newer one when its transaction commits.
+- A layout outside any transaction applies at once. One that only repeats the committed layout, or
+  its transaction's own, isn't a change, so it doesn't replace a newer one at its commit.
+- A table's first layout isn't taken as a change either. At its commit it replaces only another first
+  layout that arrived before it. Of two changes, the one that commits last stays.
 - A column's values are forgotten when it's dropped, renamed or given another type or modifier. If
   columns of one type change places, the values of all columns of that type are forgotten.
 - When a table's key changes, a row is kept if its new key is known and no other row shares it.

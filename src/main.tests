@@ -210,3 +210,24 @@ test "a column keeps its values only while it keeps its modifier" with scenarios
       == ["UPDATE public.t id='1' a=unchanged('x') b=unchanged(unknown) c=unchanged(unknown)"]
   })
 }
+
+test "a table that's first described in a block keeps a newer layout at that commit"
+    with scenarios {
+  script = """
+    stream 10
+      table t (id int4 key, a text)
+      insert t (1, 'x')
+    stop
+    begin 20
+      table t (id int4 key, a text, b text)
+    commit
+    commit 10
+    begin 30
+      update t (1, unchanged, 'y')
+    commit
+    """
+  with_tool(() => {
+    expect changes_in(each("", "table t (id int4 key, a text)\n") + script)
+      == ["INSERT public.t id='1' a='x'", "UPDATE public.t id='1' a=unchanged('x') b='y'"]
+  })
+}

@@ -1,4 +1,5 @@
 // Assembles interleaved messages into transactions, and holds each one back until it commits.
+import ./descriptions { Description }
 import ./protocol { Commit, Content, Layout, Lsn, Message, Oid, RowChange, TruncateOptions, Xid }
 import ./undo_log { Entry, Rank, UndoLog }
 
@@ -50,13 +51,15 @@ pub fn Refusal.message(self) -> Text {
 type Pending {
   steps: UndoLog<Step>,
   // The layouts that were sent in this transaction, which no other can see.
-  layouts: Map<Oid, UndoLog<Frozen<Layout>>>,
+  layouts: Map<Oid, UndoLog<Description>>,
   // No layout has a higher rank, so a rollback above it needn't visit every table.
   top_layout_rank: Rank = 0,
   rolled_back: Set<Xid>,
 }
   claim every table, layouts in @layouts {
-    every entry in layouts.entries { entry.item.table == table and entry.rank <= @top_layout_rank }
+    every entry in layouts.entries {
+      entry.item.layout.table == table and entry.rank <= @top_layout_rank
+    }
   }
 
 // Whose messages the stream is in the middle of.
@@ -65,10 +68,11 @@ type Place = between | whole(Xid, Commit) | block(Xid)
 pub type Assembler {
   place: Place = :between,
   pending: Map<Xid, Pending> = Map(),
-  committed_layouts: Map<Oid, Frozen<Layout>> = Map(),
+  committed_layouts: Map<Oid, Description> = Map(),
+  layouts_seen: Int = 0,
   last_commit: Lsn? = none,
 }
-  claim every table, layout in @committed_layouts { layout.table == table }
+  claim every table, committed in @committed_layouts { committed.layout.table == table }
 
 pub fn Assembler.new() -> Assembler { Assembler {} }
 
@@ -98,10 +102,10 @@ spec fn is_added(
 spec fn Assembler.applies(self, xid: Xid, table: Oid, layout: Frozen<Layout>) -> Bool {
   pending = @pending.get(xid) else return false
   if pending.layouts.get(table) is some(own) and own.entries.size > 0 {
-    return own.entries[own.entries.size - 1].item == layout
+    return own.entries[own.entries.size - 1].item.layout == layout
   }
 
-  @committed_layouts.get(table) == layout
+  @committed_layouts.get(table)?.layout == layout
 }
 
 // The transaction that a message is about.
@@ -225,7 +229,8 @@ pub fn Assembler.accept(edit self, take message: Message) -> Outcome {
       edit pending = @pending.get(xid) else panic("the current transaction is pending")
       savepoint = owner else xid
       if pending.rolled_back.has(savepoint) { fail Refusal.already_rolled_back(savepoint) }
-      pending.add(undo_log.rank(xid, savepoint), content, @committed_layouts)
+      if content is :layout(_) { @layouts_seen += 1 }
+      pending.add(undo_log.rank(xid, savepoint), content, @layouts_seen, @committed_layouts)
     }
   }
 
@@ -256,12 +261,13 @@ fn Assembler.commit(edit self, xid: Xid, commit: Commit) -> Transaction {
   if @last_commit is some(last) and commit.lsn <= last { fail Refusal.commit_out_of_order }
   pending = @pending.swap_remove(xid) else fail Refusal.not_started(xid)
   @last_commit = commit.lsn
-  steps = (take pending.steps).into_items()
-  for step in steps {
-    if step is :layout(layout) { @committed_layouts[layout.table] = layout }
+  for table, own in pending.layouts {
+    if own.entries.last() is some(latest) and latest.item.replaces(@committed_layouts.get(table)) {
+      @committed_layouts[table] = latest.item
+    }
   }
 
-  Transaction { xid, commit, steps }
+  Transaction { xid, commit, steps: (take pending.steps).into_items() }
 }
 
 // An abort of a transaction that was never sent has nothing to discard, so it does no harm.
@@ -277,7 +283,7 @@ fn Assembler.abort(edit self, xid: Xid, savepoint: Xid) {
 fn Assembler.describe_for_all(edit self, take content: Content) -> Frozen<Layout> {
   :layout(described) = take content else fail Refusal.outside_transaction
   layout = checked_layout(described)
-  @committed_layouts[layout.table] = layout
+  @committed_layouts[layout.table] = Description { layout, standing: :change }
   layout
 }
 
@@ -288,17 +294,23 @@ fn Pending.roll_back(edit self, savepoint: Rank) {
   @top_layout_rank = if savepoint == 0 { 0 } else { savepoint - 1 }
 }
 
-fn Pending.add(edit self, rank: Rank, take content: Content, committed: Map<Oid, Frozen<Layout>>) {
+fn Pending.add(
+  edit self,
+  rank: Rank,
+  take content: Content,
+  arrival: Int,
+  committed: Map<Oid, Description>,
+) {
   step: Step = match take content {
     :layout(described) => {
       layout = checked_layout(described)
-      is_repeat =
-        committed.get(layout.table) == layout and @layout_of(layout.table, committed) == layout
+      own = @own_latest(layout.table)
+      current = committed.get(layout.table)
+      standing = descriptions.standing_of(layout, arrival, own, current)
+      is_repeat = if own is some(latest) { latest.layout == layout } else { standing is :repeat }
       @top_layout_rank = max(@top_layout_rank, rank)
-      @layouts.get_or_insert(layout.table, UndoLog()).push(Entry { rank, item: layout })
-
-      // The server repeats a layout in each transaction that it sends in blocks. That's not a
-      // change, so committing it mustn't undo another transaction's.
+      @layouts.get_or_insert(layout.table, UndoLog())
+        .push(Entry { rank, item: Description { layout, standing } })
       if is_repeat { return }
       :layout(layout)
     }
@@ -314,10 +326,13 @@ fn Pending.add(edit self, rank: Rank, take content: Content, committed: Map<Oid,
   @steps.push(Entry { rank, item: step })
 }
 
+fn Pending.own_latest(self, table: Oid) -> read Description? {
+  (try (try @layouts.get(table)).entries.last()).item
+}
+
 // A transaction's own latest layout applies to it, or else the latest that's committed.
-fn Pending.layout_of(self, table: Oid, committed: Map<Oid, Frozen<Layout>>) -> Frozen<Layout> {
-  if @layouts.get(table) is some(own) and own.entries.last() is some(latest) { return latest.item }
-  committed.get(table) else fail Refusal.no_layout(table)
+fn Pending.layout_of(self, table: Oid, committed: Map<Oid, Description>) -> Frozen<Layout> {
+  (@own_latest(table) else committed.get(table) else fail Refusal.no_layout(table)).layout
 }
 
 fn checked_layout(take layout: Layout) -> Frozen<Layout> {

@@ -20,10 +20,11 @@ fn whole(xid: Xid, lsn: Lsn, contents: [Message]) -> List<Message> {
   [[Message.begin(xid, at(lsn))], contents, [:commit(at(lsn))]].flat_map(part => copy part)
 }
 
-// Starts with a column named "a", and lists each inserted row as "xid column=value".
-fn assemble(parts: [List<Message>]) -> List<Text> {
+// Starts with a column named "a" if `is_described`, and lists each inserted row as "xid
+// column=value".
+fn assemble(parts: [List<Message>], is_described: Bool = true) -> List<Text> {
   var assembler = Assembler(), rows = List<Text>()
-  _ = assembler.accept(describe(none, "a"))
+  if is_described { _ = assembler.accept(describe(none, "a")) }
   for message in parts.flat_map(part => part) {
     :committed(transaction) = assembler.accept(message) else continue
     for step in transaction.steps {
@@ -85,12 +86,90 @@ test "a layout is rolled back with its savepoint or its transaction" {
 }
 
 test "committing a repeated layout doesn't undo a change" {
+  expect assemble(
+    [
+      block(10, true, [describe(10, "a"), insert(10, "1")]),
+      whole(20, 1, [describe(none, "b")]),
+      [:stream_commit(10, at(2))],
+      whole(30, 3, [insert(none, "2")]),
+    ],
+    is_described: each(true, false),
+  ) == ["10 a=1", "30 b=2"]
+}
+
+test "a layout that's repeated after another's change, or after a rollback, doesn't undo it" {
+  expect assemble(
+    [
+      block(10, true, [describe(10, "a"), insert(10, "1")]),
+      each(whole(20, 1, [describe(none, "b")]), [describe(none, "b")]),
+      block(10, false, [describe(11, "a"), insert(11, "rolled back")]),
+      [:stream_abort(10, 11)],
+      block(10, false, [describe(10, "a"), insert(10, "2")]),
+      [:stream_commit(10, at(2))],
+      whole(30, 3, [insert(none, "3")]),
+    ],
+    is_described: each(true, false),
+  ) == ["10 a=1", "10 a=2", "30 b=3"]
+}
+
+test "catching up with one change doesn't undo the next" {
+  expect assemble(
+    [
+      block(10, true, [describe(10, "a")]),
+      whole(20, 1, [describe(none, "b")]),
+      block(10, false, [describe(10, "b"), insert(10, "1")]),
+      whole(30, 2, [describe(none, "c")]),
+      [:stream_commit(10, at(3))],
+      whole(40, 4, [insert(none, "2")]),
+    ],
+    is_described: each(true, false),
+  ) == ["10 b=1", "40 c=2"]
+}
+
+test "a table's first layout is published by a commit, and not by an abort" {
+  opening = block(10, true, [describe(10, "a")])
+  row = whole(20, 2, [insert(none, "1")])
+  expect assemble([opening, [:stream_commit(10, at(1))], row], is_described: false) == ["20 a=1"]
+  expect assemble(
+    [opening, each([], [:stream_abort(10, 10)]), row],
+    is_described: false,
+  ) fails Refusal.no_layout(1)
+}
+
+test "of two first layouts, the later one stays, whichever commits first" {
+  (one, other): (Xid, Xid) = each((10, 20), (20, 10))
+  expect assemble(
+    [
+      block(10, true, [describe(10, "a")]),
+      block(20, true, [describe(20, "b")]),
+      [:stream_commit(one, at(1)), :stream_commit(other, at(2))],
+      whole(30, 3, [insert(none, "1")]),
+    ],
+    is_described: each(true, false),
+  ) == ["30 b=1"]
+}
+
+test "a change outlasts a first layout that came after it, whichever commits first" {
+  (one, other): (Xid, Xid) = each((10, 20), (20, 10))
+  expect assemble(
+    [
+      block(10, true, [describe(10, "a"), describe(10, "b")]),
+      block(20, true, [describe(20, "a")]),
+      [:stream_commit(one, at(1)), :stream_commit(other, at(2))],
+      whole(30, 3, [insert(none, "1")]),
+    ],
+    is_described: each(true, false),
+  ) == ["30 b=1"]
+}
+
+test "of two changes, the one that commits last stays" {
+  latest = each("a", "b")
   expect assemble([
-    block(10, true, [describe(10, "a"), insert(10, "1")]),
-    whole(20, 1, [describe(none, "b")]),
+    block(10, true, [describe(10, "b"), describe(10, latest)]),
+    whole(20, 1, [describe(none, "c")]),
     [:stream_commit(10, at(2))],
-    whole(30, 3, [insert(none, "2")]),
-  ]) == ["10 a=1", "30 b=2"]
+    whole(30, 3, [insert(none, "1")]),
+  ]) == ["30 {latest}=1"]
 }
 
 test "a transaction can change a layout and change it back" {
