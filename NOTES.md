@@ -39,6 +39,9 @@
   layout that arrived before it. Of two changes, the one that commits last stays.
 - A column's values are forgotten when it's dropped, renamed or given another type or modifier. If
   columns of one type change places, the values of all columns of that type are forgotten.
+- A row that commits after another transaction has changed its table's layout is matched by name and
+  type to the columns that the table has then. Values in the columns that it lacks are forgotten for
+  the whole table.
 - When a table's key changes, a row is kept if its new key is known and no other row shares it.
 - An update or a delete whose row can't be identified makes the table's values unknown.
 - A commit time outside the years 0 to 9999 is printed as microseconds since 2000.

@@ -41,6 +41,10 @@ fn tell(exit_code: u8, message: Str) -> u8 {
 }
 
 fn print_transaction(transaction: Transaction, edit rows: Memory, print: fn([u8]) fails io.Error) {
+  // Rows that were sent before a layout change may have committed after it, and left the memory on
+  // the older layout. It has to catch up before the next change, or it would miss a dropped column.
+  for layout in transaction.replaced { rows.describe(layout) }
+
   var line = List<u8>()
   report.put_begin(edit line, transaction)
   for step in transaction.steps {
@@ -70,7 +74,10 @@ fn decode(options: Decode) -> u8 {
     while stream.next() is some(message) {
       match assembler.accept(message) {
         :nothing => {}
-        :described(layout) => rows.describe(layout)
+        :described(replaced, layout) => {
+          if replaced is some(earlier) { rows.describe(earlier) }
+          rows.describe(layout)
+        }
         :committed(transaction) => print_transaction(transaction, edit rows, print)
       }
     }

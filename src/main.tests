@@ -231,3 +231,24 @@ test "a table that's first described in a block keeps a newer layout at that com
       == ["INSERT public.t id='1' a='x'", "UPDATE public.t id='1' a=unchanged('x') b='y'"]
   })
 }
+
+test "a row that commits after its column was dropped gives nothing to a new column"
+    with scenarios {
+  adds_again = "table t (id int4 key, a text)"
+  script = """
+    table t (id int4 key, a text)
+    stream 10
+      insert t (1, 'dropped')
+    stop
+    begin 20
+      table t (id int4 key)
+    commit
+    commit 10
+    {each("{adds_again}\nbegin 30", "begin 30\n{adds_again}")}
+      update t (1, unchanged)
+    commit
+    """
+  with_tool(() => {
+    expect changes_in(script)[1..] == ["UPDATE public.t id='1' a=unchanged(unknown)"]
+  })
+}

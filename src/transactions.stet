@@ -11,10 +11,18 @@ pub type Step =
   | row(RowStep)
   | truncate(List<Frozen<Layout>>, TruncateOptions)
 
-pub data Transaction { xid: Xid, commit: Commit, steps: List<Step> }
+pub data Transaction {
+  xid: Xid,
+  commit: Commit,
+  replaced: List<Frozen<Layout>>,  // The committed layouts that its own took the place of.
+  steps: List<Step>,
+}
 
 // What a message made final. `described` is a layout that came outside any transaction.
-pub type Outcome = nothing | described(Frozen<Layout>) | committed(Transaction)
+pub type Outcome =
+  | nothing
+  | described(replaced: Frozen<Layout>?, layout: Frozen<Layout>)
+  | committed(Transaction)
 
 // Why a message makes no sense where it is.
 pub type Refusal =
@@ -225,7 +233,7 @@ pub fn Assembler.accept(edit self, take message: Message) -> Outcome {
       @abort(xid, savepoint)
     }
     :content(owner, content) => {
-      xid = @current() else return :described(@describe_for_all(content))
+      xid = @current() else return @describe_for_all(content)
       edit pending = @pending.get(xid) else panic("the current transaction is pending")
       savepoint = owner else xid
       if pending.rolled_back.has(savepoint) { fail Refusal.already_rolled_back(savepoint) }
@@ -261,13 +269,8 @@ fn Assembler.commit(edit self, xid: Xid, commit: Commit) -> Transaction {
   if @last_commit is some(last) and commit.lsn <= last { fail Refusal.commit_out_of_order }
   pending = @pending.swap_remove(xid) else fail Refusal.not_started(xid)
   @last_commit = commit.lsn
-  for table, own in pending.layouts {
-    if own.entries.last() is some(latest) and latest.item.replaces(@committed_layouts.get(table)) {
-      @committed_layouts[table] = latest.item
-    }
-  }
-
-  Transaction { xid, commit, steps: (take pending.steps).into_items() }
+  replaced = pending.publish_layouts(edit @committed_layouts)
+  Transaction { xid, commit, replaced, steps: (take pending.steps).into_items() }
 }
 
 // An abort of a transaction that was never sent has nothing to discard, so it does no harm.
@@ -280,11 +283,23 @@ fn Assembler.abort(edit self, xid: Xid, savepoint: Xid) {
   }
 }
 
-fn Assembler.describe_for_all(edit self, take content: Content) -> Frozen<Layout> {
+fn Assembler.describe_for_all(edit self, take content: Content) -> Outcome {
   :layout(described) = take content else fail Refusal.outside_transaction
   layout = checked_layout(described)
-  @committed_layouts[layout.table] = Description { layout, standing: :change }
-  layout
+  replaced = @committed_layouts.put(layout.table, Description { layout, standing: :change })
+  :described(replaced?.layout, layout)
+}
+
+// Returns the layouts that were replaced.
+fn Pending.publish_layouts(self, edit committed: Map<Oid, Description>) -> List<Frozen<Layout>> {
+  var replaced = List<Frozen<Layout>>()
+  for table, own in @layouts {
+    latest = own.entries.last() else continue
+    if not latest.item.replaces(committed.get(table)) { continue }
+    if committed.put(table, latest.item) is some(earlier) { replaced.push(earlier.layout) }
+  }
+
+  replaced
 }
 
 fn Pending.roll_back(edit self, savepoint: Rank) {
