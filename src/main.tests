@@ -121,7 +121,7 @@ test "a stream that makes no sense is built only on request" with scenarios {
 }
 
 test "a random server's stream decodes as the model says" (seed: u32) with scenarios {
-  server = model.run(seed, steps: 150)
+  server = model.run(seed, steps: 250)
   with_tool(() => {
     expect run_command("build -o stream", input: server.script) == CommandResult {}
     expect run_command("decode stream") == CommandResult { stdout: server.output }
@@ -129,8 +129,12 @@ test "a random server's stream decodes as the model says" (seed: u32) with scena
 }
 
 test "the model reaches rollbacks, layout changes and values that are filled in" {
-  server = model.run(1, steps: 1000)
-  for words in [" savepoint ", "release ", "c text", "truncate "] {
+  server = model.run(1, steps: 3000)
+  for words in [" savepoint ", "release ", "c text", "truncate ", "truncate t, ", "modifier"] {
+    expect server.script.count(words) > 5
+  }
+
+  for words in ["part int4 key", "identity full", "identity nothing", "old row", "old key"] {
     expect server.script.count(words) > 5
   }
 

@@ -2,24 +2,16 @@
 // of what it did and the output that should come of it. It calls nothing of the program's: its
 // savepoints are copies of the transaction, and it keeps values by row and column name.
 import random { Rng }
+import ./model_table { Change, Column, Fields, OldFields, Shape, Table }
 
-// A value is spelled the same in a script and in the output.
-type Fields = List<(Text, Text)>
-
-type Action =
-  | alter(columns: List<Text>)
-  | insert(id: Int, Fields)
-  | update(old_id: Int, id: Int, Fields)
-  | delete(id: Int)
-  | truncate
+type Action = alter(table: Text, Shape) | change(table: Text, Change) | truncate(List<Text>)
 
 type Session { xid: Int, actions: List<Action> = [], savepoints: List<(Int, List<Action>)> = [] }
 
 pub type Server {
-  pub script: Text = "table t (id int4 key, a text, b text)\n",
+  pub script: Text = "",
   pub output: Text = "",
-  columns: List<Text> = ["a", "b"],
-  values: Map<(Int, Text), Text> = Map(),
+  tables: Map<Text, Table> = Map(),
   sessions: List<Session> = [],
   last_xid: Int = 4_294_967_290,  // Ids wrap around during a run.
   last_value: Int = 0,
@@ -27,8 +19,25 @@ pub type Server {
   rng: Rng,
 }
 
+// The key comes after a column, so that it moves when that one is dropped.
+fn first_shape() -> Shape {
+  Shape {
+    columns: [
+      Column { name: "a", type: "text" },
+      Column { name: "id", type: "int4", is_key: true },
+      Column { name: "b", type: "text" },
+      Column { name: "part", type: "int4" },
+    ],
+  }
+}
+
 pub fn run(seed: u32, steps: Int) -> Server {
   var server = Server { rng: random.new(seed) }
+  for name in ["t", "u", "v"] {
+    server.tables[name] = Table { shape: first_shape() }
+    server.describe(name, first_shape())
+  }
+
   for _ in 0..steps { server.step() }
   while server.sessions.pop() is some(session) { server.script.add("abort {session.xid}\n") }
   server
@@ -94,40 +103,126 @@ fn Server.run_block(edit self, edit session: Session) {
   @script.add("stop\n")
 }
 
-// `session` isn't in @sessions while it acts. Altering the table locks the others out of it.
-fn Server.act(edit self, edit session: Session) {
-  if @sessions.any(other => other.actions.any(action => action is :alter(_))) { return }
-  var columns = copy @columns
-  for action in session.actions {
-    if action is :alter(own) { columns = own }
+fn Action.touches(self, table: Str) -> Bool {
+  match self {
+    :alter(name, _) | :change(name, _) => name == table
+    :truncate(names) => names.has(table)
   }
-
-  if @sessions.all(other => other.actions.is_empty()) and @rng.below(6) == 0 {
-    name = ["a", "b", "c"][@rng.below(3)]
-    if columns.find(name) is some(at) { _ = columns.remove(at) } else { columns.push(name) }
-    @script.add("table t (id int4 key{columns.map(column => ", {column} text").join("")})\n")
-    return session.actions.push(:alter(columns))
-  }
-
-  id = @rng.below(3)
-  old_id = if @rng.below(5) == 0 { @rng.below(3) } else { id }
-  fields: Fields = columns.map(column => (column, @new_value()))
-  row = "({id}{fields.map(((_, value)) => ", {value}").join("")})"
-  old_key = "old key ({old_id}{", null".repeat(columns.size)})"
-  (line, action) = match @rng.below(30) {
-    0 => ("truncate t", Action.truncate)
-    1..=3 => ("delete t {old_key}", :delete(old_id))
-    4..=9 => ("insert t {row}", :insert(id, fields))
-    else =>
-      ("update t {row} {if old_id == id { "" } else { old_key }}", :update(old_id, id, fields))
-  }
-
-  @script.add("{line}\n")
-  session.actions.push(action)
 }
 
-// Each text is used once, so one that leaks from elsewhere can't pass for the right one.
-fn Server.new_value(edit self) -> Text {
+fn Session.has_altered(self, table: Str) -> Bool {
+  @actions.any(action => action is :alter(name, _) and name == table)
+}
+
+fn Server.shape_for(self, session: Session, table: Str) -> Shape {
+  for action in reverse session.actions {
+    if action is :alter(name, shape) and name == table { return shape }
+  }
+
+  @tables[table].shape
+}
+
+// `session` isn't in @sessions while it acts. Altering a table locks the others out of it.
+fn Server.act(edit self, edit session: Session) {
+  unlocked = @tables.keys().filter(name => not @sessions.any(other => other.has_altered(name)))
+  if unlocked.is_empty() { return }
+  if @rng.below(40) == 0 {
+    names = unlocked.filter(_ => @rng.below(3) > 0)
+    if names.is_empty() { return }
+    @script.add("truncate {names.join(", ")}\n")
+    return session.actions.push(:truncate(names))
+  }
+
+  // The first table is the busiest, so that its rows are met again.
+  table = unlocked[if @rng.below(2) == 0 { 0 } else { @rng.below(unlocked.size) }]
+  shape = @shape_for(session, table)
+  is_in_use = @sessions.any(other => other.actions.any(action => action.touches(table)))
+  if not is_in_use and @rng.below(5) == 0 {
+    altered = @altered(shape)
+    @describe(table, altered)
+    return session.actions.push(:alter(table, altered))
+  }
+
+  change = @new_change(table, shape)
+  @script.add("{statement(table, shape, change)}\n")
+  session.actions.push(:change(table, change))
+}
+
+fn Server.altered(edit self, take shape: Shape) -> Shape {
+  name = ["a", "b", "c"][@rng.below(3)]
+  found = shape.columns.find_where(column => column.name == name)
+  match (@rng.below(8), found) {
+    (0..=2, _) => {
+      keys: List<Str> = [
+        "id", "id", "id", "id", "part", "id part", "id part", "full", "full", "nothing",
+      ]
+      key = keys[@rng.below(keys.size)]
+      shape.identity = model_table.Identity.from_name(key) else :default
+      for edit column in shape.columns { column.is_key = key.words().has(column.name) }
+    }
+    (_, none) => shape.columns.push(Column { name, type: "text" })
+    (3, some(at)) =>
+      shape.columns[at].type = ["text", "varchar", "varchar modifier 14"][@rng.below(3)]
+    (4, some(at)) => {  // It's renamed, and a column that had the new name takes the old one.
+      new_name = ["a", "b", "c"][@rng.below(3)]
+      for edit column in shape.columns {
+        if column.name == new_name { column.name = name }
+      }
+
+      shape.columns[at].name = new_name
+    }
+    (_, some(at)) => _ = shape.columns.remove(at)
+  }
+
+  shape
+}
+
+fn Server.describe(edit self, table: Str, shape: Shape) {
+  columns = shape.columns.map(
+    column => "{column.name} {column.type}{if column.is_key { " key" } else { "" }}"
+  )
+  @script.add("table {table} ({columns.join(", ")}) identity {shape.identity.name}\n")
+}
+
+fn Server.new_change(edit self, table: Str, shape: Shape) -> Change {
+  fields = @new_fields(shape)
+  match @rng.below(30) {
+    0..=2 => :delete(@old_row(table, shape))
+    3..=8 => :insert(fields)
+    9..=14 => :update(@old_row(table, shape), fields)
+    _ if shape.identity is :full => :update(@old_row(table, shape), fields)
+    else => :update(none, fields)
+  }
+}
+
+fn Server.old_row(edit self, table: Str, shape: Shape) -> OldFields {
+  fields = @new_fields(shape)
+  if shape.is_keyed() and @rng.below(4) > 0 {
+    key = shape.columns.filter(column => column.is_key).map(column => column.name)
+    return OldFields { is_whole: false, fields: fields.filter(((name, _)) => key.has(name)) }
+  }
+
+  // A whole row is mostly one that was seen, or a table with no key would never find it.
+  rows = @tables[table].rows
+  if rows.is_empty() or @rng.below(3) == 0 { return OldFields { is_whole: true, fields } }
+  seen = rows[@rng.below(rows.size)]
+  OldFields {
+    is_whole: true,
+    fields: fields.map(((name, value)) => (name, seen.get(name) else value)),
+  }
+}
+
+fn Server.new_fields(edit self, shape: Shape) -> Fields {
+  shape.columns.map(column => (column.name, @new_value(column)))
+}
+
+// Each text is used once, so one that leaks from elsewhere can't pass for the right one. The
+// integers are few, so that keys meet.
+fn Server.new_value(edit self, column: Column) -> Text {
+  if column.type == "int4" {
+    return if @rng.below(30) == 0 { "unchanged" } else { "'{@rng.below(3)}'" }
+  }
+
   @last_value += 1
   match @rng.below(8) {
     0 => "null"
@@ -137,30 +232,43 @@ fn Server.new_value(edit self) -> Text {
   }
 }
 
+fn statement(table: Str, shape: Shape, change: Change) -> Text {
+  match change {
+    :insert(fields) => "insert {table} {row_text(shape, fields)}"
+    :update(none, fields) => "update {table} {row_text(shape, fields)}"
+    :update(some(old_row), fields) =>
+      "update {table} {row_text(shape, fields)} {old_row_text(shape, old_row)}"
+    :delete(old_row) => "delete {table} {old_row_text(shape, old_row)}"
+  }
+}
+
+fn old_row_text(shape: Shape, old_row: OldFields) -> Text {
+  "old {if old_row.is_whole { "row" } else { "key" }} {row_text(shape, old_row.fields)}"
+}
+
+fn row_text(shape: Shape, fields: Fields) -> Text {
+  values = Map.of_pairs(fields)
+  "({shape.columns.map(column => values.get(column.name) else "null").join(", ")})"
+}
+
+table verb(change: Change) -> Str {
+  :insert(_)    => "INSERT"
+  :update(_, _) => "UPDATE"
+  :delete(_)    => "DELETE"
+}
+
 fn Server.commit(edit self, session: Session) {
   @output.add("BEGIN {session.xid}\n")
   for action in session.actions {
     match action {
-      :alter(columns) => {
-        @columns = columns
-        @values.retain(((_, column), _) => columns.has(column))
+      :alter(table, shape) => @tables[table].reshape(shape)
+      :change(table, change) => {
+        shown = @tables[table].apply(change)
+        @output.add("  {verb(change)} public.{table}{shown}\n")
       }
-      :insert(id, fields) => {
-        shown = @write_row(none, id, fields)
-        @output.add("  INSERT public.t {shown}\n")
-      }
-      :update(old_id, id, fields) => {
-        shown = @write_row(old_id, id, fields)
-        old_key = if old_id == id { "" } else { " OLD KEY id='{old_id}'" }
-        @output.add("  UPDATE public.t {shown}{old_key}\n")
-      }
-      :delete(id) => {
-        @values.retain(((row, _), _) => row != id)
-        @output.add("  DELETE public.t OLD KEY id='{id}'\n")
-      }
-      :truncate => {
-        @values.clear()
-        @output.add("  TRUNCATE public.t\n")
+      :truncate(names) => {
+        for name in names { @tables[name].rows.clear() }
+        @output.add("  TRUNCATE {names.map(name => "public.{name}").join(", ")}\n")
       }
     }
   }
@@ -168,24 +276,4 @@ fn Server.commit(edit self, session: Session) {
   @commits += 1
   lsn = "0/{@commits.hex(1).upper_ascii()}00"
   @output.add("COMMIT {session.xid} lsn {lsn} time 2000-01-01T00:00:00.000000Z\n")
-}
-
-// Returns the row as it should be shown.
-fn Server.write_row(edit self, old_id: Int?, id: Int, fields: Fields) -> Text {
-  before = copy @values
-  @values.retain(((row, _), _) => row != id and row != old_id)
-  var shown = "id='{id}'"
-  for (column, value) in fields {
-    if value != "unchanged" {
-      @values[(id, column)] = value
-      shown.add(" {column}={value}")
-    } else if old_id is some(row) and before.get((row, column)) is some(earlier) {
-      @values[(id, column)] = earlier
-      shown.add(" {column}=unchanged({earlier})")
-    } else {
-      shown.add(" {column}=unchanged(unknown)")
-    }
-  }
-
-  shown
 }

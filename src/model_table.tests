@@ -1,0 +1,115 @@
+// The model's tables, written from NOTES.md. A table is a plain list of rows, each of which has its
+// known values by column name. Types and values are spelled as in a script.
+
+pub data Column { name: Text, type: Text, is_key: Bool = false }
+
+pub type Identity = default | nothing | full
+
+pub data Shape { columns: List<Column>, identity: Identity = :default }
+
+// The columns that a change names, in order, each with its value.
+pub type Fields = List<(Text, Text)>
+
+pub data OldFields { is_whole: Bool, fields: Fields }
+
+pub type Change = insert(Fields) | update(OldFields?, Fields) | delete(OldFields)
+
+pub type Row = Map<Text, Text>
+
+pub data Table { shape: Shape, rows: List<Row> = [] }
+
+pub fn Shape.is_keyed(self) -> Bool { @columns.any(column => column.is_key) }
+
+// Without a key, it takes all of a row's values to identify it.
+fn Shape.key_of(self, row: Row) -> List<Text>? {
+  var key = List<Text>()
+  for column in @columns {
+    if column.is_key or not @is_keyed() { key.push(try row.get(column.name)) }
+  }
+
+  key
+}
+
+// Lists the names of this shape's columns of one type that the other has too.
+fn Shape.shared_with(self, other: Shape, type: Str) -> List<Text> {
+  @columns
+    .filter(column => column.type == type)
+    .filter(column => other.columns.any(each => each.name == column.name and each.type == type))
+    .map(column => column.name)
+}
+
+pub fn Table.reshape(edit self, shape: Shape) {
+  var kept = List<Text>()
+  for column in shape.columns {
+    names = shape.shared_with(@shape, column.type)
+    if names == @shape.shared_with(shape, column.type) { kept.extend(names) }
+  }
+
+  for edit row in @rows { row.retain((name, _) => kept.has(name)) }
+  keys = @rows.filter_map(row => shape.key_of(row))
+  @rows.retain(row => shape.key_of(row) is some(key) and keys.count(each => each == key) == 1)
+  @shape = shape
+}
+
+fn sent(fields: Fields) -> Row {
+  Map.of_pairs(fields.filter(((_, value)) => value != "unchanged"))
+}
+
+// Removes the row that a change is about, and returns what's known of it.
+fn Table.take_row(edit self, old_row: OldFields?, fields: Fields) -> Row {
+  told = sent(old_row?.fields else [])
+  key = if old_row is not none {
+    @shape.key_of(told)
+  } else if @shape.is_keyed() {
+    @shape.key_of(sent(fields))
+  } else {
+    none
+  }
+
+  if key is none { @rows.clear() }
+  var row = if @rows.find_where(each => @shape.key_of(each) == key) is some(at) {
+    @rows.remove(at)
+  } else {
+    Row()
+  }
+
+  for name, value in told { row[name] = value }
+  row
+}
+
+// Returns the fields as they should be shown, after the table's name.
+pub fn Table.apply(edit self, change: Change) -> Text {
+  match change {
+    :insert(fields) => @write_row(fields, Row())
+    :update(old_row, fields) => {
+      before = @take_row(old_row, fields)
+      @write_row(fields, before) + (old_row.map(row => shown_old(row, before)) else "")
+    }
+    :delete(old_row) => shown_old(old_row, @take_row(old_row, []))
+  }
+}
+
+fn Table.write_row(edit self, fields: Fields, before: Row) -> Text {
+  var row = copy before
+  for name, value in sent(fields) { row[name] = value }
+  if @shape.key_of(row) is some(key) {
+    @rows.retain(each => @shape.key_of(each) != key)
+    @rows.push(row)
+  }
+
+  shown(fields, before)
+}
+
+fn shown_old(old_row: OldFields, before: Row) -> Text {
+  " OLD {if old_row.is_whole { "ROW" } else { "KEY" }}{shown(old_row.fields, before)}"
+}
+
+fn shown(fields: Fields, before: Row) -> Text {
+  var text = ""
+  for (name, value) in fields {
+    text.add(" {name}={value}")
+    if value == "unchanged" { text.add("({before.get(name) else "unknown"})") }
+  }
+
+  text
+}
