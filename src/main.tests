@@ -120,11 +120,21 @@ test "a stream that makes no sense is built only on request" with scenarios {
   })
 }
 
+fn expect_output_of(server: model.Server) {
+  expect run_command("build -o stream", input: server.script) == CommandResult {}
+  expect run_command("decode stream") == CommandResult { stdout: server.output }
+}
+
 test "a random server's stream decodes as the model says" (seed: u32) with scenarios {
   server = model.run(seed, steps: 250)
+  with_tool(() => expect_output_of(server))
+}
+
+// Most tables are first described early in a run, so it takes many short ones to vary that.
+test "a random server's first transactions decode as the model says" (seed: u32) with scenarios {
+  servers = List.filled_by(8, at => model.run(seed +% u32(at) *% 0x2000_0000, steps: 30))
   with_tool(() => {
-    expect run_command("build -o stream", input: server.script) == CommandResult {}
-    expect run_command("decode stream") == CommandResult { stdout: server.output }
+    for server in servers { expect_output_of(server) }
   })
 }
 
@@ -138,6 +148,7 @@ test "the model reaches rollbacks, layout changes and values that are filled in"
     expect server.script.count(words) > 5
   }
 
+  expect server.late_commits > 5
   for words in ["unchanged('v", "unchanged('')", "unchanged(null)", "unchanged(unknown)"] {
     expect server.output.count(words) > 5
   }

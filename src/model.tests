@@ -4,14 +4,27 @@
 import random { Rng }
 import ./model_table { Change, Column, Fields, OldFields, Shape, Table }
 
-type Action = alter(table: Text, Shape) | change(table: Text, Change) | truncate(List<Text>)
+type Action =
+  | describe(table: Text, Shape)  // The server tells a layout, and alters nothing.
+  | alter(table: Text, Shape)
+  | change(table: Text, Shape, Change)
+  | truncate(List<Text>)
 
-type Session { xid: Int, actions: List<Action> = [], savepoints: List<(Int, List<Action>)> = [] }
+type Session {
+  xid: Int,
+  actions: List<Action> = [],
+  savepoints: List<(Int, List<Action>)> = [],
+  described: Set<Text> = Set(),  // The tables that it has described since its last rollback.
+}
 
 pub type Server {
   pub script: Text = "",
   pub output: Text = "",
+  shapes: Map<Text, Shape> = Map(),  // As they're committed.
+  published: Set<Text> = Set(),      // The tables whose committed shape the stream has told.
   tables: Map<Text, Table> = Map(),
+  // Changes that committed after another transaction altered their table.
+  pub late_commits: Int = 0,
   sessions: List<Session> = [],
   last_xid: Int = 4_294_967_290,  // Ids wrap around during a run.
   last_value: Int = 0,
@@ -35,7 +48,8 @@ pub fn run(seed: u32, steps: Int) -> Server {
   var server = Server { rng: random.new(seed) }
   for name in ["t", "u", "v"] {
     server.tables[name] = Table { shape: first_shape() }
-    server.describe(name, first_shape())
+    server.shapes[name] = first_shape()
+    if server.rng.below(3) == 0 { server.alter_outside(name, first_shape()) }
   }
 
   for _ in 0..steps { server.step() }
@@ -44,6 +58,12 @@ pub fn run(seed: u32, steps: Int) -> Server {
 }
 
 fn Server.step(edit self) {
+  if @rng.below(40) == 0 {
+    for table in @unlocked() {
+      if @rng.below(2) == 0 { @alter_outside(table, @altered(@shapes[table])) }
+    }
+  }
+
   if @sessions.size < 3 and @rng.below(3) == 0 {
     @sessions.push(Session { xid: @new_xid() })
     @script.add("stream {@last_xid}\nstop\n")
@@ -62,6 +82,7 @@ fn Server.step(edit self) {
       (savepoint, actions) = copy session.savepoints[at]
       @script.add("abort {session.xid} savepoint {savepoint}\n")
       session.actions = actions
+      session.described.clear()
       session.savepoints.truncate(at)
     }
     else => @run_block(edit session)
@@ -105,7 +126,7 @@ fn Server.run_block(edit self, edit session: Session) {
 
 fn Action.touches(self, table: Str) -> Bool {
   match self {
-    :alter(name, _) | :change(name, _) => name == table
+    :describe(name, _) | :alter(name, _) | :change(name, _, _) => name == table
     :truncate(names) => names.has(table)
   }
 }
@@ -114,38 +135,78 @@ fn Session.has_altered(self, table: Str) -> Bool {
   @actions.any(action => action is :alter(name, _) and name == table)
 }
 
-fn Server.shape_for(self, session: Session, table: Str) -> Shape {
-  for action in reverse session.actions {
-    if action is :alter(name, shape) and name == table { return shape }
+fn Session.own_shape(self, table: Str) -> Shape? {
+  for action in reverse @actions {
+    if action is :describe(name, shape) | :alter(name, shape) and name == table { return shape }
   }
 
-  @tables[table].shape
+  none
 }
 
-// `session` isn't in @sessions while it acts. Altering a table locks the others out of it.
+// Altering a table locks the other sessions out of it.
+fn Server.unlocked(self) -> List<Text> {
+  @shapes.keys().filter(name => not @sessions.any(other => other.has_altered(name)))
+}
+
+// `session` isn't in @sessions while it acts.
 fn Server.act(edit self, edit session: Session) {
-  unlocked = @tables.keys().filter(name => not @sessions.any(other => other.has_altered(name)))
+  unlocked = @unlocked()
   if unlocked.is_empty() { return }
   if @rng.below(40) == 0 {
     names = unlocked.filter(_ => @rng.below(3) > 0)
     if names.is_empty() { return }
+    for name in names { _ = @introduce(edit session, name) }
     @script.add("truncate {names.join(", ")}\n")
     return session.actions.push(:truncate(names))
   }
 
   // The first table is the busiest, so that its rows are met again.
   table = unlocked[if @rng.below(2) == 0 { 0 } else { @rng.below(unlocked.size) }]
-  shape = @shape_for(session, table)
   is_in_use = @sessions.any(other => other.actions.any(action => action.touches(table)))
-  if not is_in_use and @rng.below(5) == 0 {
-    altered = @altered(shape)
-    @describe(table, altered)
-    return session.actions.push(:alter(table, altered))
-  }
+  if @rng.below(if is_in_use { 25 } else { 5 }) == 0 { return @alter(edit session, table) }
 
+  shape = @introduce(edit session, table)
   change = @new_change(table, shape)
   @script.add("{statement(table, shape, change)}\n")
-  session.actions.push(:change(table, change))
+  session.actions.push(:change(table, shape, change))
+}
+
+// Returns the shape that the session's next change to a table has, after describing it if need be.
+// A server describes it in each transaction and after each rollback, and may do so at any time.
+fn Server.introduce(edit self, edit session: Session, table: Str) -> Shape {
+  own = session.own_shape(table)
+  shape = own else @shapes[table]
+  is_told = own is not none or @published.has(table)
+  if is_told and @rng.below(8) >= if session.described.has(table) { 1 } else { 6 } { return shape }
+
+  // If another transaction has altered the table meanwhile, this one may or may not catch up.
+  told = if session.has_altered(table) or @rng.below(2) == 0 { shape } else { @shapes[table] }
+  @describe(table, told)
+  session.described.add(table)
+  session.actions.push(:describe(table, told))
+  told
+}
+
+fn Server.alter(edit self, edit session: Session, table: Str) {
+  var shape = session.own_shape(table) else @shapes[table]
+  if not session.has_altered(table) and shape != @shapes[table] {
+    shape = @shapes[table]
+    @describe(table, shape)
+    session.actions.push(:describe(table, shape))
+  }
+
+  altered = @altered(shape)
+  if altered == shape { return }
+  @describe(table, altered)
+  session.actions.push(:alter(table, altered))
+}
+
+fn Server.alter_outside(edit self, table: Str, shape: Shape) {
+  @describe(table, shape)
+  @tables[table].reshape(@shapes[table])
+  @tables[table].reshape(shape)
+  @shapes[table] = shape
+  @published.add(table)
 }
 
 fn Server.altered(edit self, take shape: Shape) -> Shape {
@@ -259,10 +320,24 @@ table verb(change: Change) -> Str {
 
 fn Server.commit(edit self, session: Session) {
   @output.add("BEGIN {session.xid}\n")
+  for table, shape in @shapes {
+    if session.has_altered(table) { @tables[table].reshape(shape) }
+  }
+
   for action in session.actions {
     match action {
-      :alter(table, shape) => @tables[table].reshape(shape)
-      :change(table, change) => {
+      :describe(table, shape) => {
+        @published.add(table)
+        @tables[table].reshape(shape)
+      }
+      :alter(table, shape) => {
+        @published.add(table)
+        @tables[table].reshape(shape)
+        @shapes[table] = shape
+      }
+      :change(table, shape, change) => {
+        if shape != @shapes[table] { @late_commits += 1 }
+        @tables[table].reshape(shape)
         shown = @tables[table].apply(change)
         @output.add("  {verb(change)} public.{table}{shown}\n")
       }
