@@ -57,7 +57,7 @@ fn print_transaction(transaction: Transaction, edit rows: Memory, print: fn([u8]
         report.put_row_change(edit line, layout.value, change, before)
       }
       :truncate(tables, options) => {
-        for layout in tables { rows.truncate(layout.table) }
+        rows.truncate(tables)
         report.put_truncate(edit line, tables, options)
       }
     }

@@ -2,6 +2,8 @@
 //
 // It's given only committed changes, in commit order, so it holds what a replica would. Where it
 // can't be sure which row a value belongs to, it forgets the value.
+part memory_rules
+
 import ./protocol { Cell, Column, ColumnType, Layout, Oid, RowChange, Value }
 
 // A row's value in each column, or none where that isn't known.
@@ -15,16 +17,33 @@ type Table {
   rows: Map<Key, KnownRow>,  // A row is short if columns were added after it was stored.
 }
   claim every at in @key_columns { at < @layout.columns.size }
+  claim every at, column in @layout.columns {
+    @key_columns.has(at) == identifies(@layout.value, column)
+  }
   claim every _, row in @rows { row.size <= @layout.columns.size }
+  claim every key, row in @rows { is_key_of(key, @key_columns, row) }
 
 pub type Memory { tables: Map<Oid, Table> = Map() }
+  claim every oid, table in @tables { table.layout.table == oid }
 
-pub fn Memory.new() -> Memory { Memory {} }
+pub fn Memory.new() -> Memory {
+  claim result.tables.is_empty()
+
+  Memory {}
+}
 
 // Applies a change, and returns what was known of the row before it.
 pub fn Memory.apply(edit self, layout: Frozen<Layout>, change: RowChange) -> KnownRow {
   require change.fits(layout.value)
+  spec before = (old self).table_under(layout)
   claim result.size == layout.columns.size
+  claim before.tells(change, result)
+  claim @tables.get(layout.table) is some(after)
+    and after.layout == layout
+    and before.forgets(change, result, after)
+    and before.keeps(change, result, after)
+    and after.has_new_row(change, result)
+  claim @leaves_other_tables(old self, layout.table)
 
   edit table = @tables.get_or_insert_by(layout.table, () => Table(layout))
   table.change_layout(layout)
@@ -34,10 +53,28 @@ pub fn Memory.apply(edit self, layout: Frozen<Layout>, change: RowChange) -> Kno
 // Every layout counts, even one that no row uses, or a column that's dropped and added again would
 // get its old values back.
 pub fn Memory.describe(edit self, layout: Frozen<Layout>) {
+  claim if (old @tables).has(layout.table) {
+    identical(@tables.get(layout.table), some((old self).table_under(layout)))
+  } else {
+    not @tables.has(layout.table)
+  }
+
+  claim @leaves_other_tables(old self, layout.table)
+
   if edit @tables.get(layout.table) is some(table) { table.change_layout(layout) }
 }
 
-pub fn Memory.truncate(edit self, table: Oid) { @tables.swap_remove(table) }
+pub fn Memory.truncate(edit self, tables: [Frozen<Layout>]) {
+  claim every oid: Oid {
+    if tables.any(layout => layout.table == oid) {
+      not @tables.has(oid)
+    } else {
+      identical(@tables.get(oid), (old @tables).get(oid))
+    }
+  }
+
+  for layout in tables { @tables.swap_remove(layout.table) }
+}
 
 // A table with no key is remembered by whole rows, since it may be given a key later.
 fn Table.new(layout: Frozen<Layout>) -> Table {
@@ -126,6 +163,11 @@ fn Table.apply(edit self, change: RowChange) -> KnownRow {
           }
   }
 
+  claim (old self).tells(change, result)
+  claim (old self).forgets(change, result, self)
+  claim (old self).keeps(change, result, self)
+  claim @has_new_row(change, result)
+
   // The new row is remembered as it's shown.
   claim if change.new_row() is some(cells) and @key_of(filled(cells, result)) is some(key) {
     @rows.get(key) == filled(cells, result)
@@ -156,6 +198,10 @@ fn Table.apply(edit self, change: RowChange) -> KnownRow {
 // Returns the key of the row that an update or a delete is about, if the change tells it.
 fn Table.old_key(self, change: RowChange) -> Key? {
   require change.fits(@layout.value)
+  claim (result is not none) == names_a_row(@layout.value, change) or change is :insert(_)
+  claim if result is some(key) and change is not :insert(_) {
+    every stored_key, row in @rows { (stored_key == key) == is_about(@layout.value, change, row) }
+  }
 
   cells = match change.old_row() {
     some(row) if @key_columns.all(at => row.covers(@layout.columns[at])) => row.cells[..]
@@ -174,6 +220,8 @@ fn Table.old_key(self, change: RowChange) -> Key? {
 
 fn Table.key_of(self, row: KnownRow) -> Key? {
   require row.size == @layout.columns.size
+  claim (result is not none) == is_same_row(@layout.value, row, row)
+  claim if result is some(key) { is_key_of(key, @key_columns, row) }
 
   var key = Key()
   for at in @key_columns { key.push(try row[at]) }

@@ -82,7 +82,7 @@ test "a deleted, truncated or replaced row leaves nothing behind" {
   memory.insert(docs, "1 x")
   match each(0..3) {
     0 => _ = memory.apply(docs, :delete(key("1 -")))
-    1 => memory.truncate(1)
+    1 => memory.truncate([docs])
     else => memory.insert(docs, "1 ~")
   }
 

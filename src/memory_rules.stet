@@ -1,0 +1,130 @@
+// The terms in which the memory's claims state rule 4. They speak of rows and columns, and share no
+// function with the code that works out keys.
+part of memory
+
+spec fn value_at(row: [Value?], at: Int) -> Value? { try row.get(at) }
+
+spec fn sent_at(cells: [Cell], at: Int) -> Value? {
+  if cells.get(at) is some(:sent(value)) { value } else { none }
+}
+
+spec fn is_keyed(layout: Layout) -> Bool {
+  layout.identity is not :full and any column in layout.columns { column.is_key }
+}
+
+// Whether a column helps to identify a row. Without a key, they all do.
+spec fn identifies(layout: Layout, column: Column) -> Bool { column.is_key or not is_keyed(layout) }
+
+spec fn is_same_row(layout: Layout, one: [Value?], other: [Value?]) -> Bool {
+  every at, column in layout.columns {
+    if identifies(layout, column) {
+      value_at(one, at) is not none and value_at(one, at) == value_at(other, at)
+    }
+  }
+}
+
+// What a change's old row says of a column. An old key's other columns are only padding.
+spec fn old_value(change: RowChange, at: Int, column: Column) -> Value? {
+  match change {
+    :update(some(row), _) | :delete(row) if row.is_whole or column.is_key => sent_at(row.cells, at)
+    else => none
+  }
+}
+
+// The value by which a change names its row. An update with no old row has kept its key.
+spec fn named_value(change: RowChange, at: Int, column: Column) -> Value? {
+  if change is :update(none, cells) { sent_at(cells, at) } else { old_value(change, at, column) }
+}
+
+// Whether a change says which existing row it's about.
+spec fn names_a_row(layout: Layout, change: RowChange) -> Bool {
+  change is not :insert(_)
+    and (is_keyed(layout) or change is not :update(none, _))
+    and every at, column in layout.columns {
+      if identifies(layout, column) { named_value(change, at, column) is not none }
+    }
+}
+
+spec fn is_about(layout: Layout, change: RowChange, row: [Value?]) -> Bool {
+  names_a_row(layout, change) and every at, column in layout.columns {
+    if identifies(layout, column) { value_at(row, at) == named_value(change, at, column) }
+  }
+}
+
+// What's known of a row before a change comes from the change's old row, or else from the same
+// column of the remembered row that the change is about. There's no other source.
+spec fn Table.tells(self, change: RowChange, known: [Value?]) -> Bool {
+  layout = @layout.value
+  if not any _, row in @rows { is_about(layout, change, row) } {
+    return is_known_from(layout, change, [], known)
+  }
+
+  every _, row in @rows {
+    if is_about(layout, change, row) { is_known_from(layout, change, row, known) }
+  }
+}
+
+spec fn is_known_from(layout: Layout, change: RowChange, row: [Value?], known: [Value?]) -> Bool {
+  every at, column in layout.columns {
+    value_at(known, at) == (old_value(change, at, column) else value_at(row, at))
+  }
+}
+
+// Whether a change certainly leaves a row where it is, unless the new row lands on it.
+spec fn spares(layout: Layout, change: RowChange, row: [Value?]) -> Bool {
+  change is :insert(_) or (names_a_row(layout, change) and not is_about(layout, change, row))
+}
+
+// The change's new row, with what it left out taken from `known`.
+spec fn new_row(change: RowChange, known: [Value?]) -> [Value?]? {
+  :insert(cells) | :update(_, cells) = change else return none
+  range_list(0, cells.size).map(at => sent_at(cells, at) else value_at(known, at))
+}
+
+// Besides the new row, only rows that the change spared are left. So a deleted row is forgotten, a
+// moved one isn't found by its old key, and a change to an unknown row leaves none.
+spec fn Table.forgets(self, change: RowChange, known: [Value?], after: Table) -> Bool {
+  every key, row in after.rows {
+    new_row(change, known) == row or (@rows.get(key) == row and spares(@layout.value, change, row))
+  }
+}
+
+// Whether the new row is remembered as it's shown, if it can be identified.
+spec fn Table.has_new_row(self, change: RowChange, known: [Value?]) -> Bool {
+  added = new_row(change, known) else return true
+  not is_same_row(@layout.value, added, added) or any _, row in @rows { row == added }
+}
+
+// Every row that the change spared is still remembered, unless the new row took its place.
+spec fn Table.keeps(self, change: RowChange, known: [Value?], after: Table) -> Bool {
+  every key, row in @rows {
+    if spares(@layout.value, change, row) {
+      after.rows.get(key) == row
+        or (new_row(change, known) is some(added) and is_same_row(@layout.value, added, row))
+    }
+  }
+}
+
+spec fn is_key_of(key: [Value], key_columns: [Size], row: [Value?]) -> Bool {
+  key.size == key_columns.size
+    and every place, at in key_columns { value_at(row, at) == key[place] }
+}
+
+spec fn Memory.leaves_other_tables(self, before: Memory, table: Oid) -> Bool {
+  every other: Oid {
+    other == table or identical(@tables.get(other), before.tables.get(other))
+  }
+}
+
+// A table as it would be remembered under a layout. Only claims call this.
+fn Memory.table_under(self, layout: Frozen<Layout>) -> Table {
+  claim result.layout == layout
+  claim if not @tables.has(layout.table) { result.rows.is_empty() }
+  claim if @tables.get(layout.table) is some(table) and table.layout == layout {
+    identical(result, table)
+  }
+
+  var table = @tables.get(layout.table) else Table(layout)
+  table.change_layout(layout)
+  table
+}
