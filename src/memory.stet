@@ -92,6 +92,10 @@ fn has_key(layout: Layout) -> Bool {
 }
 
 fn Table.change_layout(edit self, layout: Frozen<Layout>) {
+  claim @layout == layout
+  claim if old @layout == layout { identical(self, old self) }
+  claim @has_only_values_of(old self)
+
   if @layout == layout { return }
   previous = replace(edit self, Table(layout))
   if previous.key_columns == @key_columns
@@ -103,6 +107,9 @@ fn Table.change_layout(edit self, layout: Frozen<Layout>) {
   sources = column_sources(previous.layout.columns, layout.columns)
   var shared_keys = Set<Key>()
   for _, stored in previous.rows {
+    invariant @layout == layout
+    invariant @has_only_values_of(previous)
+
     row: KnownRow = sources.map(source => try stored.get(try source))
     key = @key_of(row) else continue
     if @rows.put(key, row) is not none { shared_keys.add(key) }
@@ -120,8 +127,21 @@ fn only_adds_columns(before: Layout, after: Layout) -> Bool {
 // The server never reorders columns. So if two of one type have changed places, their names were
 // swapped or reused, and no name of that type is trusted.
 fn column_sources(before: [Column], after: [Column]) -> List<Size?> {
+  claim result.size == after.size
+  claim every at, source in result {
+    if source is some(from) {
+      from < before.size and is_same_column(before[from], after[at])
+    }
+  }
+
   var positions = Map<(List<u8>, ColumnType), Size>()
-  for at, column in before { positions[(column.name, column.type)] = at }
+  for at, column in before {
+    invariant every (name, type), from in positions {
+      from < before.size and before[from].name == name and before[from].type == type
+    }
+
+    positions[(column.name, column.type)] = at
+  }
 
   var sources = List<Size?>(), latest = Map<ColumnType, Size>(), reordered = Set<ColumnType>()
   for column in after {

@@ -110,6 +110,28 @@ spec fn is_key_of(key: [Value], key_columns: [Size], row: [Value?]) -> Bool {
     and every place, at in key_columns { value_at(row, at) == key[place] }
 }
 
+spec fn is_same_column(one: Column, other: Column) -> Bool {
+  one.name == other.name and one.type == other.type
+}
+
+// Whether each of a row's values was in the column of the same name and type in `stored`.
+spec fn comes_from(columns: [Column], row: [Value?], earlier: [Column], stored: [Value?]) -> Bool {
+  every at, column in columns {
+    value_at(row, at) is none or any from, source in earlier {
+      is_same_column(source, column) and value_at(stored, from) == value_at(row, at)
+    }
+  }
+}
+
+// A layout change moves no value to another column or another row, and makes none up.
+spec fn Table.has_only_values_of(self, before: Table) -> Bool {
+  every _, row in @rows {
+    any _, stored in before.rows {
+      comes_from(@layout.columns, row, before.layout.columns, stored)
+    }
+  }
+}
+
 spec fn Memory.leaves_other_tables(self, before: Memory, table: Oid) -> Bool {
   every other: Oid {
     other == table or identical(@tables.get(other), before.tables.get(other))
@@ -123,6 +145,8 @@ fn Memory.table_under(self, layout: Frozen<Layout>) -> Table {
   claim if @tables.get(layout.table) is some(table) and table.layout == layout {
     identical(result, table)
   }
+
+  claim if @tables.get(layout.table) is some(table) { result.has_only_values_of(table) }
 
   var table = @tables.get(layout.table) else Table(layout)
   table.change_layout(layout)
