@@ -2,9 +2,9 @@
 //
 // It's given only committed changes, in commit order, so it holds what a replica would. Where it
 // can't be sure which row a value belongs to, it forgets the value.
-part memory_rules
+part memory_rules, proofs/memory
 
-import ./protocol { Cell, Column, ColumnType, Layout, Oid, RowChange, Value }
+import ./protocol { Cell, Column, ColumnType, Layout, Oid, RowChange, Value, have_distinct_names }
 
 // A row's value in each column, or none where that isn't known.
 pub type KnownRow = List<Value?>
@@ -95,27 +95,97 @@ fn Table.change_layout(edit self, layout: Frozen<Layout>) {
   claim @layout == layout
   claim if old @layout == layout { identical(self, old self) }
   claim @has_only_values_of(old self)
+  claim if have_distinct_names((old @layout).columns) and have_distinct_names(layout.columns) {
+    @carries_over(old self)
+  }
 
-  if @layout == layout { return }
+  spec are_distinct = have_distinct_names(@layout.columns) and have_distinct_names(layout.columns)
+  if @layout == layout {
+    proof if are_distinct { carries_over_added_columns(self, self) }
+    return
+  }
+
   previous = replace(edit self, Table(layout))
   if previous.key_columns == @key_columns
       and only_adds_columns(previous.layout.value, layout.value) {
     @rows = take previous.rows
+    proof if are_distinct { carries_over_added_columns(old self, self) }
     return
   }
 
   sources = column_sources(previous.layout.columns, layout.columns)
   var shared_keys = Set<Key>()
+  spec empty = self
   for _, stored in previous.rows {
     invariant @layout == layout
     invariant @has_only_values_of(previous)
+    invariant every key in shared_keys { @rows.has(key) }
+    invariant @key_columns == empty.key_columns
+    invariant if are_distinct {
+      every _, row in @rows {
+        any done, earlier in previous.rows {
+          not _rest.has(done) and row == previous.carried(earlier, layout.value)
+        }
+      }
+    }
+
+    invariant if are_distinct {
+      every done, earlier in previous.rows {
+        if not _rest.has(done)
+            and is_same_row(
+              layout.value,
+              previous.carried(earlier, layout.value),
+              previous.carried(earlier, layout.value),
+            ) {
+          any key, _ in @rows { previous.moves_to(done, empty, key) }
+        }
+      }
+    }
+
+    invariant if are_distinct {
+      every key in shared_keys { previous.is_contested(empty, key) }
+    }
+
+    invariant if are_distinct {
+      every one, _ in previous.rows {
+        every other, _ in previous.rows {
+          every key: Key {
+            if not _rest.has(one)
+                and not _rest.has(other)
+                and one != other
+                and previous.moves_to(one, empty, key)
+                and previous.moves_to(other, empty, key) {
+              shared_keys.has(key)
+            }
+          }
+        }
+      }
+    }
 
     row: KnownRow = sources.map(source => try stored.get(try source))
+    prove if are_distinct { row == previous.carried(stored, layout.value) }
     key = @key_of(row) else continue
     if @rows.put(key, row) is not none { shared_keys.add(key) }
   }
 
-  for key in shared_keys { @rows.swap_remove(key) }
+  spec gathered = self
+  for key in shared_keys {
+    invariant @layout == layout and @key_columns == gathered.key_columns
+    invariant every each: Key {
+      @rows.get(each)
+        == if shared_keys.has(each) and not _rest.has(each) {
+          none
+        } else {
+          gathered.rows.get(each)
+        }
+    }
+
+    @rows.swap_remove(key)
+  }
+
+  proof if are_distinct {
+    carries_over_gathered(previous, empty, gathered, shared_keys, self)
+  }
 }
 
 fn only_adds_columns(before: Layout, after: Layout) -> Bool {
@@ -134,17 +204,46 @@ fn column_sources(before: [Column], after: [Column]) -> List<Size?> {
     }
   }
 
+  claim if have_distinct_names(before) {
+    every at, column in after { result[at] == source_of(column, before, after) }
+  }
+
   var positions = Map<(List<u8>, ColumnType), Size>()
   for at, column in before {
     invariant every (name, type), from in positions {
       from < before.size and before[from].name == name and before[from].type == type
     }
 
+    invariant if have_distinct_names(before) {
+      every from in 0..at {
+        positions.get((before[from].name, before[from].type)) == from
+      }
+    }
+
     positions[(column.name, column.type)] = at
   }
 
   var sources = List<Size?>(), latest = Map<ColumnType, Size>(), reordered = Set<ColumnType>()
-  for column in after {
+  for done, column in after {
+    invariant sources.size == done
+    invariant every at in 0..done {
+      sources[at] == positions.get((after[at].name, after[at].type))
+    }
+
+    invariant every type, from in latest {
+      any at in 0..done { after[at].type == type and sources[at] == from }
+    }
+
+    invariant every at in 0..done {
+      if sources[at] is some(from) and not reordered.has(after[at].type) {
+        latest.get(after[at].type) is some(last) and from <= last
+      }
+    }
+
+    invariant every type: ColumnType {
+      reordered.has(type) == is_out_of_order(after, sources, type)
+    }
+
     source: Size? = positions.get((column.name, column.type))
     sources.push(source)
     if source is some(at) and latest.put(column.type, at) is some(earlier) and earlier > at {
@@ -152,7 +251,24 @@ fn column_sources(before: [Column], after: [Column]) -> List<Size?> {
     }
   }
 
+  spec found = sources
+  prove if have_distinct_names(before) {
+    every at, column in after { found[at] == position_of(column, before) }
+  }
+
+  prove if have_distinct_names(before) {
+    every type: ColumnType {
+      is_out_of_order(after, found, type) == have_changed_places(before, after, type)
+    }
+  }
+
   for at, column in after {
+    invariant sources.size == after.size
+    invariant every place in 0..after.size {
+      sources[place]
+        == if place < at and reordered.has(after[place].type) { none } else { found[place] }
+    }
+
     if reordered.has(column.type) { sources[at] = none }
   }
 

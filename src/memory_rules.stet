@@ -132,6 +132,58 @@ spec fn Table.has_only_values_of(self, before: Table) -> Bool {
   }
 }
 
+spec fn position_of(column: Column, columns: [Column]) -> Int? {
+  columns.find_where(each => is_same_column(each, column))
+}
+
+spec fn have_changed_places(before: [Column], after: [Column], type: ColumnType) -> Bool {
+  any second in 0..after.size {
+    any first in 0..second {
+      after[first].type == type
+        and after[second].type == type
+        and position_of(after[first], before) is some(one)
+        and position_of(after[second], before) is some(other)
+        and one > other
+    }
+  }
+}
+
+// Where a column's values were before a layout change, if it keeps them.
+spec fn source_of(column: Column, before: [Column], after: [Column]) -> Int? {
+  if have_changed_places(before, after, column.type) { none } else { position_of(column, before) }
+}
+
+// One of this table's rows, as it would be under another layout.
+spec fn Table.carried(self, stored: [Value?], layout: Layout) -> [Value?] {
+  layout.columns.map(
+    column => value_at(stored, try source_of(column, @layout.columns, layout.columns))
+  )
+}
+
+// A row may be short, with nothing known of its last columns.
+spec fn has_values(row: [Value?], values: [Value?]) -> Bool {
+  every at, value in values { value_at(row, at) == value }
+}
+
+// A layout change keeps a row, with the values of the columns that stay, if it can still be told
+// from all the others. Otherwise nothing is found in its place.
+spec fn Table.carries_over(self, before: Table) -> Bool {
+  layout = @layout.value
+  every key, stored in before.rows {
+    if before.stands_apart(key, stored, layout) {
+      any _, row in @rows { has_values(row, before.carried(stored, layout)) }
+    } else {
+      every _, row in @rows { not is_same_row(layout, row, before.carried(stored, layout)) }
+    }
+  }
+}
+
+spec fn Table.stands_apart(self, key: Key, stored: [Value?], layout: Layout) -> Bool {
+  every other_key, other in @rows {
+    is_same_row(layout, @carried(stored, layout), @carried(other, layout)) == (other_key == key)
+  }
+}
+
 spec fn Memory.leaves_other_tables(self, before: Memory, table: Oid) -> Bool {
   every other: Oid {
     other == table or identical(@tables.get(other), before.tables.get(other))
@@ -147,6 +199,11 @@ fn Memory.table_under(self, layout: Frozen<Layout>) -> Table {
   }
 
   claim if @tables.get(layout.table) is some(table) { result.has_only_values_of(table) }
+  claim if @tables.get(layout.table) is some(table)
+      and have_distinct_names(table.layout.columns)
+      and have_distinct_names(layout.columns) {
+    result.carries_over(table)
+  }
 
   var table = @tables.get(layout.table) else Table(layout)
   table.change_layout(layout)

@@ -44,6 +44,12 @@ pub data Column { name: Name, type: ColumnType, is_key: Bool = false }
 
 pub type Columns = List<Column> where it.size <= max_columns
 
+pub spec fn have_distinct_names(columns: [Column]) -> Bool {
+  every at, column in columns {
+    every earlier in 0..at { columns[earlier].name != column.name }
+  }
+}
+
 pub data Layout { table: Oid, schema: Name, name: Name, identity: Identity, columns: Columns }
 
 // The row before a change. If it isn't whole, only its key columns mean anything, and the others

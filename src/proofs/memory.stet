@@ -1,0 +1,104 @@
+// Lemmas and terms for the proof of a layout change.
+part of memory
+
+spec fn is_out_of_order(after: [Column], sources: [Size?], type: ColumnType) -> Bool {
+  any second in 0..min(after.size, sources.size) {
+    any first in 0..second {
+      after[first].type == type
+        and after[second].type == type
+        and sources[first] is some(one)
+        and sources[second] is some(other)
+        and one > other
+    }
+  }
+}
+
+// Whether this table's row under `key` would have the key `new_key` in `after`.
+spec fn Table.moves_to(self, key: Key, after: Table, new_key: Key) -> Bool {
+  @rows.get(key) is some(stored)
+    and is_key_of(new_key, after.key_columns, @carried(stored, after.layout.value))
+}
+
+spec fn Table.is_contested(self, after: Table, new_key: Key) -> Bool {
+  any one, _ in @rows {
+    @moves_to(one, after, new_key)
+      and any other, _ in @rows { other != one and @moves_to(other, after, new_key) }
+  }
+}
+
+proof fn carries_over_added_columns(before: Table, after: Table) {
+  require have_distinct_names(before.layout.columns), have_distinct_names(after.layout.columns)
+  require before.layout.columns.is_prefix_of(after.layout.columns)
+  require before.key_columns == after.key_columns, identical(before.rows, after.rows)
+  claim after.carries_over(before)
+
+  prove every at, column in after.layout.columns {
+    position_of(column, before.layout.columns)
+      == if at < before.layout.columns.size { some(at) } else { none }
+  }
+
+  prove every type: ColumnType {
+    not have_changed_places(before.layout.columns, after.layout.columns, type)
+  }
+
+  prove every _, row in before.rows { has_values(row, before.carried(row, after.layout.value)) }
+}
+
+proof fn key_decides_row(table: Table, key: Key, one: [Value?], other: [Value?]) {
+  about is_key_of(key, table.key_columns, one), is_same_row(table.layout.value, one, other)
+  claim if is_key_of(key, table.key_columns, one) {
+    is_same_row(table.layout.value, one, other) == is_key_of(key, table.key_columns, other)
+  }
+}
+
+proof fn carries_over_gathered(
+  before: Table,
+  empty: Table,
+  gathered: Table,
+  shared_keys: Set<Key>,
+  after: Table,
+) {
+  require gathered.layout == empty.layout, gathered.key_columns == empty.key_columns
+  require after.layout == empty.layout, after.key_columns == empty.key_columns
+  require every _, row in gathered.rows {
+    any _, stored in before.rows { row == before.carried(stored, empty.layout.value) }
+  }
+
+  require every done, stored in before.rows {
+    if is_same_row(
+      empty.layout.value,
+      before.carried(stored, empty.layout.value),
+      before.carried(stored, empty.layout.value),
+    ) {
+      any key, _ in gathered.rows { before.moves_to(done, empty, key) }
+    }
+  }
+
+  require every key: Key { shared_keys.has(key) == before.is_contested(empty, key) }
+  require every key: Key {
+    after.rows.get(key) == if shared_keys.has(key) { none } else { gathered.rows.get(key) }
+  }
+
+  claim after.carries_over(before)
+
+  layout = empty.layout.value
+  prove every key: Key {
+    every one, stored in before.rows {
+      if before.moves_to(one, empty, key) {
+        before.stands_apart(one, stored, layout) == not before.is_contested(empty, key)
+      }
+    }
+  }
+
+  prove every one, stored in before.rows {
+    every key, row in after.rows {
+      is_same_row(layout, row, before.carried(stored, layout)) == before.moves_to(one, empty, key)
+    }
+  }
+
+  prove every one, stored in before.rows {
+    every key, row in after.rows {
+      if before.moves_to(one, empty, key) { row == before.carried(stored, layout) }
+    }
+  }
+}
