@@ -18,6 +18,22 @@ pub fn standing_of(
   own: Description?,
   committed: Description?,
 ) -> Standing {
+  // Only a layout that's new to its transaction, and to the others, starts a change.
+  claim (result is :change)
+    == if own is some(latest) {
+      latest.standing is :change or (latest.layout != layout and committed?.layout != layout)
+    } else {
+      committed is some(current) and current.layout != layout
+    }
+
+  // Saying a layout again doesn't make it any newer.
+  claim if own is some(latest) and latest.layout == layout {
+    result == latest.standing
+  } else {
+    (result is :first(_)) == (own is none and committed is none)
+      and if result is :first(number) { number == arrival }
+  }
+
   // Once a transaction has changed a table, even a return to the committed layout is a change.
   if own is some(latest) and (latest.layout == layout or latest.standing is :change) {
     return latest.standing
@@ -29,6 +45,15 @@ pub fn standing_of(
 
 // Whether a transaction's latest layout for a table takes the place of the committed one.
 pub fn Description.replaces(self, committed: Description?) -> Bool {
+  // No change is lost, and no table is left without a layout.
+  claim if @standing is :change or committed is none { result }
+
+  // Anything else only ever replaces a first layout that arrived before it did.
+  claim if @standing is not :change and committed is some(current) {
+    result
+      == (@standing is :first(later) and current.standing is :first(earlier) and earlier < later)
+  }
+
   current = committed else return true
   match @standing {
     :repeat => false

@@ -89,14 +89,26 @@ spec fn Assembler.held(self, xid: Xid) -> [Entry<Step>] {
   if @pending.get(xid) is some(pending) { pending.steps.entries } else { [] }
 }
 
-// Whether `after` is `before` and then the content. A layout may be left out, as a repeat.
+// The layouts that a transaction has sent for a table, and hasn't rolled back.
+spec fn Assembler.own_layouts(self, xid: Xid, table: Oid) -> [Entry<Description>] {
+  if @pending.get(xid) is some(pending) and pending.layouts.get(table) is some(own) {
+    own.entries
+  } else {
+    []
+  }
+}
+
+spec fn Assembler.own_latest(self, xid: Xid, table: Oid) -> Description? {
+  (try @own_layouts(xid, table).last()).item
+}
+
+// Whether `after` is `before` and then the content.
 spec fn is_added(
   before: [Entry<Step>],
   after: [Entry<Step>],
   rank: Rank,
   content: Content,
 ) -> Bool {
-  if content is :layout(_) and after == before { return true }
   added = after.last() else return false
   after == before + [added] and added.rank == rank and match (content, added.item) {
     (:layout(sent), :layout(layout)) => layout.value == sent
@@ -107,13 +119,12 @@ spec fn is_added(
   }
 }
 
-spec fn Assembler.applies(self, xid: Xid, table: Oid, layout: Frozen<Layout>) -> Bool {
-  pending = @pending.get(xid) else return false
-  if pending.layouts.get(table) is some(own) and own.entries.size > 0 {
-    return own.entries[own.entries.size - 1].item.layout == layout
+spec fn Assembler.applying(self, xid: Xid, table: Oid) -> Frozen<Layout>? {
+  if @own_latest(xid, table) is some(own) {
+    own.layout
+  } else {
+    @committed_layouts.get(table)?.layout
   }
-
-  @committed_layouts.get(table)?.layout == layout
 }
 
 // The transaction that a message is about.
@@ -168,6 +179,14 @@ pub fn Assembler.accept(edit self, take message: Message) -> Outcome {
     }
   }
 
+  // The layouts from before the savepoint apply again.
+  claim if succeeds and old message is :stream_abort(xid, savepoint) {
+    every table: Oid {
+      @own_layouts(xid, table)
+        == (old self).own_layouts(xid, table).filter(entry => entry.rank < savepoint -% xid)
+    }
+  }
+
   // Content belongs to the transaction that the latest begin or block named, until that one stops.
   claim if succeeds {
     @current() == match old message {
@@ -182,15 +201,52 @@ pub fn Assembler.accept(edit self, take message: Message) -> Outcome {
     every xid: Xid { @held(xid) == (old self).held(xid) }
   }
 
-  // Content only adds to the end, so a new layout can't change how an earlier row is read.
+  // Content only adds to the end, so a new layout can't change how an earlier row is read. Nothing
+  // is left out but a layout that already applies.
   claim if succeeds and old message is :content(owner, content) and subject is some(xid) {
-    is_added((old self).held(xid), @held(xid), (owner else xid) -% xid, content)
+    if content is :layout(sent) and (old self).applying(xid, sent.table)?.value == sent {
+      @held(xid) == (old self).held(xid)
+    } else {
+      is_added((old self).held(xid), @held(xid), (owner else xid) -% xid, content)
+    }
+  }
+
+  // A layout applies to its transaction from then on, and is numbered after all that came before.
+  claim if succeeds and old message is :content(owner, :layout(sent)) and subject is some(xid) {
+    @own_layouts(xid, sent.table).last() is some(added)
+      and @own_layouts(xid, sent.table) == (old self).own_layouts(xid, sent.table) + [added]
+      and added.rank == (owner else xid) -% xid
+      and added.item.layout.value == sent
+      and @layouts_seen == old @layouts_seen + 1
+      and added.item.standing == descriptions.standing_of(
+        added.item.layout,
+        @layouts_seen,
+        (old self).own_latest(xid, sent.table),
+        (old @committed_layouts).get(sent.table),
+      )
+  }
+
+  claim @layouts_seen >= old @layouts_seen
+
+  // Nothing else that a transaction sends alters its layouts.
+  claim if succeeds
+      and old message is :begin(_, _) | :stream_start(_, _) | :stream_stop | :content(_, _)
+      and subject is some(xid) {
+    every table: Oid {
+      (old message is :content(_, :layout(sent)) and sent.table == table)
+        or @own_layouts(xid, table) == (old self).own_layouts(xid, table)
+    }
   }
 
   // A row is read under the layout that applies as it arrives.
   claim if succeeds and old message is :content(_, :row(table, _)) and subject is some(xid) {
     @held(xid).last() is some(Entry { item: :row(row), .. })
-      and (old self).applies(xid, table, row.layout)
+      and (old self).applying(xid, table) == row.layout
+  }
+
+  claim if succeeds and old message is :content(_, :truncate(_, _)) and subject is some(xid) {
+    @held(xid).last() is some(Entry { item: :truncate(layouts, _), .. })
+      and every layout in layouts { (old self).applying(xid, layout.table) == layout }
   }
 
   // No message touches another transaction.
@@ -200,6 +256,42 @@ pub fn Assembler.accept(edit self, take message: Message) -> Outcome {
 
   // A transaction's layouts reach the others only when it commits.
   claim if succeeds and result is :nothing { identical(@committed_layouts, old @committed_layouts) }
+
+  // A commit publishes its transaction's latest layout for each table, unless that's no news.
+  claim if succeeds and result is :committed(transaction) {
+    every table: Oid {
+      if (old self).own_latest(transaction.xid, table) is some(own)
+          and own.replaces((old @committed_layouts).get(table)) {
+        @committed_layouts.get(table) == own
+          and if (old @committed_layouts).get(table) is some(earlier) {
+            transaction.replaced.has(earlier.layout)
+          }
+      } else {
+        @committed_layouts.get(table) == (old @committed_layouts).get(table)
+      }
+    }
+  }
+
+  claim if succeeds and result is :committed(transaction) {
+    every layout in transaction.replaced {
+      (old @committed_layouts).get(layout.table)?.layout == layout
+    }
+  }
+
+  // A layout outside any transaction is a change, and is published at once.
+  claim if succeeds {
+    (result is :described(_, _)) == (old message is :content(_, _) and subject is none)
+  }
+
+  claim if succeeds and result is :described(replaced, layout) {
+    old message is :content(_, :layout(sent))
+      and layout.value == sent
+      and replaced == (old @committed_layouts).get(sent.table)?.layout
+      and @committed_layouts.get(sent.table) == Description { layout, standing: :change }
+      and every other: Oid {
+        other == sent.table or @committed_layouts.get(other) == (old @committed_layouts).get(other)
+      }
+  }
 
   match take message {
     :begin(xid, commit) => {
@@ -292,8 +384,36 @@ fn Assembler.describe_for_all(edit self, take content: Content) -> Outcome {
 
 // Returns the layouts that were replaced.
 fn Pending.publish_layouts(self, edit committed: Map<Oid, Description>) -> List<Frozen<Layout>> {
+  claim every table: Oid {
+    if @own_latest(table) is some(own) and own.replaces((old committed).get(table)) {
+      committed.get(table) == own
+        and if (old committed).get(table) is some(earlier) { result.has(earlier.layout) }
+    } else {
+      committed.get(table) == (old committed).get(table)
+    }
+  }
+
+  claim every layout in result {
+    any _, earlier in old committed { earlier.layout == layout }
+  }
+
   var replaced = List<Frozen<Layout>>()
   for table, own in @layouts {
+    invariant every layout in replaced {
+      any _, earlier in old committed { earlier.layout == layout }
+    }
+
+    invariant every done: Oid {
+      if not _rest.has(done)
+          and @own_latest(done) is some(sent)
+          and sent.replaces((old committed).get(done)) {
+        committed.get(done) == sent
+          and if (old committed).get(done) is some(earlier) { replaced.has(earlier.layout) }
+      } else {
+        committed.get(done) == (old committed).get(done)
+      }
+    }
+
     latest = own.entries.last() else continue
     if not latest.item.replaces(committed.get(table)) { continue }
     if committed.put(table, latest.item) is some(earlier) { replaced.push(earlier.layout) }
