@@ -1,4 +1,6 @@
 // Assembles interleaved messages into transactions, and holds each one back until it commits.
+part transactions_rules
+
 import ./descriptions { Description }
 import ./protocol { Commit, Content, Layout, Lsn, Message, Oid, RowChange, TruncateOptions, Xid }
 import ./undo_log { Entry, Rank, UndoLog }
@@ -81,65 +83,32 @@ pub type Assembler {
   last_commit: Lsn? = none,
 }
   claim every table, committed in @committed_layouts { committed.layout.table == table }
+  claim if @place is :whole(xid, _) | :block(xid) { @pending.has(xid) }
 
 pub fn Assembler.new() -> Assembler { Assembler {} }
 
-// What a transaction would show if it committed now.
-spec fn Assembler.held(self, xid: Xid) -> [Entry<Step>] {
-  if @pending.get(xid) is some(pending) { pending.steps.entries } else { [] }
-}
-
-// The layouts that a transaction has sent for a table, and hasn't rolled back.
-spec fn Assembler.own_layouts(self, xid: Xid, table: Oid) -> [Entry<Description>] {
-  if @pending.get(xid) is some(pending) and pending.layouts.get(table) is some(own) {
-    own.entries
-  } else {
-    []
-  }
-}
-
-spec fn Assembler.own_latest(self, xid: Xid, table: Oid) -> Description? {
-  (try @own_layouts(xid, table).last()).item
-}
-
-// Whether `after` is `before` and then the content.
-spec fn is_added(
-  before: [Entry<Step>],
-  after: [Entry<Step>],
-  rank: Rank,
-  content: Content,
-) -> Bool {
-  added = after.last() else return false
-  after == before + [added] and added.rank == rank and match (content, added.item) {
-    (:layout(sent), :layout(layout)) => layout.value == sent
-    (:row(table, sent), :row(row)) => row.layout.table == table and row.change == sent
-    (:truncate(tables, sent), :truncate(layouts, options)) =>
-      layouts.map(layout => layout.table) == tables and options == sent
-    else => false
-  }
-}
-
-spec fn Assembler.applying(self, xid: Xid, table: Oid) -> Frozen<Layout>? {
-  if @own_latest(xid, table) is some(own) {
-    own.layout
-  } else {
-    @committed_layouts.get(table)?.layout
-  }
-}
-
-// The transaction that a message is about.
-spec fn Assembler.subject(self, message: Message) -> Xid? {
-  match message {
-    :begin(xid, _) | :stream_start(xid, _) | :stream_commit(xid, _) | :stream_abort(xid, _) => xid
-    :commit(_) | :stream_stop | :content(_, _) => match @place {
-      :between => none
-      :whole(xid, _) | :block(xid) => xid
-    }
-  }
-}
-
 pub fn Assembler.accept(edit self, take message: Message) -> Outcome {
   spec subject = (old self).subject(old message)
+
+  // A message is refused if it makes no sense where it is, and for no other reason.
+  claim succeeds == (old self).expects(old message)
+
+  // A transaction is open from its first message to its commit or its abort.
+  claim if succeeds and subject is some(xid) {
+    @pending.has(xid) == match old message {
+      :commit(_) | :stream_commit(_, _) => false
+      :stream_abort(_, savepoint) => savepoint != xid and (old @pending).has(xid)
+      else => true
+    }
+  }
+
+  claim if succeeds and subject is some(xid) and @pending.has(xid) {
+    every savepoint: Xid {
+      @has_rolled_back(xid, savepoint)
+        == ((old self).has_rolled_back(xid, savepoint)
+          or old message == :stream_abort(xid, savepoint))
+    }
+  }
 
   // A transaction comes out at its commit and at no other time, with exactly what was held for it.
   claim if succeeds {
@@ -148,6 +117,8 @@ pub fn Assembler.accept(edit self, take message: Message) -> Outcome {
 
   claim if succeeds and result is :committed(transaction) {
     subject == transaction.xid
+      and old message is :commit(commit) | :stream_commit(_, commit)
+      and transaction.commit == commit
       and (old @pending).has(transaction.xid)
       and not @pending.has(transaction.xid)
       and transaction.steps == (old self).held(transaction.xid).map(entry => entry.item)
@@ -189,10 +160,11 @@ pub fn Assembler.accept(edit self, take message: Message) -> Outcome {
 
   // Content belongs to the transaction that the latest begin or block named, until that one stops.
   claim if succeeds {
-    @current() == match old message {
-      :begin(xid, _) | :stream_start(xid, _) => some(xid)
-      :content(_, _) => (old self).current()
-      else => none
+    @place == match old message {
+      :begin(xid, commit) => Place.whole(xid, commit)
+      :stream_start(xid, _) => :block(xid)
+      :content(_, _) => old @place
+      else => :between
     }
   }
 
@@ -303,9 +275,8 @@ pub fn Assembler.accept(edit self, take message: Message) -> Outcome {
       if @place is not :whole(_, _) { @check_is_between() }
       :whole(xid, announced) = @place else fail Refusal.outside_transaction
       if commit.lsn != announced.lsn { fail Refusal.commit_differs_from_begin }
-      transaction = @commit(xid, commit)
       @place = :between
-      return :committed(transaction)
+      return :committed(@commit(xid, commit))
     }
     :stream_start(xid, is_first) => {
       @check_is_between()
@@ -357,6 +328,8 @@ fn Assembler.start(edit self, xid: Xid) {
 }
 
 fn Assembler.commit(edit self, xid: Xid, commit: Commit) -> Transaction {
+  proved require @place is :between
+
   // A replayed transaction would be printed twice, and filled in from rows that came after it.
   if @last_commit is some(last) and commit.lsn <= last { fail Refusal.commit_out_of_order }
   pending = @pending.swap_remove(xid) else fail Refusal.not_started(xid)
@@ -367,6 +340,8 @@ fn Assembler.commit(edit self, xid: Xid, commit: Commit) -> Transaction {
 
 // An abort of a transaction that was never sent has nothing to discard, so it does no harm.
 fn Assembler.abort(edit self, xid: Xid, savepoint: Xid) {
+  proved require @place is :between
+
   if savepoint == xid {
     @pending.swap_remove(xid)
   } else if edit @pending.get(xid) is some(pending) {
@@ -471,6 +446,9 @@ fn Pending.layout_of(self, table: Oid, committed: Map<Oid, Description>) -> Froz
 }
 
 fn checked_layout(take layout: Layout) -> Frozen<Layout> {
+  claim succeeds == protocol.have_distinct_names((old layout).columns)
+  claim if succeeds { result.value == old layout }
+
   names = Set.of(layout.columns.map(column => column.name))
   if names.size < layout.columns.size { fail Refusal.repeated_column(layout.table) }
   Frozen.of(layout)

@@ -1,0 +1,118 @@
+// The terms in which the assembler's claims are stated, and a claim about a whole run of messages.
+part of transactions
+
+// What a transaction would show if it committed now.
+spec fn Assembler.held(self, xid: Xid) -> [Entry<Step>] {
+  if @pending.get(xid) is some(pending) { pending.steps.entries } else { [] }
+}
+
+// The layouts that a transaction has sent for a table, and hasn't rolled back.
+spec fn Assembler.own_layouts(self, xid: Xid, table: Oid) -> [Entry<Description>] {
+  if @pending.get(xid) is some(pending) and pending.layouts.get(table) is some(own) {
+    own.entries
+  } else {
+    []
+  }
+}
+
+spec fn Assembler.own_latest(self, xid: Xid, table: Oid) -> Description? {
+  (try @own_layouts(xid, table).last()).item
+}
+
+// Whether `after` is `before` and then the content.
+spec fn is_added(
+  before: [Entry<Step>],
+  after: [Entry<Step>],
+  rank: Rank,
+  content: Content,
+) -> Bool {
+  added = after.last() else return false
+  after == before + [added] and added.rank == rank and match (content, added.item) {
+    (:layout(sent), :layout(layout)) => layout.value == sent
+    (:row(table, sent), :row(row)) => row.layout.table == table and row.change == sent
+    (:truncate(tables, sent), :truncate(layouts, options)) =>
+      layouts.map(layout => layout.table) == tables and options == sent
+    else => false
+  }
+}
+
+spec fn Assembler.applying(self, xid: Xid, table: Oid) -> Frozen<Layout>? {
+  if @own_latest(xid, table) is some(own) {
+    own.layout
+  } else {
+    @committed_layouts.get(table)?.layout
+  }
+}
+
+// The transaction that a message is about.
+spec fn Assembler.subject(self, message: Message) -> Xid? {
+  match message {
+    :begin(xid, _) | :stream_start(xid, _) | :stream_commit(xid, _) | :stream_abort(xid, _) => xid
+    :commit(_) | :stream_stop | :content(_, _) => match @place {
+      :between => none
+      :whole(xid, _) | :block(xid) => xid
+    }
+  }
+}
+
+spec fn Assembler.has_rolled_back(self, xid: Xid, savepoint: Xid) -> Bool {
+  @pending.get(xid) is some(pending) and pending.rolled_back.has(savepoint)
+}
+
+spec fn Assembler.can_commit(self, xid: Xid, commit: Commit) -> Bool {
+  @pending.has(xid) and if @last_commit is some(last) { last < commit.lsn }
+}
+
+// Whether a message makes sense where it is.
+spec fn Assembler.expects(self, message: Message) -> Bool {
+  match (@place, message) {
+    (:between, :begin(xid, _)) => not @pending.has(xid)
+    (:between, :stream_start(xid, is_first)) => is_first != @pending.has(xid)
+    (:between, :stream_commit(xid, commit)) => @can_commit(xid, commit)
+    (:between, :stream_abort(_, _)) | (:block(_), :stream_stop) => true
+    (:between, :content(_, :layout(layout))) => protocol.have_distinct_names(layout.columns)
+    (:whole(xid, announced), :commit(commit)) =>
+      commit.lsn == announced.lsn and @can_commit(xid, commit)
+    (:whole(xid, _) | :block(xid), :content(owner, content)) =>
+      not @has_rolled_back(xid, owner else xid) and @can_read(xid, content)
+    else => false
+  }
+}
+
+spec fn Assembler.can_read(self, xid: Xid, content: Content) -> Bool {
+  match content {
+    :layout(layout) => protocol.have_distinct_names(layout.columns)
+    :row(table, change) => @applying(xid, table) is some(layout) and change.fits(layout.value)
+    :truncate(tables, _) => every table in tables { @applying(xid, table) is not none }
+  }
+}
+
+// Whatever came before, a transaction that only describes a table as it is, however often, doesn't
+// undo a change that commits while it's open. Nothing calls this: it's here for its claim.
+pub fn keeps_newer_layout(
+  take assembler: Assembler,
+  older: Layout,
+  newer: Layout,
+  xids: (Xid, Xid),
+  commits: (Commit, Commit),
+) -> Bool {
+  claim if succeeds { result }
+
+  if older.table != newer.table { return true }
+  if assembler.committed_layouts.get(older.table) is some(now) and now.layout.value != older {
+    return true
+  }
+
+  (open, changing) = xids
+  _ = assembler.accept(:stream_start(open, true))
+  _ = assembler.accept(:content(open, :layout(older)))
+  _ = assembler.accept(:stream_stop)
+  _ = assembler.accept(:begin(changing, commits.0))
+  _ = assembler.accept(:content(none, :layout(newer)))
+  _ = assembler.accept(:commit(commits.0))
+  _ = assembler.accept(:stream_start(open, false))
+  _ = assembler.accept(:content(open, :layout(older)))
+  _ = assembler.accept(:stream_stop)
+  _ = assembler.accept(:stream_commit(open, commits.1))
+  assembler.committed_layouts.get(newer.table) is some(last) and last.layout.value == newer
+}
