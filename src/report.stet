@@ -72,6 +72,19 @@ fn put_field(edit out: List<u8>, name: [u8], cell: Cell, before: Value?) {
   put_cell(edit out, cell, before)
 }
 
+spec fn shows(text: [u8], cell: Cell, before: Value?) -> Bool {
+  if cell is :sent(value) { return literals.spells(text, value) }
+  filling = literals.inside(text, "unchanged(".bytes, ')') else return false
+  if before is some(known) { literals.spells(filling, known) } else { filling == "unknown".bytes }
+}
+
+// Null, empty and unknown stay distinct inside `unchanged(…)` too, as do any two values.
+pub proof fn cells_never_look_alike(text: [u8], one: (Cell, Value?), other: (Cell, Value?)) {
+  claim if shows(text, one.0, one.1) and shows(text, other.0, other.1) {
+    one.0 == other.0 and if one.0 is :unchanged { one.1 == other.1 }
+  }
+}
+
 fn put_cell(edit out: List<u8>, cell: Cell, before: Value?) {
   spec printed_at = (old out).size
 
@@ -80,6 +93,9 @@ fn put_cell(edit out: List<u8>, cell: Cell, before: Value?) {
   claim (out[printed_at..] == "''".bytes) == (cell is :sent(:text(text)) and text.is_empty())
   claim out[printed_at..].starts_with("unchanged(") == (cell is :unchanged)
   claim (out[printed_at..] == "unchanged(unknown)".bytes) == (cell is :unchanged and before is none)
+
+  // What's printed reads back as the value that was sent, or as the one that was filled in.
+  claim (old out).is_prefix_of(out) and shows(out[printed_at..], cell, before)
 
   match cell {
     :sent(value) => put_value(edit out, value)
