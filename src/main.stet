@@ -41,6 +41,18 @@ fn tell(exit_code: u8, message: Str) -> u8 {
 }
 
 fn print_transaction(transaction: Transaction, edit rows: Memory, print: fn([u8]) fails io.Error) {
+  // A line is written for each change to a row, with what the memory gave for that change.
+  claim if succeeds {
+    report.put_row_change.calls.size == transaction.steps.count(step => step is :row(_))
+  }
+
+  claim before report.put_row_change(_, layout, change, known) {
+    last Memory.apply(_, applied_layout, applied) returned given
+      and applied_layout.value == layout
+      and applied == change
+      and given == known
+  }
+
   // Rows that were sent before a layout change may have committed after it, and left the memory on
   // the older layout. It has to catch up before the next change, or it would miss a dropped column.
   for layout in transaction.replaced { rows.describe(layout) }

@@ -1,6 +1,6 @@
 // The lines that `decode` prints.
 import ./literals { put_name, put_value }
-import ./protocol { Cell, Layout, OldRow, RowChange, TruncateOptions, Value }
+import ./protocol { Cell, Column, Layout, OldRow, RowChange, TruncateOptions, Value }
 import ./transactions { Transaction }
 
 pub fn put_begin(edit out: List<u8>, transaction: Transaction) {
@@ -19,9 +19,23 @@ table verb(change: RowChange) -> Str {
   :delete(_)    => "  DELETE "
 }
 
+spec fn is_shown(change: RowChange, at: Int, column: Column, cell: Cell) -> Bool {
+  (change.new_row() is some(row) and row.get(at) == cell)
+    or (change.old_row() is some(earlier)
+      and earlier.covers(column)
+      and earlier.cells.get(at) == cell)
+}
+
 // `before` has what was known of each column before the change.
 pub fn put_row_change(edit out: List<u8>, layout: Layout, change: RowChange, before: [Value?]) {
   require change.fits(layout), before.size == layout.columns.size
+
+  // A cell is printed under its own column's name, and filled in from that column.
+  claim before put_field(_, name, cell, known) {
+    any at, column in layout.columns {
+      name == column.name and known == before[at] and is_shown(change, at, column, cell)
+    }
+  }
 
   out.extend(verb(change))
   put_table(edit out, layout)
@@ -66,6 +80,8 @@ fn put_table(edit out: List<u8>, layout: Layout) {
 }
 
 fn put_field(edit out: List<u8>, name: [u8], cell: Cell, before: Value?) {
+  claim put_cell.calls.size == 1 and put_cell(cell: cell, before: before) called
+
   out.push(' ')
   put_name(edit out, name)
   out.push('=')
