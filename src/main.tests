@@ -267,3 +267,24 @@ test "a row that commits after its column was dropped gives nothing to a new col
     expect changes_in(script)[1..] == ["UPDATE public.t id='1' a=unchanged(unknown)"]
   })
 }
+
+test "a message that makes no sense is refused by its place and its reason" with scenarios {
+  // Whatever is refused, transaction 2 has a row waiting, and none of it may be printed.
+  start = "table t (a text)\nstream 2\ninsert t (1)\nstop\n"
+  (accepted, wrong, reason) = each(
+    ("begin 3", "commit 2", "this message can't come in the middle of transaction 3"),
+    ("", "insert t (1)", "this message can't come outside a transaction"),
+    ("", "begin 2", "transaction 2 starts twice"),
+    ("abort 2", "commit 2", "transaction 2 hasn't started, or has already ended"),
+    ("stream 3\ntable u ()\nstop\nstream 2", "insert u ()", "no layout applies to table 16385"),
+    ("stream 2", "table t (a text, a int4)", "table 16384 has two columns with the same name"),
+    ("stream 2", "insert t ()", "table 16384 has 1 column, but the row has 0"),
+  )
+  with_tool(() => {
+    expect run_command("build -o stream", input: start + accepted) == CommandResult {}
+    offset = scenarios.read_file_bytes("stream")?.size else panic("build saved the stream")
+    expect run_command("build -o stream --unchecked", input: "{start}{accepted}\n{wrong}")
+      == CommandResult {}
+    expect run_command("decode stream") == refused("byte {offset}: {reason}")
+  })
+}
