@@ -67,8 +67,6 @@ proof fn unescapes_in_parts(front: [u8], back: [u8], quote: u8) {
   }
 
   if first_byte(front, quote) is some((_, length)) {
-    prove first_byte(front + back, quote) == first_byte(front, quote)
-    prove (front + back)[length..] == front[length..] + back
     unescapes_in_parts(front[length..], back, quote)
   }
 }
@@ -140,7 +138,6 @@ fn put_special(edit out: List<u8>, rest: [u8], quote: u8) -> Size {
     byte if byte == quote or byte == '\\' => out.extend(['\\', byte])
     else => {
       if rest.decode_char(0) is some((char, size)) and not char.is_unsafe_to_print() {
-        proof plain_text_is_itself(rest[..size], quote)
         out.extend(rest[..size])
         return size
       }
