@@ -11,6 +11,10 @@
   After those, a value that's filled in may be the old column's, which breaks rule 4. The alternative
   is to forget a table's values whenever it's described again. The server does that in every large
   transaction, so most unchanged values would be unknown.
+- **Is a table's first layout a change?** The stream doesn't say. It's taken as none, so it gives way
+  to a layout that another transaction sends later. That's wrong only if the first one came from
+  altering the table, and the other transaction then used the table as it was, which a server's
+  locks rule out.
 
 ## Rules that must always hold
 1. Nothing from an aborted or unfinished transaction, or a rolled-back savepoint, appears in the
@@ -35,8 +39,10 @@
 - Type, origin and application messages are read and not printed.
 - A layout outside any transaction applies at once. One that only repeats the committed layout, or
   its transaction's own, isn't a change, so it doesn't replace a newer one at its commit.
-- A table's first layout isn't taken as a change either. At its commit it replaces only another first
-  layout that arrived before it. Of two changes, the one that commits last stays.
+- A layout is a table's first if the table has no committed one, and none in that transaction. That
+  isn't a change either, and replaces only another first layout that arrived before it. Any other
+  layout is a change, as are all that follow it for that table in its transaction. Of two changes,
+  the one that commits last stays.
 - A column's values are forgotten when it's dropped, renamed or given another type or modifier. If
   columns of one type change places, the values of all columns of that type are forgotten.
 - A row that commits after another transaction has changed its table's layout is matched by name and

@@ -71,26 +71,47 @@ A script whose stream `decode` would refuse is refused too, unless you pass `--u
 mistake, the file that `-o` names is left as it was, but standard output may have part of the stream.
 
 ## What's proved, and what's tested
-These are proved of the part that assembles transactions, for every message that it accepts:
+The proofs are about one message, one change or one printed value at a time.
+
+**Transactions**
+- A message is refused exactly when it's out of place, has no layout to fit, repeats a column's name,
+  comes from a savepoint that was rolled back, or commits at the wrong position.
 - A transaction is passed on at its commit and at no other time, with exactly the changes that were
   held for it, in order. Each commit's position is after the one before.
-- An abort discards its transaction. A savepoint's rollback discards just the changes made under its
-  id or a later one, and leaves none of their layouts. No message alters what's held for another
-  transaction.
+- An abort discards its transaction. A savepoint's rollback discards just the changes and layouts
+  that came under its id or a later one. No message alters what's held for another transaction.
 - A row keeps the layout that applied when it arrived: its transaction's own latest, or else the
   committed one. A transaction's layouts don't reach the committed ones before it commits.
+- A commit publishes the layouts that its transaction changed. One that it only repeated, or that was
+  a table's first, never replaces a change. [NOTES.md](NOTES.md) says which is which.
 
-These are proved too:
-- Under one layout, a value that's filled in comes from the change's old row, or from the same column
-  of the row that's remembered under its key, and otherwise it's unknown. Working out the key,
-  forgetting deleted rows and carrying values across a layout change are only tested.
-- Null, empty text, unchanged and unknown each have a spelling that no other value has.
-- No input can make an index or a conversion in this program's code fail. Three assumptions that are
-  written as `panic` calls, and the overflow of plain counters, are checked at run time instead.
+**Values that are filled in**
+- Such a value comes from the change's old row, or from the same column of the remembered row that
+  the change names. If neither has it, it's unknown.
+- A deleted or truncated row is forgotten, and a moved one isn't found by its old key. A change that
+  doesn't say which row it's about leaves none of the table's earlier rows. Any other row is kept
+  until a new row takes its key, and no change touches another table.
+- Across a layout change, a value stays in its row and in the column of the same name, type and
+  modifier, or it's forgotten. It's forgotten only if there's no such column, if columns of its type
+  have changed places, or if its row can no longer be identified.
 
-The rest is only tested: that good streams are accepted, the bytes of the format, scripts, which
-layouts a commit publishes, and the printed lines. One test compares the whole output with that of a
-plain model of a server, which interleaves transactions, savepoints and layout changes at random.
+**Printing**
+- A printed value reads back as the one that was sent. What's inside `unchanged(…)` reads back as the
+  one that was filled in, from that same column, or is `unknown` if there was none. No two of these
+  look alike, so null, empty, unchanged and unknown stay distinct.
+
+No input can make an index or a conversion in this program's code fail. Three assumptions that are
+written as `panic` calls, and the overflow of plain counters, are checked at run time instead.
+
+The rest is only tested:
+- That `decode` joins these parts rightly: it has to pass on every message, tell the memory of each
+  layout and truncate in order, and print whole transactions.
+- The rest of a printed line: which fields it has and their order, names, positions and times.
+- The bytes of the format, the place and the reason that a refusal gives, and scripts.
+
+Two tests compare the whole output with that of a plain model of a server. It interleaves
+transactions and savepoints on three tables at random, changes their columns and keys, sends old keys
+and whole old rows, and repeats layouts in later blocks and after rollbacks.
 
 **The format hasn't been tried against a real server.** Its tests use messages written by hand.
 [NOTES.md](NOTES.md) has the open questions, among them a layout change that a stream can't show.

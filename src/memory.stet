@@ -121,6 +121,8 @@ fn Table.change_layout(edit self, layout: Frozen<Layout>) {
     invariant @has_only_values_of(previous)
     invariant every key in shared_keys { @rows.has(key) }
     invariant @key_columns == empty.key_columns
+
+    // The rows that are done have been carried over, wherever they have a key, and no others have.
     invariant if are_distinct {
       every _, row in @rows {
         any done, earlier in previous.rows {
@@ -142,6 +144,7 @@ fn Table.change_layout(edit self, layout: Frozen<Layout>) {
       }
     }
 
+    // A key is listed as shared if two of those rows have it, and not if only one row does.
     invariant if are_distinct {
       every key in shared_keys { previous.is_contested(empty, key) }
     }
