@@ -12,9 +12,8 @@
   is to forget a table's values whenever it's described again. The server does that in every large
   transaction, so most unchanged values would be unknown.
 - **Is a table's first layout a change?** The stream doesn't say. It's taken as none, so it gives way
-  to a layout that another transaction sends later. That's wrong only if the first one came from
-  altering the table, and the other transaction then used the table as it was, which a server's
-  locks rule out.
+  to another transaction's change or later first layout. That's wrong only if it came from altering
+  the table while the other transaction was using that table, which a server's locks rule out.
 
 ## Rules that must always hold
 1. Nothing from an aborted or unfinished transaction, or a rolled-back savepoint, appears in the

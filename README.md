@@ -88,9 +88,10 @@ The proofs are about one message, one change or one printed value at a time.
 **Values that are filled in**
 - Such a value comes from the change's old row, or from the same column of the remembered row that
   the change names. If neither has it, it's unknown.
-- A deleted or truncated row is forgotten, and a moved one isn't found by its old key. A change that
-  doesn't say which row it's about leaves none of the table's earlier rows. Any other row is kept
-  until a new row takes its key, and no change touches another table.
+- A new row is remembered as it's shown, if its key is known. A deleted or truncated row is forgotten,
+  and a moved one isn't found by its old key. An update or a delete that doesn't say which row it's
+  about leaves none of the table's earlier rows. Any other row is kept until a new row takes its key,
+  and no change touches another table.
 - Across a layout change, a value stays in its row and in the column of the same name, type and
   modifier, or it's forgotten. It's forgotten only if there's no such column, if columns of its type
   have changed places, or if its row can no longer be identified.
