@@ -288,3 +288,33 @@ test "a message that makes no sense is refused by its place and its reason" with
     expect run_command("decode stream") == refused("byte {offset}: {reason}")
   })
 }
+
+test "a column that's replaced between two descriptions doesn't get the old one's values"
+    with scenarios {
+  // `draft` is renamed to `body` after that's dropped. The server describes only the outcome.
+  (columns, values, altered, update) = each(
+    (
+      "body text, stars int4, draft text",
+      "'old', 5, 'new'",
+      "stars int4, body text",
+      "6, unchanged",
+    ),
+    (
+      "draft text, stars int4, body text",
+      "'new', 5, 'old'",
+      "body text, stars int4",
+      "unchanged, 6",
+    ),
+  )
+  script = """
+    begin 1
+      table t (id int8 key, {columns})
+      insert t (1, {values})
+      table t (id int8 key, {altered})
+      update t (1, {update})
+    commit
+    """
+  with_tool(() => {
+    expect changes_in(script)[1].contains(" body=unchanged(unknown)")
+  })
+}
