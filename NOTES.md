@@ -42,8 +42,9 @@
   isn't a change either, and replaces only another first layout that arrived before it. Any other
   layout is a change, as are all that follow it for that table in its transaction. Of two changes,
   the one that commits last stays.
-- A column's values are forgotten when it's dropped, renamed or given another type or modifier. If
-  columns of one type change places, the values of all columns of that type are forgotten.
+- A column's values are forgotten when it's dropped, renamed or given another type or modifier.
+- When two columns change places, the one that moved back is forgotten. So is the one that moved
+  ahead, if a column of its type has gone. If they have one type, all of that type are forgotten.
 - A row that commits after another transaction has changed its table's layout is matched by name and
   type to the columns that the table has then. Values in the columns that it lacks are forgotten for
   the whole table.

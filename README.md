@@ -93,8 +93,8 @@ The proofs are about one message, one change or one printed value at a time.
   about leaves none of the table's earlier rows. Any other row is kept until a new row takes its key,
   and no change touches another table.
 - Across a layout change, a value stays in its row and in the column of the same name, type and
-  modifier, or it's forgotten. It's forgotten only if there's no such column, if columns of its type
-  have changed places, or if its row can no longer be identified.
+  modifier, or it's forgotten. It's forgotten just if there's no such column, if the order of the
+  columns casts doubt on it (NOTES.md says when), or if its row can no longer be identified.
 
 **Printing**
 - A printed value reads back as the one that was sent. What's inside `unchanged(…)` reads back as the

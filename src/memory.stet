@@ -4,7 +4,8 @@
 // can't be sure which row a value belongs to, it forgets the value.
 part memory_rules, proofs/memory
 
-import ./protocol { Cell, Column, ColumnType, Layout, Oid, RowChange, Value, have_distinct_names }
+import ./columns { column_sources, is_same_column, source_of }
+import ./protocol { Cell, Column, Layout, Oid, RowChange, Value, have_distinct_names }
 
 // A row's value in each column, or none where that isn't known.
 pub type KnownRow = List<Value?>
@@ -168,6 +169,7 @@ fn Table.change_layout(edit self, layout: Frozen<Layout>) {
     row: KnownRow = sources.map(source => try stored.get(try source))
     prove if are_distinct { row == previous.carried(stored, layout.value) }
     key = @key_of(row) else continue
+    prove every other: Key { is_key_of(other, empty.key_columns, row) == (other == key) }
     if @rows.put(key, row) is not none { shared_keys.add(key) }
   }
 
@@ -193,89 +195,6 @@ fn Table.change_layout(edit self, layout: Frozen<Layout>) {
 
 fn only_adds_columns(before: Layout, after: Layout) -> Bool {
   before.columns == after.columns.first_items(before.columns.size)
-}
-
-// Finds where each column was in the layout before, by its name and type.
-//
-// The server never reorders columns. So if two of one type have changed places, their names were
-// swapped or reused, and no name of that type is trusted.
-fn column_sources(before: [Column], after: [Column]) -> List<Size?> {
-  claim result.size == after.size
-  claim every at, source in result {
-    if source is some(from) {
-      from < before.size and is_same_column(before[from], after[at])
-    }
-  }
-
-  claim if have_distinct_names(before) {
-    every at, column in after { result[at] == source_of(column, before, after) }
-  }
-
-  var positions = Map<(List<u8>, ColumnType), Size>()
-  for at, column in before {
-    invariant every (name, type), from in positions {
-      from < before.size and before[from].name == name and before[from].type == type
-    }
-
-    invariant if have_distinct_names(before) {
-      every from in 0..at {
-        positions.get((before[from].name, before[from].type)) == from
-      }
-    }
-
-    positions[(column.name, column.type)] = at
-  }
-
-  var sources = List<Size?>(), latest = Map<ColumnType, Size>(), reordered = Set<ColumnType>()
-  for done, column in after {
-    invariant sources.size == done
-    invariant every at in 0..done {
-      sources[at] == positions.get((after[at].name, after[at].type))
-    }
-
-    invariant every type, from in latest {
-      any at in 0..done { after[at].type == type and sources[at] == from }
-    }
-
-    invariant every at in 0..done {
-      if sources[at] is some(from) and not reordered.has(after[at].type) {
-        latest.get(after[at].type) is some(last) and from <= last
-      }
-    }
-
-    invariant every type: ColumnType {
-      reordered.has(type) == is_out_of_order(after, sources, type)
-    }
-
-    source: Size? = positions.get((column.name, column.type))
-    sources.push(source)
-    if source is some(at) and latest.put(column.type, at) is some(earlier) and earlier > at {
-      reordered.add(column.type)
-    }
-  }
-
-  spec found = sources
-  prove if have_distinct_names(before) {
-    every at, column in after { found[at] == position_of(column, before) }
-  }
-
-  prove if have_distinct_names(before) {
-    every type: ColumnType {
-      is_out_of_order(after, found, type) == have_changed_places(before, after, type)
-    }
-  }
-
-  for at, column in after {
-    invariant sources.size == after.size
-    invariant every place in 0..after.size {
-      sources[place]
-        == if place < at and reordered.has(after[place].type) { none } else { found[place] }
-    }
-
-    if reordered.has(column.type) { sources[at] = none }
-  }
-
-  sources
 }
 
 spec fn Table.remembered(self, key: Key, at: Int) -> Value? {

@@ -128,7 +128,7 @@ test "a column that's renamed, retyped or added again starts unknown" {
 
 test "columns whose names have changed places aren't trusted" {
   expect known_after(["*id# b a"], "1 ~ ~") == "1 ? ?"
-  expect known_after(["a b *id#"], "~ ~ 1") == "x y 1"
+  expect known_after(["a b *id#"], "~ ~ 1") == "? ? ?"
 }
 
 test "rows are found by a new key" {

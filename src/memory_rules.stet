@@ -110,10 +110,6 @@ spec fn is_key_of(key: [Value], key_columns: [Size], row: [Value?]) -> Bool {
     and every place, at in key_columns { value_at(row, at) == key[place] }
 }
 
-spec fn is_same_column(one: Column, other: Column) -> Bool {
-  one.name == other.name and one.type == other.type
-}
-
 // Whether each of a row's values was in the column of the same name and type in `stored`.
 spec fn comes_from(columns: [Column], row: [Value?], earlier: [Column], stored: [Value?]) -> Bool {
   every at, column in columns {
@@ -132,32 +128,10 @@ spec fn Table.has_only_values_of(self, before: Table) -> Bool {
   }
 }
 
-spec fn position_of(column: Column, columns: [Column]) -> Int? {
-  columns.find_where(each => is_same_column(each, column))
-}
-
-spec fn have_changed_places(before: [Column], after: [Column], type: ColumnType) -> Bool {
-  any second in 0..after.size {
-    any first in 0..second {
-      after[first].type == type
-        and after[second].type == type
-        and position_of(after[first], before) is some(one)
-        and position_of(after[second], before) is some(other)
-        and one > other
-    }
-  }
-}
-
-// Where a column's values were before a layout change, if it keeps them.
-spec fn source_of(column: Column, before: [Column], after: [Column]) -> Int? {
-  if have_changed_places(before, after, column.type) { none } else { position_of(column, before) }
-}
-
 // One of this table's rows, as it would be under another layout.
 spec fn Table.carried(self, stored: [Value?], layout: Layout) -> [Value?] {
-  layout.columns.map(
-    column => value_at(stored, try source_of(column, @layout.columns, layout.columns))
-  )
+  range_list(0, layout.columns.size)
+    .map(at => value_at(stored, try source_of(at, @layout.columns, layout.columns)))
 }
 
 // A row may be short, with nothing known of its last columns.

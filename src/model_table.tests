@@ -30,21 +30,28 @@ fn Shape.key_of(self, row: Row) -> List<Text>? {
   key
 }
 
-// Lists the names of this shape's columns of one type that the other has too.
-fn Shape.shared_with(self, other: Shape, type: Str) -> List<Text> {
-  @columns
-    .filter(column => column.type == type)
-    .filter(column => other.columns.any(each => each.name == column.name and each.type == type))
-    .map(column => column.name)
+fn Shape.place_of(self, column: Column) -> Int? {
+  @columns.find_where(each => each.name == column.name and each.type == column.type)
+}
+
+// Lists the columns that keep their values when this shape changes to the other.
+fn Shape.kept_in(self, other: Shape) -> List<Text> {
+  var kept = other.columns.filter(column => @place_of(column) is not none)
+  gone = @columns.filter(column => other.place_of(column) is none)
+  for at, first in other.columns {
+    for second in other.columns[at + 1..] {
+      if (@place_of(first) else continue) < (@place_of(second) else continue) { continue }
+      kept.retain(column => column != second)
+      if gone.any(column => column.type == first.type) { kept.retain(column => column != first) }
+      if first.type == second.type { kept.retain(column => column.type != first.type) }
+    }
+  }
+
+  kept.map(column => column.name)
 }
 
 pub fn Table.reshape(edit self, shape: Shape) {
-  var kept = List<Text>()
-  for column in shape.columns {
-    names = shape.shared_with(@shape, column.type)
-    if names == @shape.shared_with(shape, column.type) { kept.extend(names) }
-  }
-
+  kept = @shape.kept_in(shape)
   for edit row in @rows { row.retain((name, _) => kept.has(name)) }
   keys = @rows.filter_map(row => shape.key_of(row))
   @rows.retain(row => shape.key_of(row) is some(key) and keys.count(each => each == key) == 1)

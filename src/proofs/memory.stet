@@ -1,18 +1,6 @@
 // Lemmas and terms for the proof of a layout change.
 part of memory
 
-spec fn is_out_of_order(after: [Column], sources: [Size?], type: ColumnType) -> Bool {
-  any second in 0..min(after.size, sources.size) {
-    any first in 0..second {
-      after[first].type == type
-        and after[second].type == type
-        and sources[first] is some(one)
-        and sources[second] is some(other)
-        and one > other
-    }
-  }
-}
-
 // Whether this table's row under `key` would have the key `new_key` in `after`.
 spec fn Table.moves_to(self, key: Key, after: Table, new_key: Key) -> Bool {
   @rows.get(key) is some(stored)
@@ -32,15 +20,7 @@ proof fn carries_over_added_columns(before: Table, after: Table) {
   require before.key_columns == after.key_columns, identical(before.rows, after.rows)
   claim after.carries_over(before)
 
-  prove every at, column in after.layout.columns {
-    position_of(column, before.layout.columns)
-      == if at < before.layout.columns.size { some(at) } else { none }
-  }
-
-  prove every type: ColumnType {
-    not have_changed_places(before.layout.columns, after.layout.columns, type)
-  }
-
+  columns.added_columns_move_none(before.layout.columns, after.layout.columns)
   prove every _, row in before.rows { has_values(row, before.carried(row, after.layout.value)) }
 }
 
