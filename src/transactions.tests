@@ -238,3 +238,21 @@ test "a layout can't repeat a column" {
   layout = Layout { table: 1, schema: [], name: [], identity: :default, columns: [column, column] }
   expect assemble([[:content(none, :layout(layout))]]) fails Refusal.repeated_column(1)
 }
+
+test "a savepoint that was rolled back with an outer one can't go on" {
+  expect assemble([
+    block(10, true, [insert(11, "outer"), insert(12, "inner")]),
+    [:stream_abort(10, 11)],
+    block(10, false, [insert(12, "inner again")]),
+    [:stream_commit(10, at(1))],
+  ]) fails Refusal.already_rolled_back(12)
+}
+
+test "naming a savepoint that's already rolled back discards nothing more" {
+  expect assemble([
+    block(10, true, [insert(11, "outer"), insert(12, "inner")]),
+    [:stream_abort(10, 11)],
+    block(10, false, [insert(13, "later")]),
+    [:stream_abort(10, each(11, 12)), :stream_commit(10, at(1))],
+  ]) == ["10 a=later"]
+}
