@@ -141,6 +141,20 @@ pub fn Assembler.accept(edit self, take message: Message) -> Outcome {
     }
   }
 
+  // No savepoint is printed in part: if an abort discards some of it, the rest is refused.
+  claim if succeeds and old message is :stream_abort(xid, _) and @pending.has(xid) {
+    every entry in (old self).held(xid) {
+      @held(xid).has(entry) or @has_rolled_back(xid, xid +% entry.rank)
+    }
+  }
+
+  // What came after a savepoint's rollback wasn't in it, so naming it again loses nothing.
+  claim if old message is :stream_abort(xid, savepoint)
+      and savepoint != xid
+      and (old self).has_rolled_back(xid, savepoint) {
+    @held(xid) == (old self).held(xid)
+  }
+
   // No later row can be read under a layout that was rolled back.
   claim if succeeds
       and old message is :stream_abort(xid, savepoint)
