@@ -28,8 +28,9 @@
 
 ## Other rules
 - Savepoints nest in the order of their ids, which wrap around. Rolling one back also discards those
-  with later ids in its transaction, whether or not the stream names them.
-- A change from a savepoint that the stream has already rolled back by name is refused.
+  with later ids in its transaction, up to the highest that the stream has had so far.
+- A change from a savepoint that's been rolled back, by itself or with an outer one, is refused.
+  Another rollback of it is passed over.
 - An abort of a transaction that was never sent is passed over. Any other use of one is refused.
 - A commit whose position isn't after the last one is refused, so a capture in which the server
   replays transactions after a reconnection is decoded only up to there.

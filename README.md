@@ -79,7 +79,8 @@ The proofs are about one message, one change or one printed value at a time.
 - A transaction is passed on at its commit and at no other time, with exactly the changes that were
   held for it, in order. Each commit's position is after the one before.
 - An abort discards its transaction. A savepoint's rollback discards just the changes and layouts
-  that came under its id or a later one. No message alters what's held for another transaction.
+  that came under its id or a later one, and only once. No message alters what's held for another
+  transaction.
 - A row keeps the layout that applied when it arrived: its transaction's own latest, or else the
   committed one. A transaction's layouts don't reach the committed ones before it commits.
 - A commit publishes the layouts that its transaction changed. One that it only repeated, or that was

@@ -3,6 +3,7 @@ part transactions_rules
 
 import ./descriptions { Description }
 import ./protocol { Commit, Content, Layout, Lsn, Message, Oid, RowChange, TruncateOptions, Xid }
+import ./savepoints { Savepoints }
 import ./undo_log { Entry, Rank, UndoLog }
 
 pub data RowStep { layout: Frozen<Layout>, change: RowChange } where change.fits(layout.value)
@@ -64,8 +65,9 @@ type Pending {
   layouts: Map<Oid, UndoLog<Description>>,
   // No layout has a higher rank, so a rollback above it needn't visit every table.
   top_layout_rank: Rank = 0,
-  rolled_back: Set<Xid>,
+  savepoints: Savepoints,
 }
+  claim every entry in @steps.entries { entry.rank <= @savepoints.highest }
   claim every table, layouts in @layouts {
     every entry in layouts.entries {
       entry.item.layout.table == table and entry.rank <= @top_layout_rank
@@ -102,12 +104,21 @@ pub fn Assembler.accept(edit self, take message: Message) -> Outcome {
     }
   }
 
+  // A rollback ends its savepoint, and the later ones up to the highest that the stream has named.
+  spec rolls_back = (old self).rolled_back_by(old message)
   claim if succeeds and subject is some(xid) and @pending.has(xid) {
     every savepoint: Xid {
       @has_rolled_back(xid, savepoint)
         == ((old self).has_rolled_back(xid, savepoint)
-          or old message == :stream_abort(xid, savepoint))
+          or (rolls_back is some(rank) and rank <= savepoint -% xid <= @highest_rank(xid)))
     }
+  }
+
+  claim if succeeds and subject is some(xid) and @pending.has(xid) {
+    @highest_rank(xid) == max((old self).highest_rank(xid), match old message {
+      :content(some(savepoint), _) | :stream_abort(_, savepoint) => savepoint -% xid
+      else => 0
+    })
   }
 
   // A transaction comes out at its commit and at no other time, with exactly what was held for it.
@@ -136,8 +147,8 @@ pub fn Assembler.accept(edit self, take message: Message) -> Outcome {
   claim if succeeds and old message is :stream_abort(xid, savepoint) {
     if savepoint == xid {
       not @pending.has(xid)
-    } else {
-      @held(xid) == (old self).held(xid).filter(entry => entry.rank < savepoint -% xid)
+    } else if rolls_back is some(rank) {
+      @held(xid) == (old self).held(xid).filter(entry => entry.rank < rank)
     }
   }
 
@@ -152,23 +163,24 @@ pub fn Assembler.accept(edit self, take message: Message) -> Outcome {
   claim if old message is :stream_abort(xid, savepoint)
       and savepoint != xid
       and (old self).has_rolled_back(xid, savepoint) {
-    @held(xid) == (old self).held(xid)
+    @held(xid) == (old self).held(xid) and identical(@pending.get(xid), (old @pending).get(xid))
   }
 
   // No later row can be read under a layout that was rolled back.
   claim if succeeds
-      and old message is :stream_abort(xid, savepoint)
+      and rolls_back is some(rank)
+      and subject is some(xid)
       and @pending.get(xid) is some(pending) {
     every _, own in pending.layouts {
-      every entry in own.entries { entry.rank < savepoint -% xid }
+      every entry in own.entries { entry.rank < rank }
     }
   }
 
   // The layouts from before the savepoint apply again.
-  claim if succeeds and old message is :stream_abort(xid, savepoint) {
+  claim if succeeds and rolls_back is some(rank) and subject is some(xid) {
     every table: Oid {
       @own_layouts(xid, table)
-        == (old self).own_layouts(xid, table).filter(entry => entry.rank < savepoint -% xid)
+        == (old self).own_layouts(xid, table).filter(entry => entry.rank < rank)
     }
   }
 
@@ -313,9 +325,10 @@ pub fn Assembler.accept(edit self, take message: Message) -> Outcome {
       xid = @current() else return @describe_for_all(content)
       edit pending = @pending.get(xid) else panic("the current transaction is pending")
       savepoint = owner else xid
-      if pending.rolled_back.has(savepoint) { fail Refusal.already_rolled_back(savepoint) }
+      rank = undo_log.rank(xid, savepoint)
+      if pending.savepoints.is_rolled_back(rank) { fail Refusal.already_rolled_back(savepoint) }
       if content is :layout(_) { @layouts_seen += 1 }
-      pending.add(undo_log.rank(xid, savepoint), content, @layouts_seen, @committed_layouts)
+      pending.add(rank, content, @layouts_seen, @committed_layouts)
     }
   }
 
@@ -338,7 +351,7 @@ fn Assembler.check_is_between(self) {
 
 fn Assembler.start(edit self, xid: Xid) {
   if @pending.has(xid) { fail Refusal.already_started(xid) }
-  @pending[xid] = Pending { steps: UndoLog(), layouts: Map(), rolled_back: Set() }
+  @pending[xid] = Pending { steps: UndoLog(), layouts: Map(), savepoints: Savepoints() }
 }
 
 fn Assembler.commit(edit self, xid: Xid, commit: Commit) -> Transaction {
@@ -359,7 +372,6 @@ fn Assembler.abort(edit self, xid: Xid, savepoint: Xid) {
   if savepoint == xid {
     @pending.swap_remove(xid)
   } else if edit @pending.get(xid) is some(pending) {
-    pending.rolled_back.add(savepoint)
     pending.roll_back(undo_log.rank(xid, savepoint))
   }
 }
@@ -412,6 +424,8 @@ fn Pending.publish_layouts(self, edit committed: Map<Oid, Description>) -> List<
 }
 
 fn Pending.roll_back(edit self, savepoint: Rank) {
+  if @savepoints.is_rolled_back(savepoint) { return }
+  @savepoints.roll_back(savepoint)
   @steps.roll_back(savepoint)
   if savepoint > @top_layout_rank { return }
   for _, edit layouts in @layouts { layouts.roll_back(savepoint) }
@@ -425,6 +439,7 @@ fn Pending.add(
   arrival: Int,
   committed: Map<Oid, Description>,
 ) {
+  @savepoints.hear_of(rank)
   step: Step = match take content {
     :layout(described) => {
       layout = checked_layout(described)

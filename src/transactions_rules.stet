@@ -56,7 +56,17 @@ spec fn Assembler.subject(self, message: Message) -> Xid? {
 }
 
 spec fn Assembler.has_rolled_back(self, xid: Xid, savepoint: Xid) -> Bool {
-  @pending.get(xid) is some(pending) and pending.rolled_back.has(savepoint)
+  @pending.get(xid) is some(pending) and pending.savepoints.is_gone(savepoint -% xid)
+}
+
+spec fn Assembler.highest_rank(self, xid: Xid) -> Rank {
+  @pending.get(xid)?.savepoints.highest else 0
+}
+
+// The rank of the savepoint that a message rolls back, unless that's been done already.
+spec fn Assembler.rolled_back_by(self, message: Message) -> Rank? {
+  :stream_abort(xid, savepoint) = message else return none
+  if @has_rolled_back(xid, savepoint) { none } else { savepoint -% xid }
 }
 
 spec fn Assembler.can_commit(self, xid: Xid, commit: Commit) -> Bool {

@@ -1,0 +1,41 @@
+// Keeps track of which of a transaction's savepoints have been rolled back.
+import ./undo_log { Rank }
+
+data Span { first: Rank, last: Rank }
+
+pub type Savepoints {
+  pub readonly highest: Rank = 0,  // No savepoint above this one has been heard of.
+  rolled_back: List<Span> = [],
+}
+  claim every at, span in @rolled_back {
+    span.first <= span.last <= @highest
+      and every earlier in 0..at { @rolled_back[earlier].last < span.first }
+  }
+
+pub fn Savepoints.new() -> Savepoints { Savepoints {} }
+
+pub spec fn Savepoints.is_gone(self, savepoint: Rank) -> Bool {
+  any span in @rolled_back { span.first <= savepoint <= span.last }
+}
+
+pub fn Savepoints.is_rolled_back(self, savepoint: Rank) -> Bool {
+  claim result == @is_gone(savepoint)
+
+  at = @rolled_back.partition_point(span => span.last < savepoint)
+  @rolled_back.get(at) is some(span) and span.first <= savepoint
+}
+
+pub fn Savepoints.hear_of(edit self, savepoint: Rank) { @highest = max(@highest, savepoint) }
+
+// The savepoints that have begun since this one were nested in it, and go with it.
+pub fn Savepoints.roll_back(edit self, savepoint: Rank) {
+  proved require not @is_gone(savepoint)
+  claim @highest == max(old @highest, savepoint)
+  claim every each: Rank {
+    @is_gone(each) == ((old self).is_gone(each) or savepoint <= each <= @highest)
+  }
+
+  @hear_of(savepoint)
+  @rolled_back.truncate(@rolled_back.partition_point(span => span.last < savepoint))
+  @rolled_back.push(Span { first: savepoint, last: @highest })
+}
