@@ -36,6 +36,16 @@ run "$table"'
 expect_count 300000 "INSERT"
 expect_count 0 "body='8'"
 
+echo "the same, with the table described again after each rollback, as a server does"
+run "$table"'
+  print "stream 1"
+  for (i = 0; i < 200000; i++) print "table t" i " (a text)"
+  for (x = 2; x < 300000; x++) {
+    print "savepoint " x; '"$table"' print "insert t (0, 8)\nstop\nabort 1 savepoint " x "\nstream 1"
+  }
+  print "insert t (0, 7)\nstop\ncommit 1"'
+expect_count 1 "INSERT"
+
 echo "deeply nested savepoints"
 run "$table"'
   print "stream 1"
