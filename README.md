@@ -102,7 +102,7 @@ The proofs are about one message, one change or one printed value at a time.
   one that was filled in, from that same column, or is `unknown` if there was none. No two of these
   look alike, so null, empty, unchanged and unknown stay distinct.
 
-No input can make an index or a conversion in this program's code fail. Three assumptions that are
+No input can make an index or a conversion in this program's code fail. Four assumptions that are
 written as `panic` calls, and the overflow of plain counters, are checked at run time instead.
 
 The rest is only tested:

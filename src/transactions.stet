@@ -63,14 +63,15 @@ type Pending {
   steps: UndoLog<Step>,
   // The layouts that were sent in this transaction, which no other can see.
   layouts: Map<Oid, UndoLog<Description>>,
-  // No layout has a higher rank, so a rollback above it needn't visit every table.
-  top_layout_rank: Rank = 0,
+  // The table of each of those, so that a rollback needn't visit every table.
+  described: UndoLog<Oid>,
   savepoints: Savepoints,
 }
   claim every entry in @steps.entries { entry.rank <= @savepoints.highest }
   claim every table, layouts in @layouts {
     every entry in layouts.entries {
-      entry.item.layout.table == table and entry.rank <= @top_layout_rank
+      entry.item.layout.table == table
+        and @described.entries.has(Entry { rank: entry.rank, item: table })
     }
   }
 
@@ -351,7 +352,12 @@ fn Assembler.check_is_between(self) {
 
 fn Assembler.start(edit self, xid: Xid) {
   if @pending.has(xid) { fail Refusal.already_started(xid) }
-  @pending[xid] = Pending { steps: UndoLog(), layouts: Map(), savepoints: Savepoints() }
+  @pending[xid] = Pending {
+    steps: UndoLog(),
+    layouts: Map(),
+    described: UndoLog(),
+    savepoints: Savepoints(),
+  }
 }
 
 fn Assembler.commit(edit self, xid: Xid, commit: Commit) -> Transaction {
@@ -427,9 +433,40 @@ fn Pending.roll_back(edit self, savepoint: Rank) {
   if @savepoints.is_rolled_back(savepoint) { return }
   @savepoints.roll_back(savepoint)
   @steps.roll_back(savepoint)
-  if savepoint > @top_layout_rank { return }
-  for _, edit layouts in @layouts { layouts.roll_back(savepoint) }
-  @top_layout_rank = if savepoint == 0 { 0 } else { savepoint - 1 }
+  roll_back_layouts(edit @layouts, @described, savepoint)
+  @described.roll_back(savepoint)
+}
+
+fn roll_back_layouts(
+  edit layouts: Map<Oid, UndoLog<Description>>,
+  described: UndoLog<Oid>,
+  savepoint: Rank,
+) {
+  proved require every table, own in layouts {
+    every entry in own.entries {
+      described.entries.has(Entry { rank: entry.rank, item: table })
+    }
+  }
+
+  claim every table: Oid {
+    layouts.get(table)?.entries
+      == (old layouts).get(table)?.entries.filter(entry => entry.rank < savepoint)
+  }
+
+  start = described.start_of(savepoint)
+  for at in start..described.entries.size {
+    invariant every table: Oid {
+      if any done in start..at { described.entries[done].item == table } {
+        layouts.get(table)?.entries
+          == (old layouts).get(table)?.entries.filter(entry => entry.rank < savepoint)
+      } else {
+        identical(layouts.get(table), (old layouts).get(table))
+      }
+    }
+
+    edit own = layouts.get(described.entries[at].item) else panic("a described table has layouts")
+    own.roll_back(savepoint)
+  }
 }
 
 fn Pending.add(
@@ -447,7 +484,7 @@ fn Pending.add(
       current = committed.get(layout.table)
       standing = descriptions.standing_of(layout, arrival, own, current)
       is_repeat = if own is some(latest) { latest.layout == layout } else { standing is :repeat }
-      @top_layout_rank = max(@top_layout_rank, rank)
+      @described.push(Entry { rank, item: layout.table })
       @layouts.get_or_insert(layout.table, UndoLog())
         .push(Entry { rank, item: Description { layout, standing } })
       if is_repeat { return }

@@ -37,12 +37,21 @@ pub fn UndoLog.push(edit self, take entry: Entry<T>) {
   @entries.push(entry)
 }
 
+// Where the entries that a savepoint's rollback would remove begin.
+pub fn UndoLog.start_of(self, savepoint: Rank) -> Size {
+  claim result <= @entries.size
+  claim every at in 0..result { @entries[at].rank < savepoint }
+
+  var start = @peaks.size
+  while start > 0 and @peaks[start - 1] >= savepoint { start -= 1 }
+  start
+}
+
 // Removes what was done in a savepoint, and in those that were nested in it.
 pub fn UndoLog.roll_back(edit self, savepoint: Rank) {
   claim identical(@entries, (old @entries).filter(entry => entry.rank < savepoint))
 
-  var start = @peaks.size
-  while start > 0 and @peaks[start - 1] >= savepoint { start -= 1 }
+  start = @start_of(savepoint)
   @peaks.truncate(start)
   recent = @entries.split_off(start)
   for entry in take recent {
