@@ -318,3 +318,29 @@ test "a column that's replaced between two descriptions doesn't get the old one'
     expect changes_in(script)[1].contains(" body=unchanged(unknown)")
   })
 }
+
+test "a row that commits after its column was dropped and added again has no part in the new one"
+    with scenarios {
+  script = """
+    table t (id int4 key, a text, b text)
+    stream 10
+      insert t (1, 'x', 'dropped')
+      update t (2, 'y', unchanged)
+    stop
+    table t (id int4 key, a text)
+    table t (id int4 key, a text, b text)
+    begin 20
+      update t (2, 'z', 'added')
+    commit
+    commit 10
+    begin 30
+      update t (1, unchanged, unchanged)
+    commit
+    """
+  with_tool(() => {
+    expect changes_in(script)[2..] == [
+      "UPDATE public.t id='2' a='y' b=unchanged(unknown)",
+      "UPDATE public.t id='1' a=unchanged('x') b=unchanged(unknown)",
+    ]
+  })
+}
