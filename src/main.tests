@@ -1,6 +1,7 @@
 // These tests run the real main on a simulated machine.
 import server/scenarios { CommandResult, read_file, run_command, write_file }
 import ./model
+import ./model_columns
 import ./protocol { Cell, Column, ColumnType, Commit, Content, Layout, Message, OldRow }
 import ./protocol { TruncateOptions }
 import ./writer
@@ -342,5 +343,22 @@ test "a row that commits after its column was dropped and added again has no par
       "UPDATE public.t id='2' a='y' b=unchanged(unknown)",
       "UPDATE public.t id='1' a=unchanged('x') b=unchanged(unknown)",
     ]
+  })
+}
+
+test "a value that's filled in is the true one, however columns come and go" (seed: u32)
+    with scenarios {
+  server = model_columns.run(seed, steps: 150)
+  with_tool(() => {
+    lines = changes_in(server.script)
+    expect lines.size == server.lines.size
+    for at, fields in server.lines {
+      shown = lines[at].words().list()[3..]
+      expect shown.size == fields.size
+      for place, field in fields {
+        if field.may_be_unknown and shown[place].ends_with("=unchanged(unknown)") { continue }
+        expect shown[place] == field.text
+      }
+    }
   })
 }
