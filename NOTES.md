@@ -46,9 +46,8 @@
 - A column's values are forgotten when it's dropped, renamed or given another type or modifier.
 - When two columns change places, the one that moved back is forgotten. So is the one that moved
   ahead, if a column of its type has gone. If they have one type, all of that type are forgotten.
-- A row that commits after another transaction has changed its table's layout is matched by name and
-  type to the columns that the table has then. Values in the columns that it lacks are forgotten for
-  the whole table.
+- A row that commits after another transaction has changed its table's layout shares values only with
+  the columns that were there throughout. The others' values are forgotten for the whole table.
 - When a table's key changes, a row is kept if its new key is known and no other row shares it.
 - An update or a delete whose row can't be identified makes the table's values unknown.
 - A commit time outside the years 0 to 9999 is printed as microseconds since 2000.

@@ -6,7 +6,7 @@ import ./protocol { Layout }
 
 pub type Standing =
   | repeat               // It's the layout that was committed when it arrived.
-  | first(arrival: Int)  // There was none to compare it with. Layouts are numbered as they arrive.
+  | first(arrival: Int)  // There was none to compare it with. Messages are numbered as they arrive.
   | change
 
 pub data Description { layout: Frozen<Layout>, standing: Standing }

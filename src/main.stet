@@ -6,11 +6,11 @@ import io
 import scan
 import system
 import ./builder { Builder }
-import ./memory { Memory }
 import ./reader { Reader }
 import ./report
 import ./script
-import ./transactions { Assembler, RowStep, Transaction }
+import ./timeline { Timeline }
+import ./transactions { Assembler, Transaction }
 import ./writer
 
 // Decodes and builds PostgreSQL logical replication streams (pgoutput).
@@ -40,22 +40,22 @@ fn tell(exit_code: u8, message: Str) -> u8 {
   io.report(exit_code, "txstream: {system.unquoted_line(message)}")
 }
 
-fn print_transaction(transaction: Transaction, edit rows: Memory, print: fn([u8]) fails io.Error) {
+fn print_transaction(
+  transaction: Transaction,
+  edit rows: Timeline,
+  print: fn([u8]) fails io.Error,
+) {
   // A line is written for each change to a row, with what the memory gave for that change.
   claim if succeeds {
     report.put_row_change.calls.size == transaction.steps.count(step => step is :row(_))
   }
 
   claim before report.put_row_change(_, layout, change, known) {
-    last Memory.apply(_, applied_layout, applied) returned given
-      and applied_layout.value == layout
-      and applied == change
+    last Timeline.apply(_, applied, _) returned given
+      and applied.layout.value == layout
+      and applied.change == change
       and given == known
   }
-
-  // Rows that were sent before a layout change may have committed after it, and left the memory on
-  // the older layout. It has to catch up before the next change, or it would miss a dropped column.
-  for layout in transaction.replaced { rows.describe(layout) }
 
   var line = List<u8>()
   report.put_begin(edit line, transaction)
@@ -63,10 +63,10 @@ fn print_transaction(transaction: Transaction, edit rows: Memory, print: fn([u8]
     print(line)
     line.clear()
     match step {
-      :layout(layout) => rows.describe(layout)
-      :row(RowStep { layout, change }) => {
-        before = rows.apply(layout, change)
-        report.put_row_change(edit line, layout.value, change, before)
+      :layout(description) => rows.describe(description, transaction.arrival)
+      :row(row) => {
+        before = rows.apply(row, transaction.arrival)
+        report.put_row_change(edit line, row.layout.value, row.change, before)
       }
       :truncate(tables, options) => {
         rows.truncate(tables)
@@ -81,15 +81,12 @@ fn print_transaction(transaction: Transaction, edit rows: Memory, print: fn([u8]
 
 fn decode(options: Decode) -> u8 {
   var stream = Reader(io.reader_or_stdin(options.stream?.path()))
-  var assembler = Assembler(), rows = Memory()
+  var assembler = Assembler(), rows = Timeline()
   io.with_stdout(print => {
     while stream.next() is some(message) {
       match assembler.accept(message) {
         :nothing => {}
-        :described(replaced, layout) => {
-          if replaced is some(earlier) { rows.describe(earlier) }
-          rows.describe(layout)
-        }
+        :described(description, arrival) => rows.describe(description, arrival)
         :committed(transaction) => print_transaction(transaction, edit rows, print)
       }
     }

@@ -7,7 +7,7 @@ import ./model_table { Change, Column, Fields, OldFields, Shape, Table }
 type Action =
   | describe(table: Text, Shape)  // The server tells a layout, and alters nothing.
   | alter(table: Text, Shape)
-  | change(table: Text, Shape, Change)
+  | change(table: Text, Shape, Change, version: Int)  // The table's, when the change is sent.
   | truncate(List<Text>)
 
 type Session {
@@ -47,7 +47,7 @@ fn first_shape() -> Shape {
 pub fn run(seed: u32, steps: Int) -> Server {
   var server = Server { rng: random.new(seed) }
   for name in ["t", "u", "v"] {
-    server.tables[name] = Table { shape: first_shape() }
+    server.tables[name] = Table(first_shape())
     server.shapes[name] = first_shape()
     if server.rng.below(3) == 0 { server.alter_outside(name, first_shape()) }
   }
@@ -126,7 +126,7 @@ fn Server.run_block(edit self, edit session: Session) {
 
 fn Action.touches(self, table: Str) -> Bool {
   match self {
-    :describe(name, _) | :alter(name, _) | :change(name, _, _) => name == table
+    :describe(name, _) | :alter(name, _) | :change(name, _, _, _) => name == table
     :truncate(names) => names.has(table)
   }
 }
@@ -168,7 +168,7 @@ fn Server.act(edit self, edit session: Session) {
   shape = @introduce(edit session, table)
   change = @new_change(table, shape)
   @script.add("{statement(table, shape, change)}\n")
-  session.actions.push(:change(table, shape, change))
+  session.actions.push(:change(table, shape, change, @tables[table].latest()))
 }
 
 // Returns the shape that the session's next change to a table has, after describing it if need be.
@@ -203,8 +203,7 @@ fn Server.alter(edit self, edit session: Session, table: Str) {
 
 fn Server.alter_outside(edit self, table: Str, shape: Shape) {
   @describe(table, shape)
-  @tables[table].reshape(@shapes[table])
-  @tables[table].reshape(shape)
+  @tables[table].alter(shape)
   @shapes[table] = shape
   @published.add(table)
 }
@@ -320,25 +319,20 @@ table verb(change: Change) -> Str {
 
 fn Server.commit(edit self, session: Session) {
   @output.add("BEGIN {session.xid}\n")
-  for table, shape in @shapes {
-    if session.has_altered(table) { @tables[table].reshape(shape) }
-  }
-
+  var altered = Set<Text>()
   for action in session.actions {
     match action {
-      :describe(table, shape) => {
-        @published.add(table)
-        @tables[table].reshape(shape)
-      }
+      :describe(table, _) => @published.add(table)
       :alter(table, shape) => {
         @published.add(table)
-        @tables[table].reshape(shape)
+        altered.add(table)
+        @tables[table].alter(shape)
         @shapes[table] = shape
       }
-      :change(table, shape, change) => {
+      :change(table, shape, change, sent_at) => {
         if shape != @shapes[table] { @late_commits += 1 }
-        @tables[table].reshape(shape)
-        shown = @tables[table].apply(change)
+        version = if altered.has(table) { @tables[table].latest() } else { sent_at }
+        shown = @tables[table].apply(shape, version, change)
         @output.add("  {verb(change)} public.{table}{shown}\n")
       }
       :truncate(names) => {

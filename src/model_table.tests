@@ -16,7 +16,29 @@ pub type Change = insert(Fields) | update(OldFields?, Fields) | delete(OldFields
 
 pub type Row = Map<Text, Text>
 
-pub data Table { shape: Shape, rows: List<Row> = [] }
+pub data Table {
+  shape: Shape,
+  rows: List<Row> = [],
+  versions: List<Shape>,  // Each shape that's been committed.
+  version: Int = 0,       // The one that the rows were last brought to.
+}
+
+pub fn Table.new(shape: Shape) -> Table { Table { shape, versions: [shape] } }
+
+pub fn Table.latest(self) -> Int { @versions.size - 1 }
+
+pub fn Table.alter(edit self, shape: Shape) {
+  @versions.push(shape)
+  @go_to(@latest())
+}
+
+fn Table.go_to(edit self, version: Int) {
+  while @version != version {
+    @reshape(@versions[@version])
+    @version += (version - @version).sign()
+    @reshape(@versions[@version])
+  }
+}
 
 pub fn Shape.is_keyed(self) -> Bool { @columns.any(column => column.is_key) }
 
@@ -50,7 +72,7 @@ fn Shape.kept_in(self, other: Shape) -> List<Text> {
   kept.map(column => column.name)
 }
 
-pub fn Table.reshape(edit self, shape: Shape) {
+fn Table.reshape(edit self, shape: Shape) {
   kept = @shape.kept_in(shape)
   for edit row in @rows { row.retain((name, _) => kept.has(name)) }
   keys = @rows.filter_map(row => shape.key_of(row))
@@ -85,7 +107,9 @@ fn Table.take_row(edit self, old_row: OldFields?, fields: Fields) -> Row {
 }
 
 // Returns the fields as they should be shown, after the table's name.
-pub fn Table.apply(edit self, change: Change) -> Text {
+pub fn Table.apply(edit self, shape: Shape, version: Int, change: Change) -> Text {
+  @go_to(version)
+  @reshape(shape)
   match change {
     :insert(fields) => @write_row(fields, Row())
     :update(old_row, fields) => {

@@ -6,25 +6,24 @@ import ./protocol { Commit, Content, Layout, Lsn, Message, Oid, RowChange, Trunc
 import ./savepoints { Savepoints }
 import ./undo_log { Entry, Rank, UndoLog }
 
-pub data RowStep { layout: Frozen<Layout>, change: RowChange } where change.fits(layout.value)
+// Messages are numbered as they arrive.
+pub data RowStep { layout: Frozen<Layout>, change: RowChange, arrival: Int }
+  where change.fits(layout.value)
 
 // One thing that a transaction did. A change keeps the layout that applied when it arrived.
-pub type Step =
-  | layout(Frozen<Layout>)
-  | row(RowStep)
-  | truncate(List<Frozen<Layout>>, TruncateOptions)
+pub type Step = layout(Description) | row(RowStep) | truncate(List<Frozen<Layout>>, TruncateOptions)
 
 pub data Transaction {
   xid: Xid,
   commit: Commit,
-  replaced: List<Frozen<Layout>>,  // The committed layouts that its own took the place of.
+  arrival: Int,  // That of its commit.
   steps: List<Step>,
 }
 
 // What a message made final. `described` is a layout that came outside any transaction.
 pub type Outcome =
   | nothing
-  | described(replaced: Frozen<Layout>?, layout: Frozen<Layout>)
+  | described(description: Description, arrival: Int)
   | committed(Transaction)
 
 // Why a message makes no sense where it is.
@@ -82,7 +81,7 @@ pub type Assembler {
   place: Place = :between,
   pending: Map<Xid, Pending> = Map(),
   committed_layouts: Map<Oid, Description> = Map(),
-  layouts_seen: Int = 0,
+  messages_seen: Int = 0,
   last_commit: Lsn? = none,
 }
   claim every table, committed in @committed_layouts { committed.layout.table == table }
@@ -131,6 +130,7 @@ pub fn Assembler.accept(edit self, take message: Message) -> Outcome {
     subject == transaction.xid
       and old message is :commit(commit) | :stream_commit(_, commit)
       and transaction.commit == commit
+      and transaction.arrival == @messages_seen
       and (old @pending).has(transaction.xid)
       and not @pending.has(transaction.xid)
       and transaction.steps == (old self).held(transaction.xid).map(entry => entry.item)
@@ -216,16 +216,22 @@ pub fn Assembler.accept(edit self, take message: Message) -> Outcome {
       and @own_layouts(xid, sent.table) == (old self).own_layouts(xid, sent.table) + [added]
       and added.rank == (owner else xid) -% xid
       and added.item.layout.value == sent
-      and @layouts_seen == old @layouts_seen + 1
       and added.item.standing == descriptions.standing_of(
         added.item.layout,
-        @layouts_seen,
+        @messages_seen,
         (old self).own_latest(xid, sent.table),
         (old @committed_layouts).get(sent.table),
       )
   }
 
-  claim @layouts_seen >= old @layouts_seen
+  // The step for a layout says what its transaction's layouts do.
+  claim if succeeds and old message is :content(_, :layout(sent)) and subject is some(xid) {
+    @held(xid) == (old self).held(xid)
+      or (@held(xid).last() is some(Entry { item: :layout(description), .. })
+        and @own_latest(xid, sent.table) == description)
+  }
+
+  claim @messages_seen == old @messages_seen + 1
 
   // Nothing else that a transaction sends alters its layouts.
   claim if succeeds
@@ -241,6 +247,7 @@ pub fn Assembler.accept(edit self, take message: Message) -> Outcome {
   claim if succeeds and old message is :content(_, :row(table, _)) and subject is some(xid) {
     @held(xid).last() is some(Entry { item: :row(row), .. })
       and (old self).applying(xid, table) == row.layout
+      and row.arrival == @messages_seen
   }
 
   claim if succeeds and old message is :content(_, :truncate(_, _)) and subject is some(xid) {
@@ -262,18 +269,9 @@ pub fn Assembler.accept(edit self, take message: Message) -> Outcome {
       if (old self).own_latest(transaction.xid, table) is some(own)
           and own.replaces((old @committed_layouts).get(table)) {
         @committed_layouts.get(table) == own
-          and if (old @committed_layouts).get(table) is some(earlier) {
-            transaction.replaced.has(earlier.layout)
-          }
       } else {
         @committed_layouts.get(table) == (old @committed_layouts).get(table)
       }
-    }
-  }
-
-  claim if succeeds and result is :committed(transaction) {
-    every layout in transaction.replaced {
-      (old @committed_layouts).get(layout.table)?.layout == layout
     }
   }
 
@@ -282,16 +280,18 @@ pub fn Assembler.accept(edit self, take message: Message) -> Outcome {
     (result is :described(_, _)) == (old message is :content(_, _) and subject is none)
   }
 
-  claim if succeeds and result is :described(replaced, layout) {
+  claim if succeeds and result is :described(description, arrival) {
     old message is :content(_, :layout(sent))
-      and layout.value == sent
-      and replaced == (old @committed_layouts).get(sent.table)?.layout
-      and @committed_layouts.get(sent.table) == Description { layout, standing: :change }
+      and description.layout.value == sent
+      and description.standing is :change
+      and arrival == @messages_seen
+      and @committed_layouts.get(sent.table) == description
       and every other: Oid {
         other == sent.table or @committed_layouts.get(other) == (old @committed_layouts).get(other)
       }
   }
 
+  @messages_seen += 1
   match take message {
     :begin(xid, commit) => {
       @check_is_between()
@@ -328,8 +328,7 @@ pub fn Assembler.accept(edit self, take message: Message) -> Outcome {
       savepoint = owner else xid
       rank = undo_log.rank(xid, savepoint)
       if pending.savepoints.is_rolled_back(rank) { fail Refusal.already_rolled_back(savepoint) }
-      if content is :layout(_) { @layouts_seen += 1 }
-      pending.add(rank, content, @layouts_seen, @committed_layouts)
+      pending.add(rank, content, @messages_seen, @committed_layouts)
     }
   }
 
@@ -367,8 +366,8 @@ fn Assembler.commit(edit self, xid: Xid, commit: Commit) -> Transaction {
   if @last_commit is some(last) and commit.lsn <= last { fail Refusal.commit_out_of_order }
   pending = @pending.swap_remove(xid) else fail Refusal.not_started(xid)
   @last_commit = commit.lsn
-  replaced = pending.publish_layouts(edit @committed_layouts)
-  Transaction { xid, commit, replaced, steps: (take pending.steps).into_items() }
+  pending.publish_layouts(edit @committed_layouts)
+  Transaction { xid, commit, arrival: @messages_seen, steps: (take pending.steps).into_items() }
 }
 
 // An abort of a transaction that was never sent has nothing to discard, so it does no harm.
@@ -384,49 +383,34 @@ fn Assembler.abort(edit self, xid: Xid, savepoint: Xid) {
 
 fn Assembler.describe_for_all(edit self, take content: Content) -> Outcome {
   :layout(described) = take content else fail Refusal.outside_transaction
-  layout = checked_layout(described)
-  replaced = @committed_layouts.put(layout.table, Description { layout, standing: :change })
-  :described(replaced?.layout, layout)
+  description = Description { layout: checked_layout(described), standing: :change }
+  @committed_layouts[description.layout.table] = description
+  :described(description, @messages_seen)
 }
 
-// Returns the layouts that were replaced.
-fn Pending.publish_layouts(self, edit committed: Map<Oid, Description>) -> List<Frozen<Layout>> {
+fn Pending.publish_layouts(self, edit committed: Map<Oid, Description>) {
   claim every table: Oid {
     if @own_latest(table) is some(own) and own.replaces((old committed).get(table)) {
       committed.get(table) == own
-        and if (old committed).get(table) is some(earlier) { result.has(earlier.layout) }
     } else {
       committed.get(table) == (old committed).get(table)
     }
   }
 
-  claim every layout in result {
-    any _, earlier in old committed { earlier.layout == layout }
-  }
-
-  var replaced = List<Frozen<Layout>>()
   for table, own in @layouts {
-    invariant every layout in replaced {
-      any _, earlier in old committed { earlier.layout == layout }
-    }
-
     invariant every done: Oid {
       if not _rest.has(done)
           and @own_latest(done) is some(sent)
           and sent.replaces((old committed).get(done)) {
         committed.get(done) == sent
-          and if (old committed).get(done) is some(earlier) { replaced.has(earlier.layout) }
       } else {
         committed.get(done) == (old committed).get(done)
       }
     }
 
     latest = own.entries.last() else continue
-    if not latest.item.replaces(committed.get(table)) { continue }
-    if committed.put(table, latest.item) is some(earlier) { replaced.push(earlier.layout) }
+    if latest.item.replaces(committed.get(table)) { committed[table] = latest.item }
   }
-
-  replaced
 }
 
 fn Pending.roll_back(edit self, savepoint: Rank) {
@@ -484,16 +468,16 @@ fn Pending.add(
       current = committed.get(layout.table)
       standing = descriptions.standing_of(layout, arrival, own, current)
       is_repeat = if own is some(latest) { latest.layout == layout } else { standing is :repeat }
+      description = Description { layout, standing }
       @described.push(Entry { rank, item: layout.table })
-      @layouts.get_or_insert(layout.table, UndoLog())
-        .push(Entry { rank, item: Description { layout, standing } })
+      @layouts.get_or_insert(layout.table, UndoLog()).push(Entry { rank, item: description })
       if is_repeat { return }
-      :layout(layout)
+      :layout(description)
     }
     :row(table, change) => {
       layout = @layout_of(table, committed)
       check_widths(layout, change)
-      :row(RowStep { layout, change })
+      :row(RowStep { layout, change, arrival })
     }
     :truncate(tables, options) =>
       :truncate(tables.map(table => @layout_of(table, committed)), options)

@@ -28,7 +28,7 @@ fn assemble(parts: [List<Message>], is_described: Bool = true) -> List<Text> {
   for message in parts.flat_map(part => part) {
     :committed(transaction) = assembler.accept(message) else continue
     for step in transaction.steps {
-      :row(RowStep { layout, change: :insert([:sent(:text(value))]) }) = step else continue
+      :row(RowStep { layout, change: :insert([:sent(:text(value))]), .. }) = step else continue
       rows.push("{transaction.xid} {layout.columns[0].name.utf8_lossy()}={value.utf8_lossy()}")
     }
   }

@@ -28,7 +28,7 @@ spec fn is_added(
 ) -> Bool {
   added = after.last() else return false
   after == before + [added] and added.rank == rank and match (content, added.item) {
-    (:layout(sent), :layout(layout)) => layout.value == sent
+    (:layout(sent), :layout(description)) => description.layout.value == sent
     (:row(table, sent), :row(row)) => row.layout.table == table and row.change == sent
     (:truncate(tables, sent), :truncate(layouts, options)) =>
       layouts.map(layout => layout.table) == tables and options == sent
