@@ -362,3 +362,30 @@ test "a value that's filled in is the true one, however columns come and go" (se
     }
   })
 }
+
+test "a row that commits after a column was added leaves that column's values alone"
+    with scenarios {
+  script = """
+    table t (id int4 key, a text)
+    stream 10
+      update t (3, 'x') old key (1, null)
+    stop
+    begin 20
+      table t (id int4 key, a text, b text)
+      insert t (1, 'p', 'its own')
+      insert t (2, 'q', 'another')
+    commit
+    commit 10
+    begin 30
+      update t (2, unchanged, unchanged)
+      update t (3, unchanged, unchanged)
+    commit
+    """
+  with_tool(() => {
+    expect changes_in(script)[2..] == [
+      "UPDATE public.t id='3' a='x' OLD KEY id='1'",
+      "UPDATE public.t id='2' a=unchanged('q') b=unchanged('another')",
+      "UPDATE public.t id='3' a=unchanged('x') b=unchanged('its own')",
+    ]
+  })
+}
