@@ -7,7 +7,13 @@ data Column { id: Int, name: Text }
 // A value of none is unchanged.
 data Update { key: Int, values: List<(Column, Text?)> }
 
-data Session { xid: Int, updates: List<Update> = [], has_described: Bool = false }
+data Session {
+  xid: Int,
+  updates: List<Update> = [],
+  has_described: Bool = false,
+  altered: Set<Int> = Set(),  // The columns that have come or gone since it began.
+  has_seen_drop: Bool = false,
+}
 
 // A field as it's truly shown. If `may_be_unknown`, its value needn't be filled in.
 pub data Field { text: Text, may_be_unknown: Bool }
@@ -17,7 +23,7 @@ pub type Server {
   pub lines: List<List<Field>> = [],
   columns: List<Column> = [],
   values: Map<(Int, Int), Text> = Map(),  // By key and column id.
-  doubtful: Set<Int> = Set(),             // The columns that came or went under an open row.
+  doubtful: Set<Int> = Set(),  // The columns that came or went under a row that was open at a drop.
   sessions: List<Session> = [],
   last_id: Int = 0,
   rng: Rng,
@@ -48,15 +54,22 @@ fn Server.describe(edit self) {
 }
 
 fn Server.alter(edit self) {
-  name = ["a", "b", "c"][@rng.below(3)]
-  column = if @columns.find_where(each => each.name == name) is some(at) {
+  name = ["a", "b", "c", "d", "e"][@rng.below(5)]
+  found = @columns.find_where(each => each.name == name)
+  if found is not none and @rng.below(3) > 0 { return }
+  column = if found is some(at) {
     @columns.remove(at)
   } else {
     @columns.push(Column { id: @new_id(), name })
     copy @columns[@columns.size - 1]
   }
 
-  if not @sessions.is_empty() { @doubtful.add(column.id) }
+  for edit session in @sessions {
+    session.altered.add(column.id)
+    if found is not none { session.has_seen_drop = true }
+    if session.has_seen_drop { @doubtful.add_all(session.altered) }
+  }
+
   is_outside = @rng.below(2) == 0
   if not is_outside { @script.add("begin {@new_id()}\n") }
   @describe()

@@ -64,3 +64,13 @@ expect_count 1 "c65534=unchanged('65534')"
 echo "a value of 100 MB"
 run "$table"'print "begin 1\ninsert t (1, \047z\047 * 100000000)\nupdate t (1, unchanged)\ncommit"'
 [ "$(tr -cd z < out | wc -c)" -eq 200000000 ]
+
+echo "many transactions that commit after a column was added to a large table"
+run "$table"'
+  print "begin 1"
+  for (i = 0; i < 100000; i++) print "insert t (" i ", 7)"
+  print "commit"
+  for (x = 2; x < 100002; x++) print "stream " x "\nupdate t (1, unchanged)\nstop"
+  print "table t (id int4 key, body text, added text)"
+  for (x = 2; x < 100002; x++) print "commit " x "\nbegin 1\ninsert t (0, 8, 9)\ncommit"'
+expect_count 100000 "body=unchanged('7')"
