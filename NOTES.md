@@ -47,7 +47,8 @@
 - When two columns change places, the one that moved back is forgotten. So is the one that moved
   ahead, if a column of its type has gone. If they have one type, all of that type are forgotten.
 - A row that commits after another transaction has changed its table's layout shares values only with
-  the columns that were there throughout. The others' values are forgotten for the whole table.
+  the columns that were there throughout. If the table has a key and has only gained columns at its
+  end, nothing is forgotten. Otherwise the others' values are, for the whole table.
 - When a table's key changes, a row is kept if its new key is known and no other row shares it.
 - An update or a delete whose row can't be identified makes the table's values unknown.
 - A commit time outside the years 0 to 9999 is printed as microseconds since 2000.

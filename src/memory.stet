@@ -88,7 +88,7 @@ fn Table.new(layout: Frozen<Layout>) -> Table {
   Table { layout, key_columns, rows: Map() }
 }
 
-fn has_key(layout: Layout) -> Bool {
+pub fn has_key(layout: Layout) -> Bool {
   layout.identity != :full and layout.columns.any(column => column.is_key)
 }
 
@@ -193,7 +193,7 @@ fn Table.change_layout(edit self, layout: Frozen<Layout>) {
   }
 }
 
-fn only_adds_columns(before: Layout, after: Layout) -> Bool {
+pub fn only_adds_columns(before: Layout, after: Layout) -> Bool {
   before.columns == after.columns.first_items(before.columns.size)
 }
 

@@ -80,6 +80,20 @@ fn Table.reshape(edit self, shape: Shape) {
   @shape = shape
 }
 
+// Whether each shape has the key and the columns of the one before it.
+fn only_gain_columns(shapes: [Shape]) -> Bool {
+  for at in 1..shapes.size {
+    (before, after) = (shapes[at - 1], shapes[at])
+    if not before.is_keyed()
+        or before.columns != after.columns.first_items(before.columns.size)
+        or before.columns.count(each => each.is_key) != after.columns.count(each => each.is_key) {
+      return false
+    }
+  }
+
+  true
+}
+
 fn sent(fields: Fields) -> Row {
   Map.of_pairs(fields.filter(((_, value)) => value != "unchanged"))
 }
@@ -108,8 +122,15 @@ fn Table.take_row(edit self, old_row: OldFields?, fields: Fields) -> Row {
 
 // Returns the fields as they should be shown, after the table's name.
 pub fn Table.apply(edit self, shape: Shape, version: Int, change: Change) -> Text {
-  @go_to(version)
-  @reshape(shape)
+  // Columns that were added since are kept, and the change doesn't mention them.
+  if only_gain_columns([shape] + @versions[version..]) {
+    @go_to(@latest())
+    @reshape(@versions[@latest()])
+  } else {
+    @go_to(version)
+    @reshape(shape)
+  }
+
   match change {
     :insert(fields) => @write_row(fields, Row())
     :update(old_row, fields) => {

@@ -3,9 +3,10 @@
 // A row can commit after others have changed its table. The memory is then taken back through those
 // changes, and later forward again, so that the row shares values only with the columns that were
 // there throughout. Two layouts alone don't show a column that was dropped and added between them.
+// If columns were only added, the row is applied under the latest layout, and leaves those alone.
 import ./descriptions { Description }
 import ./memory { KnownRow, Memory }
-import ./protocol { Layout, Oid }
+import ./protocol { Cell, Layout, Oid, OldRow, Row, RowChange }
 import ./transactions { RowStep }
 
 // A layout, with the arrival of the message that committed it.
@@ -14,8 +15,9 @@ data Version { description: Description, since: Int }
 type History {
   versions: List<Version> = [],
   reached: Size = 0,  // How many of them the memory has been through.
+  settled: Size = 0,  // Those after this one only add columns.
 }
-  claim @reached <= @versions.size
+  claim @reached <= @versions.size and @settled < max(@versions.size, 1)
 
 pub type Timeline { rows: Memory, histories: Map<Oid, History> = Map() }
 
@@ -24,24 +26,38 @@ pub fn Timeline.new() -> Timeline { Timeline { rows: Memory() } }
 // Takes a layout from a commit that arrived at `now`, unless it's no news.
 pub fn Timeline.describe(edit self, description: Description, now: Int) {
   edit history = @histories.get_or_insert(description.layout.table, History {})
-  if not description.replaces(history.versions.last()?.description) { return }
+  latest = history.versions.last()?.description
+  if not description.replaces(latest) { return }
   history.versions.push(Version { description, since: now })
+  if latest is some(earlier) and not is_extension(earlier.layout.value, description.layout.value) {
+    history.settled = history.versions.size - 1
+  }
+
   history.move_to(history.versions.size, edit @rows)
 }
 
 // Applies a row from a commit that arrived at `now`, and returns what was known of it before.
 pub fn Timeline.apply(edit self, step: RowStep, now: Int) -> KnownRow {
   claim result.size == step.layout.columns.size
-  claim last Memory.apply(_, layout, change) returned given
-    and layout == step.layout
-    and change == step.change
-    and given == result
 
-  if edit @histories.get(step.layout.table) is some(history) {
-    history.move_to(history.seen_by(step, now), edit @rows)
+  // The memory is given the row as it was sent, or with columns added that it leaves unchanged.
+  claim last Memory.apply(_, layout, change) returned given
+    and layout.table == step.layout.table
+    and step.layout.columns.is_prefix_of(layout.columns)
+    and is_padded(step.change, change)
+    and result.is_prefix_of(given)
+
+  edit history = @histories.get(step.layout.table) else return @rows.apply(step.layout, step.change)
+  seen = history.seen_by(step, now)
+  latest = history.extension_of(step.layout, seen) else {
+    history.move_to(seen, edit @rows)
+    return @rows.apply(step.layout, step.change)
   }
 
-  @rows.apply(step.layout, step.change)
+  history.move_to(history.versions.size, edit @rows)
+  var before = @rows.apply(latest, padded(step.change, latest.columns.size))
+  before.truncate(step.layout.columns.size)
+  before
 }
 
 pub fn Timeline.truncate(edit self, tables: [Frozen<Layout>]) { @rows.truncate(tables) }
@@ -52,6 +68,72 @@ fn History.seen_by(self, step: RowStep, now: Int) -> Size {
 
   if @versions.last()?.since == now { return @versions.size }
   @versions.partition_point(version => version.since < step.arrival)
+}
+
+// Returns the latest layout if it has more columns than a row's, and nothing else has changed
+// since.
+fn History.extension_of(self, layout: Frozen<Layout>, seen: Size) -> Frozen<Layout>? {
+  require seen <= @versions.size
+
+  latest = (try @versions.last()).description.layout
+  start = max(seen, 1) - 1
+  if latest.columns.size <= layout.columns.size or start < @settled { return none }
+  for each in [@versions[start].description.layout.value, latest.value] {
+    if not is_extension(layout.value, each) { return none }
+  }
+
+  latest
+}
+
+// Whether a layout has the same key and columns as another, and perhaps more columns after those.
+fn is_extension(before: Layout, after: Layout) -> Bool {
+  before.table == after.table
+    and memory.has_key(before)
+    and memory.has_key(after)
+    and memory.only_adds_columns(before, after)
+    and not after.columns[before.columns.size..].any(column => column.is_key)
+}
+
+spec fn is_padded(sent: RowChange, change: RowChange) -> Bool {
+  match (sent, change) {
+    (:insert(row), :insert(wide)) | (:update(none, row), :update(none, wide)) => pads(row, wide)
+    (:update(some(earlier), row), :update(some(wide_earlier), wide)) =>
+      pads_old(earlier, wide_earlier) and pads(row, wide)
+    (:delete(earlier), :delete(wide_earlier)) => pads_old(earlier, wide_earlier)
+    else => false
+  }
+}
+
+spec fn pads_old(row: OldRow, wide: OldRow) -> Bool {
+  row.is_whole == wide.is_whole and pads(row.cells, wide.cells)
+}
+
+spec fn pads(row: [Cell], wide: [Cell]) -> Bool {
+  row.is_prefix_of(wide) and every at in row.size..wide.size { wide[at] is :unchanged }
+}
+
+fn padded(take change: RowChange, width: Size) -> RowChange {
+  require width <= protocol.max_columns
+
+  match take change {
+    :insert(row) => :insert(padded_row(row, width))
+    :update(none, row) => :update(none, padded_row(row, width))
+    :update(some(earlier), row) => :update(padded_old_row(earlier, width), padded_row(row, width))
+    :delete(earlier) => :delete(padded_old_row(earlier, width))
+  }
+}
+
+fn padded_old_row(take row: OldRow, width: Size) -> OldRow {
+  require width <= protocol.max_columns
+
+  OldRow { is_whole: row.is_whole, cells: padded_row(take row.cells, width) }
+}
+
+fn padded_row(take row: List<Cell>, width: Size) -> Row {
+  require row.size <= protocol.max_columns, width <= protocol.max_columns
+
+  row.grow_to(width, :unchanged)
+  row
 }
 
 // It starts by repeating the version that it's at, since a row may have brought an older layout.
