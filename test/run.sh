@@ -50,6 +50,11 @@ head -c 60 stream > cut
 expect_exit 1 "$PROGRAM" decode cut
 expect_text err 'the stream ends inside a message'
 
+# A script is never replaced by its own stream.
+cp script saved
+expect_exit 2 "$PROGRAM" build -o script < script
+cmp script saved
+
 expect_exit 2 "$PROGRAM" decode missing
 expect_text err 'no such file or folder'
 
