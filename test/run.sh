@@ -50,10 +50,15 @@ head -c 60 stream > cut
 expect_exit 1 "$PROGRAM" decode cut
 expect_text err 'the stream ends inside a message'
 
-# A script is never replaced by its own stream.
+# A script is never replaced by its own stream, however either is named.
 cp script saved
-expect_exit 2 "$PROGRAM" build -o script < script
-cmp script saved
+ln -s script link
+for source in '' - /dev/stdin script ./script link; do
+  for target in script ./script link; do
+    expect_exit 2 "$PROGRAM" build $source -o $target < script
+    cmp script saved
+  done
+done
 
 expect_exit 2 "$PROGRAM" decode missing
 expect_text err 'no such file or folder'
