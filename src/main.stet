@@ -109,15 +109,26 @@ fn decode(options: Decode) -> u8 {
 
 type NotUtf8 {}
 
+// The script is either named, or a file that standard input is redirected from, or neither.
+fn is_script(path: Path, named: Path?, redirected: io.File?) -> Bool {
+  if named is some(source) { return io.is_same_file(source, path) }
+  redirected is some(file) and io.stat(path) is some(stat) and stat.is_same_file(file.stat())
+}
+
+fn script_reader(named: Path?, redirected: io.File?) -> io.Reader {
+  if redirected is some(file) { file.reader() } else { io.reader_or_stdin(named) }
+}
+
 fn build(options: Build) -> u8 {
   source = options.script?.path()
   out = options.out?.path()
-  if source is some(from) and out is some(to) and io.is_same_file(from, to) {
+  redirected = if source is none { io.open_stdin() } else { none }
+  if out is some(path) and is_script(path, source, redirected) {
     return cli.report(cli.invalid("txstream", "--out is the script itself"))
   }
 
   var stream = Builder(), checker = Assembler(), line_number = 0, bytes = List<u8>()
-  io.save_or_print(out, write => io.reader_or_stdin(source).each_line(line => {
+  io.save_or_print(out, write => script_reader(source, redirected).each_line(line => {
     line_number += 1
     statement = script.parse_line(line.utf8() else fail NotUtf8 {}) else return
     for message in take stream.messages_for(statement) {
