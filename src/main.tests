@@ -389,3 +389,89 @@ test "a row that commits after a column was added leaves that column's values al
     ]
   })
 }
+
+test "a late row gives nothing to a new column of the same name, whenever it's sent"
+    with scenarios {
+  // Transaction 10 keeps its own layout, so it can send the column even after the drop.
+  row = "stream 10\ninsert t (1, 'dropped')\nstop"
+  (drop, add) = ("table t (id int4 key)", "table t (id int4 key, a text)")
+  add_more = "table t (id int4 key, a text, b text)"
+  events: List<Str> = each(
+    [row, drop, add, add_more, "commit 10"],
+    [drop, row, add, add_more, "commit 10"],
+    [drop, row, add, "commit 10", add_more],
+    [drop, row, "commit 10", add, add_more],
+  )
+  script = """
+    {add}
+    stream 10
+      {add}
+    stop
+    {events.join("\n")}
+    begin 30
+      update t (1, unchanged, 'y')
+    commit
+    """
+  with_tool(() => {
+    expect changes_in(script)[1..] == ["UPDATE public.t id='1' a=unchanged(unknown) b='y'"]
+  })
+}
+
+test "a late row is found by its own key, if an added column has joined the table's"
+    with scenarios {
+  script = """
+    table t (id int4 key, a text)
+    stream 10
+      insert t (1, 'x')
+      update t (1, unchanged)
+    stop
+    table t (id int4 key, a text, b int4 key)
+    commit 10
+    """
+  with_tool(() => {
+    expect changes_in(script)[1..] == ["UPDATE public.t id='1' a=unchanged('x')"]
+  })
+}
+
+test "a late row goes through another's layout change before its own transaction's" with scenarios {
+  script = """
+    table t (id int4, a text)
+    stream 10
+      insert t (1, 'x')
+      table t (id int4 key, a text)
+      update t (1, unchanged)
+    stop
+    table t (id int4, a text, b int4)
+    commit 10
+    """
+
+  // The other change commits first, and the row lacks part of the key that it gives the table.
+  with_tool(() => {
+    expect changes_in(script)[1..] == ["UPDATE public.t id='1' a=unchanged(unknown)"]
+  })
+}
+
+test "two open transactions can each be the first to describe one change" with scenarios {
+  // A server describes an altered table only when a transaction next uses it.
+  altered = "table t (id int4 key, b text)"
+  script = """
+    table t (id int4 key, a text)
+    stream 10
+      {altered}
+      insert t (1, 'x')
+    stop
+    stream 20
+      {altered}
+      insert t (2, 'y')
+    stop
+    {each("commit 10\ncommit 20", "commit 20\ncommit 10")}
+    begin 30
+      update t (1, unchanged)
+      update t (2, unchanged)
+    commit
+    """
+  with_tool(() => {
+    expect changes_in(script)[2..]
+      == ["UPDATE public.t id='1' b=unchanged('x')", "UPDATE public.t id='2' b=unchanged('y')"]
+  })
+}

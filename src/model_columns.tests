@@ -26,11 +26,12 @@ pub type Server {
   doubtful: Set<Int> = Set(),  // The columns that came or went under a row that was open at a drop.
   sessions: List<Session> = [],
   last_id: Int = 0,
+  mostly_adds: Bool,
   rng: Rng,
 }
 
 pub fn run(seed: u32, steps: Int) -> Server {
-  var server = Server { rng: random.new(seed) }
+  var server = Server { mostly_adds: seed % 2 == 0, rng: random.new(seed) }
   server.describe()
   for _ in 0..steps {
     match server.rng.below(6) {
@@ -54,9 +55,9 @@ fn Server.describe(edit self) {
 }
 
 fn Server.alter(edit self) {
-  name = ["a", "b", "c", "d", "e"][@rng.below(5)]
+  name = ["a", "b", "c", "d", "e"][@rng.below(if @mostly_adds { 5 } else { 3 })]
   found = @columns.find_where(each => each.name == name)
-  if found is not none and @rng.below(3) > 0 { return }
+  if found is not none and @mostly_adds and @rng.below(3) > 0 { return }
   column = if found is some(at) {
     @columns.remove(at)
   } else {
