@@ -128,7 +128,7 @@ fn put_quoted(edit out: List<u8>, bytes: [u8], quote: u8) {
 fn put_special(edit out: List<u8>, rest: [u8], quote: u8) -> Size {
   require rest.size > 0
   proved require quote is '\'' | '"'
-  claim result <= rest.size
+  claim 1 <= result <= rest.size
   claim (old out).is_prefix_of(out) and unescaped(out[(old out).size..], quote) == rest[..result]
 
   match rest[0] {

@@ -42,8 +42,7 @@ pub fn Timeline.apply(edit self, step: RowStep, now: Int) -> KnownRow {
 
   // The memory is given the row as it was sent, or with columns added that it leaves unchanged.
   claim last Memory.apply(_, layout, change) returned given
-    and layout.table == step.layout.table
-    and step.layout.columns.is_prefix_of(layout.columns)
+    and (layout == step.layout or widens(step.layout.value, layout.value))
     and is_padded(step.change, change)
     and result.is_prefix_of(given)
 
@@ -70,8 +69,7 @@ fn History.seen_by(self, step: RowStep, now: Int) -> Size {
   @versions.partition_point(version => version.since < step.arrival)
 }
 
-// Returns the latest layout if it has more columns than a row's, and nothing else has changed
-// since.
+// Returns the latest layout, if columns have been added to a row's and nothing else has changed.
 fn History.extension_of(self, layout: Frozen<Layout>, seen: Size) -> Frozen<Layout>? {
   require seen <= @versions.size
 
@@ -92,6 +90,16 @@ fn is_extension(before: Layout, after: Layout) -> Bool {
     and memory.has_key(after)
     and memory.only_adds_columns(before, after)
     and not after.columns[before.columns.size..].any(column => column.is_key)
+}
+
+// Whether a layout has more columns than another, and identifies its rows in the same way.
+spec fn widens(narrow: Layout, wide: Layout) -> Bool {
+  narrow.table == wide.table
+    and narrow.columns.is_prefix_of(wide.columns)
+    and narrow.identity is not :full
+    and wide.identity is not :full
+    and (any column in narrow.columns { column.is_key })
+    and every at in narrow.columns.size..wide.columns.size { not wide.columns[at].is_key }
 }
 
 spec fn is_padded(sent: RowChange, change: RowChange) -> Bool {
