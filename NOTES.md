@@ -6,11 +6,22 @@
   Two-phase commit and parallel streaming (versions 3 and 4) aren't in SPEC.md, and are refused.
   No server could be run where this was written, so a real capture should be tried and kept as a test.
 - **Is a column the same one after a layout change?** The stream has no column ids, so a column is
-  known by its name and type, as a replica knows it. The stream can't show a table rewrite that
-  keeps both, or a column that's dropped while another of its type is renamed to take its place.
-  After those, a value that's filled in may be the old column's, which breaks rule 4. The alternative
-  is to forget a table's values whenever it's described again. The server does that in every large
+  known by its name, type and place. The stream can't show a table rewrite that keeps those, or a
+  column that's dropped while another of its type takes its name and place: `(id, body, new_body)`
+  to `(id, body)` looks like the drop of `new_body`. After those, a value that's filled in may be the
+  old column's, which breaks rule 4. The alternative is to forget a column when a neighbor of its type
+  goes, or a whole table whenever it's described again. The server does that in every large
   transaction, so most unchanged values would be unknown.
+- **Does the stream have every change?** It's taken to. If a publication leaves out inserts or
+  deletes, or a table is out of it for a while, a value that's filled in may be out of date.
+- **May a column be dropped under an open transaction's rows?** A server's locks rule it out, but a
+  script can do it. Such a late row then gets `unknown` for the dropped column, even if its value was
+  seen, and can make other values unknown too (see below). The alternative is to keep every column
+  that a table has ever had, and never free a dropped one.
+- **Should a replay be skipped?** After a reconnection a server may send transactions again, and
+  `pg_recvlogical` adds them to the same file. That's refused at the first repeated commit or start,
+  so nothing is printed twice, and nothing after it is decoded. The alternative is to pass over old
+  commits and restart open transactions, which would also hide a stream that's out of order.
 - **Is a table's first layout a change?** The stream doesn't say. It's taken as none, so it gives way
   to another transaction's change or later first layout. That's wrong only if it came from altering
   the table while the other transaction was using that table, which a server's locks rule out.
@@ -32,8 +43,7 @@
 - A change from a savepoint that's been rolled back, by itself or with an outer one, is refused.
   Another rollback of it is passed over.
 - An abort of a transaction that was never sent is passed over. Any other use of one is refused.
-- A commit whose position isn't after the last one is refused, so a capture in which the server
-  replays transactions after a reconnection is decoded only up to there.
+- A commit whose position isn't after the last one is refused.
 - A transaction that commits with no changes left is still printed, as `BEGIN` and `COMMIT`.
 - A stream that ends between messages exits with 0. One that ends inside a message exits with 1.
 - Type, origin and application messages are read and not printed.
@@ -46,11 +56,16 @@
 - A column's values are forgotten when it's dropped, renamed or given another type or modifier.
 - When two columns change places, the one that moved back is forgotten. So is the one that moved
   ahead, if a column of its type has gone. If they have one type, all of that type are forgotten.
-- A row that commits after another transaction has changed its table's layout shares values only with
-  the columns that were there throughout. If the table has a key and has only gained columns at its
-  end, nothing is forgotten. Otherwise the others' values are, for the whole table.
+- A row that commits after another transaction has changed its table's layout shares values only
+  with the columns that were there throughout. If the table has a key, and has only gained columns
+  at its end, nothing is forgotten. Otherwise the other columns are, for the whole table. If its own
+  transaction changes the layout too, the row goes through the other's change first, and rows that
+  follow its own change are matched to the other's columns by name and type.
 - When a table's key changes, a row is kept if its new key is known and no other row shares it.
 - An update or a delete whose row can't be identified makes the table's values unknown.
 - A commit time outside the years 0 to 9999 is printed as microseconds since 2000.
 - In a script, a table's schema defaults to `public`, and table ids count up from 16384. A commit's
   position defaults to 0x100 after the last one, and its time to the last one's, or the start of 2000.
+- In a script, a name keeps its table's id even after a rename, so a new table under the old name
+  needs an `oid` of its own.
+- `build` refuses to write over its own script, even one that's on standard input.

@@ -42,8 +42,9 @@ publication. It can be a live pipe, since each transaction is printed as it comm
 `OLD KEY` or `OLD ROW` comes before what the server sent of the row as it was. A transaction that's
 unfinished when the stream ends is named on standard error, and isn't printed.
 
-Unfinished transactions and the latest version of every row are kept in memory. A stream of 160 MB,
-with two million changes to a million rows, takes about 1.5 seconds and 350 MB.
+Unfinished transactions, each table's layouts and the latest version of every row are kept in memory.
+A stream of 160 MB, with two million changes to a million rows, takes about 1.5 seconds and 350 MB.
+A layout change that does more than add columns goes through all of that table's rows.
 
 ## Scripts
 A script has one statement on each line, and `#` starts a comment.
@@ -75,7 +76,8 @@ The proofs are about one message, one change or one printed value at a time.
 
 **Transactions**
 - A message is refused exactly when it's out of place, has no layout to fit, repeats a column's name,
-  comes from a savepoint that was rolled back, or commits at the wrong position.
+  comes from a savepoint that was rolled back, itself or with an outer one, or commits at the wrong
+  position.
 - A transaction is passed on at its commit and at no other time, with exactly the changes that were
   held for it, in order. Each commit's position is after the one before.
 - An abort discards its transaction. A savepoint's rollback discards just the changes and layouts
@@ -96,6 +98,7 @@ The proofs are about one message, one change or one printed value at a time.
 - Across a layout change, a value stays in its row and in the column of the same name, type and
   modifier, or it's forgotten. It's forgotten just if there's no such column, if the order of the
   columns casts doubt on it (NOTES.md says when), or if its row can no longer be identified.
+- A change is applied as it was sent, or under the same key with more columns that it leaves alone.
 
 **Printing**
 - A printed value reads back as the one that was sent. What's inside `unchanged(…)` reads back as the
@@ -108,12 +111,16 @@ written as `panic` calls, and the overflow of plain counters, are checked at run
 The rest is only tested:
 - That `decode` joins these parts rightly: it has to pass on every message, tell the memory of each
   layout and truncate in order, and print whole transactions.
+- Which layouts the memory is taken through for a row that commits after its table has changed, so
+  that the row shares no value with a later column of the same name.
 - The rest of a printed line: which fields it has and their order, names, positions and times.
 - The bytes of the format, the place and the reason that a refusal gives, and scripts.
 
 Two tests compare the whole output with that of a plain model of a server. It interleaves
 transactions and savepoints on three tables at random, changes their columns and keys, sends old keys
-and whole old rows, and repeats layouts in later blocks and after rollbacks.
+and whole old rows, and repeats layouts in later blocks and after rollbacks. That model shares the
+program's rules for matching columns, so two more tests know each column by an id, and check the
+values that are filled in against the true ones.
 
 **The format hasn't been tried against a real server.** Its tests use messages written by hand.
 [NOTES.md](NOTES.md) has the open questions, among them a layout change that a stream can't show.
