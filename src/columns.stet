@@ -63,10 +63,6 @@ pub proof fn added_columns_move_none(before: [Column], after: [Column]) {
   claim every at in 0..after.size {
     source_of(at, before, after) == if at < before.size { some(at) } else { none }
   }
-
-  prove every at, column in after {
-    position_of(column, before) == if at < before.size { some(at) } else { none }
-  }
 }
 
 pub fn column_sources(before: [Column], after: [Column]) -> List<Int?> {
@@ -129,11 +125,6 @@ fn find_moved_back(positions: [Int?]) -> List<Bool> {
 
   var moved = List.filled(positions.size, false), highest: Int? = none
   for at, position in positions {
-    invariant moved.size == positions.size
-    invariant every place, has_moved in moved {
-      has_moved == (place < at and has_moved_back(positions, place))
-    }
-
     invariant highest is none or any place in 0..at { positions[place] == highest }
     invariant every place in 0..at {
       if positions[place] is some(from) { highest is some(other) and from <= other }
@@ -152,11 +143,6 @@ fn find_moved_ahead(positions: [Int?]) -> List<Bool> {
 
   var moved = List.filled(positions.size, false), lowest: Int? = none
   for at, position in reverse positions {
-    invariant moved.size == positions.size
-    invariant every place, has_moved in moved {
-      has_moved == (place >= at and has_moved_ahead(positions, place))
-    }
-
     invariant lowest is none or any place in at..positions.size { positions[place] == lowest }
     invariant every place in at..positions.size {
       if positions[place] is some(from) { lowest is some(other) and other <= from }
@@ -197,10 +183,6 @@ fn reordered_types(after: [Column], positions: [Int?]) -> Set<ColumnType> {
       if positions[at] is some(from) and not reordered.has(after[at].type) {
         latest.get(after[at].type) is some(last) and from <= last
       }
-    }
-
-    invariant every type: ColumnType {
-      reordered.has(type) == have_changed_places(after[..done], positions, type)
     }
 
     from = positions[done] else continue

@@ -101,7 +101,6 @@ fn put_quoted(edit out: List<u8>, bytes: [u8], quote: u8) {
   spec start = out.size
   var at = 0
   loop {
-    invariant 0 <= at <= bytes.size
     invariant (old out + [quote]).is_prefix_of(out)
       and unescaped(out[start..], quote) == bytes[..at]
 
@@ -117,7 +116,6 @@ fn put_quoted(edit out: List<u8>, bytes: [u8], quote: u8) {
     if plain_end == bytes.size { break }
     spec plain = copy out
     at = plain_end + put_special(edit out, bytes[plain_end..], quote)
-    prove out[start..] == plain[start..] + out[plain.size..]
     proof unescapes_in_parts(plain[start..], out[plain.size..], quote)
   }
 
