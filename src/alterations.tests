@@ -53,6 +53,17 @@ fn filled_in(before: [Stored], after: [Stored]) -> List<Value?> {
   copy memory.apply(layout_of(after), :update(none, update))[1..]
 }
 
+// Whether the stream shows no more than that columns of this kind were added after the others.
+fn looks_added_to(before: [Stored], after: [Stored], kind: Kind) -> Bool {
+  earlier = before.filter(column => column.kind == kind)
+  later = after.filter(column => column.kind == kind)
+  for at, column in earlier {
+    if later.get(at)?.name != column.name { return false }
+  }
+
+  true
+}
+
 fn check(before: [Stored], after: [Stored]) {
   stayed = after.filter(column => before.has(column))
   is_name_reused =
@@ -67,15 +78,19 @@ fn check(before: [Stored], after: [Stored]) {
 
     if not is_name_reused { expect value == column.value() }
 
-    // A wrong value is excused only if the column is where its namesake was, among those that
-    // stayed.
+    // A wrong value is excused only if the stream hides the replacement, and the column is where
+    // its namesake was, among those that stayed.
+    if value is some(shown) and shown != column.value() {
+      expect looks_added_to(before, after, column.kind)
+    }
+
     has_moved =
       stayed.any(other => (other.number < column.number) != (other.number < namesake.number))
     if has_moved { expect value is none }
   }
 }
 
-test "a column never gets another's value if its place shows the difference" (
+test "a column never gets another's value if the stream shows a difference" (
   kinds: [Kind; 5],
   alterations: List<Alteration>,
 ) {

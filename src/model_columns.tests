@@ -1,8 +1,8 @@
 // A server that knows each column by an id, and so knows every true value without any rule of the
-// program's. It adds and drops columns while transactions are open.
+// program's. It adds, drops, renames and replaces columns while transactions are open.
 import random { Rng }
 
-data Column { id: Int, name: Text }
+data Column { id: Int, name: Text, type: Text }
 
 // A value of none is unchanged.
 data Update { key: Int, values: List<(Column, Text?)> }
@@ -11,8 +11,8 @@ data Session {
   xid: Int,
   updates: List<Update> = [],
   has_described: Bool = false,
-  altered: Set<Int> = Set(),  // The columns that have come or gone since it began.
-  has_seen_drop: Bool = false,
+  altered: Set<Int> = Set(),  // The columns that have come, or been put in doubt, since it began.
+  has_seen_loss: Bool = false,
 }
 
 // A field as it's truly shown. If `may_be_unknown`, its value needn't be filled in.
@@ -23,12 +23,14 @@ pub type Server {
   pub lines: List<List<Field>> = [],
   columns: List<Column> = [],
   values: Map<(Int, Int), Text> = Map(),  // By key and column id.
-  doubtful: Set<Int> = Set(),  // The columns that came or went under a row that was open at a drop.
+  doubtful: Set<(Int, Int)> = Set(),      // Those that may be forgotten until they're sent again.
   sessions: List<Session> = [],
   last_id: Int = 0,
   mostly_adds: Bool,
   rng: Rng,
 }
+
+const key_count = 2
 
 pub fn run(seed: u32, steps: Int) -> Server {
   var server = Server { mostly_adds: seed % 2 == 0, rng: random.new(seed) }
@@ -51,24 +53,55 @@ fn Server.new_id(edit self) -> Int {
 }
 
 fn Server.describe(edit self) {
-  @script.add("table t (id int4 key{@columns.map(column => ", {column.name} text").join("")})\n")
+  columns = @columns.map(column => ", {column.name} {column.type}")
+  @script.add("table t (id int4 key{columns.join("")})\n")
+}
+
+fn Server.any_name(edit self) -> Text {
+  ["a", "b", "c", "d", "e"][@rng.below(if @mostly_adds { 5 } else { 4 })]
+}
+
+fn Server.doubt(edit self, columns: Set<Int>) {
+  for id in columns {
+    for key in 0..key_count { @doubtful.add((key, id)) }
+  }
+}
+
+// Drops a column, renames it, or drops it and gives its name to another. Returns the columns that
+// this puts in doubt, which are all that have the type of one of those.
+fn Server.free_name(edit self, at: Int) -> Set<Int> {
+  before = copy @columns
+  name = @any_name()
+  other = before.find_where(column => column.name == name)
+  match (@rng.below(3), other) {
+    (1 | 2, none) => @columns[at].name = name
+    (1 | 2, some(heir)) => {
+      @columns[heir].name = before[at].name
+      @columns.remove(at)
+    }
+    else => @columns.remove(at)
+  }
+
+  types = before.filter(column => not @columns.has(column)).map(column => column.type)
+  Set.of(before.filter(column => types.has(column.type)).map(column => column.id))
 }
 
 fn Server.alter(edit self) {
-  name = ["a", "b", "c", "d", "e"][@rng.below(if @mostly_adds { 5 } else { 3 })]
+  name = @any_name()
   found = @columns.find_where(each => each.name == name)
   if found is not none and @mostly_adds and @rng.below(3) > 0 { return }
-  column = if found is some(at) {
-    @columns.remove(at)
+  altered = if found is some(at) {
+    @free_name(at)
   } else {
-    @columns.push(Column { id: @new_id(), name })
-    copy @columns[@columns.size - 1]
+    type = if @rng.below(3) == 0 { "jsonb" } else { "text" }
+    @columns.push(Column { id: @new_id(), name, type })
+    Set.of([@last_id])
   }
 
+  @doubt(altered)
   for edit session in @sessions {
-    session.altered.add(column.id)
-    if found is not none { session.has_seen_drop = true }
-    if session.has_seen_drop { @doubtful.add_all(session.altered) }
+    session.altered.add_all(altered)
+    if found is not none { session.has_seen_loss = true }
   }
 
   is_outside = @rng.below(2) == 0
@@ -86,7 +119,7 @@ fn Server.update(edit self) {
     @sessions[at].has_described = true
   }
 
-  var update = Update { key: @rng.below(2), values: [] }
+  var update = Update { key: @rng.below(key_count), values: [] }
   @script.add("update t ({update.key}")
   for column in copy @columns {
     value: Text? = if @rng.below(3) == 0 { "'{@new_id()}'" } else { none }
@@ -103,17 +136,23 @@ fn Server.commit(edit self) {
   session = @sessions.remove(@rng.below(@sessions.size))
   @script.add("commit {session.xid}\n")
   for update in session.updates {
+    if session.has_seen_loss { @doubt(session.altered) }
     var line = List<Field>()
     for (column, value) in update.values {
       place = (update.key, column.id)
       line.push(Field {
         text: "{column.name}={value else "unchanged({@values.get(place) else "unknown"})"}",
-        may_be_unknown: value is none and @doubtful.has(column.id),
+        may_be_unknown: value is none and @doubtful.has(place),
       })
 
-      if value is some(sent) { @values[place] = sent }
+      if value is some(sent) {
+        @values[place] = sent
+        @doubtful.swap_remove(place)
+      }
     }
 
     @lines.push(line)
   }
+
+  if session.has_seen_loss { @doubt(session.altered) }
 }
