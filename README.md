@@ -46,6 +46,30 @@ Unfinished transactions, each table's layouts and the latest version of every ro
 A stream of 160 MB, with two million changes to a million rows, takes about 1.5 seconds and 350 MB.
 A layout change that does more than add columns goes through all of that table's rows.
 
+## Values after a layout change
+The stream has no column ids. When `(id, body, new_body)` becomes `(id, body)`, either `new_body` was
+dropped, or `body` was and `new_body` took its name. So values are forgotten by one rule:
+
+- Take the names of the table's columns of one type and modifier, in order, key columns included. If
+  the new list is the old one, perhaps with more names at its end, this rule forgets nothing.
+- Otherwise, as after a drop, a rename, a change of type, or a new name in front of an old one, every
+  column of that type and modifier is forgotten, in every row of that table.
+- A column that's in the table's key both before and after is spared. A table with `identity full`
+  has no key for this purpose.
+- Each type and modifier is judged alone. In the example above, `title` is a `varchar`, so dropping it
+  leaves the values of `body`, which is `text`.
+- A forgotten value is known again once the stream sends it, in a new row or an old row.
+
+A layout that's only repeated, was rolled back or never committed makes nothing unknown, and a row
+that comes before the change in its own transaction is still filled in. [NOTES.md](NOTES.md) has the
+other reasons for which a value is forgotten.
+
+**A value that's filled in can still be out of date** after something that the stream can't show:
+- a replaced key column
+- a table rewrite
+- a replacement that leaves the names and types looking as before, or only added to
+- a change that the publication leaves out, since the stream is taken to have every change
+
 ## Scripts
 A script has one statement on each line, and `#` starts a comment.
 
@@ -123,4 +147,3 @@ program's rules for matching columns, so two more tests know each column by an i
 values that are filled in against the true ones.
 
 **The format hasn't been tried against a real server.** Its tests use messages written by hand.
-[NOTES.md](NOTES.md) has the open questions, among them a layout change that a stream can't show.

@@ -1,4 +1,4 @@
-table docs (id int4 key, title text, body text)
+table docs (id int4 key, title varchar, body text)
 
 begin 700 time 2027-01-07T09:00:00Z
   insert docs (1, 'Draft', 'a long text')
@@ -24,6 +24,7 @@ abort 701 savepoint 702       # This takes 703 with it
 abort 704
 
 stream 701
+  # No text column goes, so body keeps its values.
   table docs (id int4 key, body text, stars int4)
   update docs (9, unchanged, 5) old key (1, null, null)
 stop

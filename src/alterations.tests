@@ -76,17 +76,14 @@ fn check(before: [Stored], after: [Stored]) {
       continue
     }
 
-    if not is_name_reused { expect value == column.value() }
+    is_added_to = looks_added_to(before, after, column.kind)
+    if is_added_to and not is_name_reused { expect value == column.value() }
 
     // A wrong value is excused only if the stream hides the replacement, and the column is where
     // its namesake was, among those that stayed.
-    if value is some(shown) and shown != column.value() {
-      expect looks_added_to(before, after, column.kind)
-    }
-
     has_moved =
       stayed.any(other => (other.number < column.number) != (other.number < namesake.number))
-    if has_moved { expect value is none }
+    if has_moved or not is_added_to { expect value is none }
   }
 }
 

@@ -2,7 +2,12 @@
 //
 // The stream has no column ids, so a column is known by its name and type. But the server never
 // reorders columns, so when two seem to have changed places, a name has passed to another column.
-import ./protocol { Column, ColumnType, have_distinct_names }
+// And a column that's dropped or renamed may have left its name to any other of its type.
+import ./protocol { Column, ColumnType, Layout, Name, have_distinct_names }
+
+// A row that commits late is met by going back through a layout change. Adding a column then looks
+// like dropping it, so the two layouts alone don't say what happened.
+pub type Direction = forward | back
 
 pub spec fn is_same_column(one: Column, other: Column) -> Bool {
   one.name == other.name and one.type == other.type
@@ -50,43 +55,94 @@ spec fn have_changed_places(after: [Column], positions: [Int?], type: ColumnType
   }
 }
 
-// Where a column's values were before a layout change, if it keeps them.
-pub spec fn source_of(at: Int, before: [Column], after: [Column]) -> Int? {
-  opaque
-
-  positions = after.map(column => position_of(column, before))
-  if is_suspect(before, after, positions, at) { none } else { try positions.get(at) }
+spec fn names_of(type: ColumnType, columns: [Column]) -> [Name] {
+  columns.filter(column => column.type == type).map(column => column.name)
 }
 
-pub proof fn added_columns_move_none(before: [Column], after: [Column]) {
-  require have_distinct_names(after), before.is_prefix_of(after)
-  claim every at in 0..after.size {
-    source_of(at, before, after) == if at < before.size { some(at) } else { none }
+// Whether a layout change did more to a type's names than add some at their end.
+spec fn is_disturbed(type: ColumnType, older: [Column], newer: [Column]) -> Bool {
+  not names_of(type, older).is_prefix_of(names_of(type, newer))
+}
+
+spec fn is_in_key(layout: Layout, at: Int) -> Bool {
+  layout.identity is not :full and layout.columns.get(at)?.is_key == true
+}
+
+// Where a column's values are in the layout that's being left, if it keeps them.
+pub spec fn source_of(at: Int, before: Layout, after: Layout, direction: Direction) -> Int? {
+  opaque
+
+  positions = after.columns.map(column => position_of(column, before.columns))
+  from = try try positions.get(at)
+  type = (try after.columns.get(at)).type
+  may_be_replaced = match direction {
+    :forward => is_disturbed(type, before.columns, after.columns)
+    :back => is_disturbed(type, after.columns, before.columns)
+  }
+
+  if may_be_replaced and not (is_in_key(before, from) and is_in_key(after, at)) { return none }
+  if is_suspect(before.columns, after.columns, positions, at) { none } else { from }
+}
+
+pub proof fn added_columns_move_none(before: Layout, after: Layout, direction: Direction) {
+  require have_distinct_names(after.columns), before.columns.is_prefix_of(after.columns)
+  require direction is :forward or before.columns.size == after.columns.size
+  claim every at in 0..after.columns.size {
+    source_of(at, before, after, direction)
+      == if at < before.columns.size { some(at) } else { none }
   }
 }
 
-pub fn column_sources(before: [Column], after: [Column]) -> List<Int?> {
-  claim result.size == after.size
+pub fn column_sources(before: Layout, after: Layout, direction: Direction) -> List<Int?> {
+  claim result.size == after.columns.size
   claim every at, source in result {
     if source is some(from) {
-      0 <= from < before.size and is_same_column(before[from], after[at])
+      0 <= from < before.columns.size and is_same_column(before.columns[from], after.columns[at])
     }
   }
 
-  claim if have_distinct_names(before) {
-    every at in 0..after.size { result[at] == source_of(at, before, after) }
+  claim if have_distinct_names(before.columns) {
+    every at in 0..after.columns.size { result[at] == source_of(at, before, after, direction) }
   }
 
-  positions = find_namesakes(before, after)
+  positions = find_namesakes(before.columns, after.columns)
   moved_back = find_moved_back(positions)
   moved_ahead = find_moved_ahead(positions)
-  lost = lost_types(before, positions)
-  reordered = reordered_types(after, positions)
-  List.filled_by(after.size, at => {
-    type = after[at].type
+  lost = lost_types(before.columns, positions)
+  reordered = reordered_types(after.columns, positions)
+  disturbed = match direction {
+    :forward => disturbed_types(before.columns, after.columns)
+    :back => disturbed_types(after.columns, before.columns)
+  }
+
+  have_keys = before.identity != :full and after.identity != :full
+  List.filled_by(after.columns.size, at => {
+    from = try positions[at]
+    type = after.columns[at].type
+    stays_in_key = have_keys and before.columns[from].is_key and after.columns[at].is_key
+    if disturbed.has(type) and not stays_in_key { return none }
     if moved_back[at] or (moved_ahead[at] and lost.has(type)) or reordered.has(type) { return none }
-    positions[at]
+    from
   })
+}
+
+fn disturbed_types(older: [Column], newer: [Column]) -> Set<ColumnType> {
+  claim every type: ColumnType { result.has(type) == is_disturbed(type, older, newer) }
+
+  later_names = names_by_type(newer)
+  var disturbed = Set<ColumnType>()
+  for type, names in names_by_type(older) {
+    if later_names.get(type) is some(later) and names == later.first_items(names.size) { continue }
+    disturbed.add(type)
+  }
+
+  disturbed
+}
+
+fn names_by_type(columns: [Column]) -> Map<ColumnType, List<Name>> {
+  var names = Map<ColumnType, List<Name>>()
+  for column in columns { names.get_or_insert(column.type, []).push(column.name) }
+  names
 }
 
 fn find_namesakes(before: [Column], after: [Column]) -> List<Int?> {

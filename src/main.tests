@@ -177,20 +177,21 @@ fn changes_in(script: Str) -> List<Text> {
 }
 
 test "a column that's dropped and added outside any transaction starts unknown" with scenarios {
+  (type, shown) = each(("text", "unknown"), ("jsonb", "'x'"))
   script = """
-    table t (id int4 key, a text, b text)
+    table t (id int4 key, a {type}, b text)
     begin 1
       insert t (1, 'x', 'y')
     commit
-    table t (id int4 key, a text)
-    table t (id int4 key, a text, b text)
+    table t (id int4 key, a {type})
+    table t (id int4 key, a {type}, b text)
     begin 2
       update t (1, unchanged, unchanged)
     commit
     """
   with_tool(() => {
     expect changes_in(script)[1..]
-      == ["UPDATE public.t id='1' a=unchanged('x') b=unchanged(unknown)"]
+      == ["UPDATE public.t id='1' a=unchanged({shown}) b=unchanged(unknown)"]
   })
 }
 
@@ -213,17 +214,18 @@ test "a truncate forgets the rows of each table that it names, and of no other" 
 }
 
 test "a column keeps its values only while it keeps its modifier" with scenarios {
+  (type, shown) = each(("varchar modifier 84", "unknown"), ("varchar modifier 24", "'x'"))
   script = """
     begin 1
-      table t (id int4 key, a varchar modifier 84, b varchar modifier 84, c varchar modifier 84)
+      table t (id int4 key, a {type}, b varchar modifier 84, c varchar modifier 84)
       insert t (1, 'x', 'y', 'z')
-      table t (id int4 key, a varchar modifier 84, b varchar modifier 14, c varchar)
+      table t (id int4 key, a {type}, b varchar modifier 14, c varchar)
       update t (1, unchanged, unchanged, unchanged)
     commit
     """
   with_tool(() => {
     expect changes_in(script)[1..]
-      == ["UPDATE public.t id='1' a=unchanged('x') b=unchanged(unknown) c=unchanged(unknown)"]
+      == ["UPDATE public.t id='1' a=unchanged({shown}) b=unchanged(unknown) c=unchanged(unknown)"]
   })
 }
 
@@ -322,14 +324,15 @@ test "a column that's replaced between two descriptions doesn't get the old one'
 
 test "a row that commits after its column was dropped and added again has no part in the new one"
     with scenarios {
+  (type, shown) = each(("text", "unknown"), ("jsonb", "'x'"))
   script = """
-    table t (id int4 key, a text, b text)
+    table t (id int4 key, a {type}, b text)
     stream 10
       insert t (1, 'x', 'dropped')
       update t (2, 'y', unchanged)
     stop
-    table t (id int4 key, a text)
-    table t (id int4 key, a text, b text)
+    table t (id int4 key, a {type})
+    table t (id int4 key, a {type}, b text)
     begin 20
       update t (2, 'z', 'added')
     commit
@@ -341,7 +344,7 @@ test "a row that commits after its column was dropped and added again has no par
   with_tool(() => {
     expect changes_in(script)[2..] == [
       "UPDATE public.t id='2' a='y' b=unchanged(unknown)",
-      "UPDATE public.t id='1' a=unchanged('x') b=unchanged(unknown)",
+      "UPDATE public.t id='1' a=unchanged({shown}) b=unchanged(unknown)",
     ]
   })
 }
@@ -659,4 +662,30 @@ test "a layout that's rolled back, repeated or only added to loses no value" wit
 
     """
   with_tool(() => expect_output(script, stdout))
+}
+
+test "a late row shares no value across a replacement, and keeps those of other types"
+    with scenarios {
+  script = """
+    table t (id int4 key, body text, new_body text, data jsonb)
+    stream 10
+      update t (1, unchanged, unchanged, unchanged)
+      update t (2, 'old', 'new', '2')
+    stop
+    table t (id int4 key, body text, data jsonb, more jsonb)
+    begin 20
+      insert t (1, 'new', '1', null)
+    commit
+    commit 10
+    begin 30
+      update t (2, unchanged, unchanged, null)
+    commit
+    """
+  with_tool(() => {
+    expect changes_in(script)[1..] == [
+      "UPDATE public.t id='1' body=unchanged(unknown) new_body=unchanged(unknown) data=unchanged('1')",
+      "UPDATE public.t id='2' body='old' new_body='new' data='2'",
+      "UPDATE public.t id='2' body=unchanged(unknown) data=unchanged('2') more=null",
+    ]
+  })
 }

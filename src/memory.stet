@@ -4,7 +4,7 @@
 // can't be sure which row a value belongs to, it forgets the value.
 part memory_rules, proofs/memory
 
-import ./columns { column_sources, is_same_column, source_of }
+import ./columns { Direction, column_sources, is_same_column, source_of }
 import ./protocol { Cell, Column, Layout, Oid, RowChange, Value, have_distinct_names }
 
 // A row's value in each column, or none where that isn't known.
@@ -36,7 +36,7 @@ pub fn Memory.new() -> Memory {
 // Applies a change, and returns what was known of the row before it.
 pub fn Memory.apply(edit self, layout: Frozen<Layout>, change: RowChange) -> KnownRow {
   require change.fits(layout.value)
-  spec before = (old self).table_under(layout)
+  spec before = (old self).table_under(layout, :forward)
   claim result.size == layout.columns.size
   claim before.tells(change, result)
   claim @tables.get(layout.table) is some(after)
@@ -47,22 +47,22 @@ pub fn Memory.apply(edit self, layout: Frozen<Layout>, change: RowChange) -> Kno
   claim @leaves_other_tables(old self, layout.table)
 
   edit table = @tables.get_or_insert_by(layout.table, () => Table(layout))
-  table.change_layout(layout)
+  table.change_layout(layout, :forward)
   table.apply(change)
 }
 
 // Every layout counts, even one that no row uses, or a column that's dropped and added again would
 // get its old values back.
-pub fn Memory.describe(edit self, layout: Frozen<Layout>) {
+pub fn Memory.describe(edit self, layout: Frozen<Layout>, direction: Direction) {
   claim if (old @tables).has(layout.table) {
-    identical(@tables.get(layout.table), some((old self).table_under(layout)))
+    identical(@tables.get(layout.table), some((old self).table_under(layout, direction)))
   } else {
     not @tables.has(layout.table)
   }
 
   claim @leaves_other_tables(old self, layout.table)
 
-  if edit @tables.get(layout.table) is some(table) { table.change_layout(layout) }
+  if edit @tables.get(layout.table) is some(table) { table.change_layout(layout, direction) }
 }
 
 pub fn Memory.truncate(edit self, tables: [Frozen<Layout>]) {
@@ -92,29 +92,30 @@ pub fn has_key(layout: Layout) -> Bool {
   layout.identity != :full and layout.columns.any(column => column.is_key)
 }
 
-fn Table.change_layout(edit self, layout: Frozen<Layout>) {
+fn Table.change_layout(edit self, layout: Frozen<Layout>, direction: Direction) {
   claim @layout == layout
   claim if old @layout == layout { identical(self, old self) }
   claim @has_only_values_of(old self)
   claim if have_distinct_names((old @layout).columns) and have_distinct_names(layout.columns) {
-    @carries_over(old self)
+    @carries_over(old self, direction)
   }
 
   spec are_distinct = have_distinct_names(@layout.columns) and have_distinct_names(layout.columns)
   if @layout == layout {
-    proof if are_distinct { carries_over_added_columns(self, self) }
+    proof if are_distinct { carries_over_added_columns(self, self, direction) }
     return
   }
 
   previous = replace(edit self, Table(layout))
   if previous.key_columns == @key_columns
-      and only_adds_columns(previous.layout.value, layout.value) {
+      and only_adds_columns(previous.layout.value, layout.value)
+      and (direction is :forward or previous.layout.columns.size == layout.columns.size) {
     @rows = take previous.rows
-    proof if are_distinct { carries_over_added_columns(old self, self) }
+    proof if are_distinct { carries_over_added_columns(old self, self, direction) }
     return
   }
 
-  sources = column_sources(previous.layout.columns, layout.columns)
+  sources = column_sources(previous.layout.value, layout.value, direction)
   var shared_keys = Set<Key>()
   spec empty = self
   for _, stored in previous.rows {
@@ -127,7 +128,7 @@ fn Table.change_layout(edit self, layout: Frozen<Layout>) {
     invariant if are_distinct {
       every _, row in @rows {
         any done, earlier in previous.rows {
-          not _rest.has(done) and row == previous.carried(earlier, layout.value)
+          not _rest.has(done) and row == previous.carried(earlier, layout.value, direction)
         }
       }
     }
@@ -137,17 +138,17 @@ fn Table.change_layout(edit self, layout: Frozen<Layout>) {
         if not _rest.has(done)
             and is_same_row(
               layout.value,
-              previous.carried(earlier, layout.value),
-              previous.carried(earlier, layout.value),
+              previous.carried(earlier, layout.value, direction),
+              previous.carried(earlier, layout.value, direction),
             ) {
-          any key, _ in @rows { previous.moves_to(done, empty, key) }
+          any key, _ in @rows { previous.moves_to(done, empty, key, direction) }
         }
       }
     }
 
     // A key is listed as shared if two of those rows have it, and not if only one row does.
     invariant if are_distinct {
-      every key in shared_keys { previous.is_contested(empty, key) }
+      every key in shared_keys { previous.is_contested(empty, key, direction) }
     }
 
     invariant if are_distinct {
@@ -157,8 +158,8 @@ fn Table.change_layout(edit self, layout: Frozen<Layout>) {
             if not _rest.has(one)
                 and not _rest.has(other)
                 and one != other
-                and previous.moves_to(one, empty, key)
-                and previous.moves_to(other, empty, key) {
+                and previous.moves_to(one, empty, key, direction)
+                and previous.moves_to(other, empty, key, direction) {
               shared_keys.has(key)
             }
           }
@@ -167,7 +168,7 @@ fn Table.change_layout(edit self, layout: Frozen<Layout>) {
     }
 
     row: KnownRow = sources.map(source => try stored.get(try source))
-    prove if are_distinct { row == previous.carried(stored, layout.value) }
+    prove if are_distinct { row == previous.carried(stored, layout.value, direction) }
     key = @key_of(row) else continue
     prove every other: Key { is_key_of(other, empty.key_columns, row) == (other == key) }
     if @rows.put(key, row) is not none { shared_keys.add(key) }
@@ -189,7 +190,7 @@ fn Table.change_layout(edit self, layout: Frozen<Layout>) {
   }
 
   proof if are_distinct {
-    carries_over_gathered(previous, empty, gathered, shared_keys, self)
+    carries_over_gathered(previous, empty, gathered, shared_keys, self, direction)
   }
 }
 

@@ -109,20 +109,53 @@ test "without a key, one row's values aren't given to another" {
 fn known_after(layouts: [Str], update: Str) -> Text {
   var memory = Memory()
   memory.insert(layout_of("*id# a b"), "1 x y")
-  for names in layouts { memory.describe(layout_of(names)) }
+  for names in layouts { memory.describe(layout_of(names), :forward) }
   memory.update(layout_of(layouts[layouts.size - 1]), update)
 }
 
-test "values stay with their columns when others are added or dropped" {
+test "values stay with their columns when others are added, or one of another type is dropped" {
   expect known_after(["*id# a b c"], "1 ~ ~ ~") == "1 x y ?"
-  expect known_after(["*id# b"], "1 ~") == "1 y"
-  expect known_after(["*id# a b c", "*id# b c"], "1 ~ ~") == "1 y ?"
+  expect known_after(["*id# n# a b", "*id# a b"], "1 ~ ~") == "1 x y"
+}
+
+test "a drop, or a new name in front of an old one, makes every column of that type unknown" {
+  expect known_after(["*id# b"], "1 ~") == "1 ?"
+  expect known_after(["*id# a b c", "*id# b c"], "1 ~ ~") == "1 ? ?"
+  expect known_after(["*id# a b c", "*id# a b"], "1 ~ ~") == "1 ? ?"
+  expect known_after(["*id# a c b"], "1 ~ ~ ~") == "1 ? ? ?"
+}
+
+test "a column is spared only if it's in the key both before and after" {
+  (before, after, known) = each(
+    (layout_of("*id# *a b"), layout_of("*id# *a"), "1 x"),
+    (layout_of("*id# *a b"), layout_of("*id# a"), "1 ?"),
+    (layout_of("*id# a b"), layout_of("*id# *a"), "? ?"),
+    (layout_of("*id# *a *b", :full), layout_of("*id# *a"), "? ?"),
+  )
+  var memory = Memory()
+  memory.insert(before, "1 x y")
+  expect memory.update(after, "1 x") == known
+}
+
+test "a key isn't spared on its way to identity full" {
+  var memory = Memory()
+  memory.insert(layout_of("*id# *a b"), "1 x y")
+  memory.describe(layout_of("*id# *a", :full), :forward)
+  expect memory.update(layout_of("*id# *a"), "1 x") == "? ?"
+}
+
+test "going back through a layout change doubts the same columns as going forward" {
+  (older, update, known) = each(("*id# a", "1 ~", "1 x"), ("*id# a b c", "1 ~ ~ ~", "1 ? ? ?"))
+  var memory = Memory()
+  memory.insert(layout_of("*id# a b"), "1 x y")
+  memory.describe(layout_of(older), :back)
+  expect memory.update(layout_of(older), update) == known
 }
 
 test "a column that's renamed, retyped or added again starts unknown" {
-  expect known_after(["*id# a c"], "1 ~ ~") == "1 x ?"
-  expect known_after(["*id# a# b"], "1 ~ ~") == "1 ? y"
-  expect known_after(["*id# a", "*id# a b"], "1 ~ ~") == "1 x ?"
+  expect known_after(["*id# a c"], "1 ~ ~") == "1 ? ?"
+  expect known_after(["*id# a# b"], "1 ~ ~") == "1 ? ?"
+  expect known_after(["*id# a", "*id# a b"], "1 ~ ~") == "1 ? ?"
   expect known_after(["*id a b"], "1 ~ ~") == "? ? ?"
 }
 

@@ -129,9 +129,9 @@ spec fn Table.has_only_values_of(self, before: Table) -> Bool {
 }
 
 // One of this table's rows, as it would be under another layout.
-spec fn Table.carried(self, stored: [Value?], layout: Layout) -> [Value?] {
+spec fn Table.carried(self, stored: [Value?], layout: Layout, direction: Direction) -> [Value?] {
   range_list(0, layout.columns.size)
-    .map(at => value_at(stored, try source_of(at, @layout.columns, layout.columns)))
+    .map(at => value_at(stored, try source_of(at, @layout.value, layout, direction)))
 }
 
 // A row may be short, with nothing known of its last columns.
@@ -141,20 +141,29 @@ spec fn has_values(row: [Value?], values: [Value?]) -> Bool {
 
 // A layout change keeps a row, with the values of the columns that stay, if it can still be told
 // from all the others. Otherwise nothing is found in its place.
-spec fn Table.carries_over(self, before: Table) -> Bool {
+spec fn Table.carries_over(self, before: Table, direction: Direction) -> Bool {
   layout = @layout.value
   every key, stored in before.rows {
-    if before.stands_apart(key, stored, layout) {
-      any _, row in @rows { has_values(row, before.carried(stored, layout)) }
+    if before.stands_apart(key, stored, layout, direction) {
+      any _, row in @rows { has_values(row, before.carried(stored, layout, direction)) }
     } else {
-      every _, row in @rows { not is_same_row(layout, row, before.carried(stored, layout)) }
+      every _, row in @rows {
+        not is_same_row(layout, row, before.carried(stored, layout, direction))
+      }
     }
   }
 }
 
-spec fn Table.stands_apart(self, key: Key, stored: [Value?], layout: Layout) -> Bool {
+spec fn Table.stands_apart(
+  self,
+  key: Key,
+  stored: [Value?],
+  layout: Layout,
+  direction: Direction,
+) -> Bool {
   every other_key, other in @rows {
-    is_same_row(layout, @carried(stored, layout), @carried(other, layout)) == (other_key == key)
+    is_same_row(layout, @carried(stored, layout, direction), @carried(other, layout, direction))
+      == (other_key == key)
   }
 }
 
@@ -165,7 +174,7 @@ spec fn Memory.leaves_other_tables(self, before: Memory, table: Oid) -> Bool {
 }
 
 // A table as it would be remembered under a layout. Only claims call this.
-fn Memory.table_under(self, layout: Frozen<Layout>) -> Table {
+fn Memory.table_under(self, layout: Frozen<Layout>, direction: Direction) -> Table {
   claim result.layout == layout
   claim if not @tables.has(layout.table) { result.rows.is_empty() }
   claim if @tables.get(layout.table) is some(table) and table.layout == layout {
@@ -176,10 +185,10 @@ fn Memory.table_under(self, layout: Frozen<Layout>) -> Table {
   claim if @tables.get(layout.table) is some(table)
       and have_distinct_names(table.layout.columns)
       and have_distinct_names(layout.columns) {
-    result.carries_over(table)
+    result.carries_over(table, direction)
   }
 
   var table = @tables.get(layout.table) else Table(layout)
-  table.change_layout(layout)
+  table.change_layout(layout, direction)
   table
 }

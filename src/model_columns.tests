@@ -68,22 +68,28 @@ fn Server.doubt(edit self, columns: Set<Int>) {
 }
 
 // Drops a column, renames it, or drops it and gives its name to another. Returns the columns that
-// this puts in doubt, which are all that have the type of one of those.
+// this puts in doubt: all that have the type of one of those, and any that a name has jumped over.
 fn Server.free_name(edit self, at: Int) -> Set<Int> {
   before = copy @columns
   name = @any_name()
   other = before.find_where(column => column.name == name)
+  var doubted = List<Column>()
   match (@rng.below(3), other) {
     (1 | 2, none) => @columns[at].name = name
     (1 | 2, some(heir)) => {
       @columns[heir].name = before[at].name
+      if before[heir].type == before[at].type {
+        doubted.extend(before[min(at, heir)..max(at, heir)])
+      }
+
       @columns.remove(at)
     }
     else => @columns.remove(at)
   }
 
   types = before.filter(column => not @columns.has(column)).map(column => column.type)
-  Set.of(before.filter(column => types.has(column.type)).map(column => column.id))
+  doubted.append(before.filter(column => types.has(column.type)))
+  Set.of(doubted.map(column => column.id))
 }
 
 fn Server.alter(edit self) {

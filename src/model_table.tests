@@ -34,9 +34,10 @@ pub fn Table.alter(edit self, shape: Shape) {
 
 fn Table.go_to(edit self, version: Int) {
   while @version != version {
-    @reshape(@versions[@version])
-    @version += (version - @version).sign()
-    @reshape(@versions[@version])
+    @reshape(@versions[@version], is_older: false)
+    is_older = version < @version
+    @version += if is_older { -1 } else { 1 }
+    @reshape(@versions[@version], is_older)
   }
 }
 
@@ -72,9 +73,26 @@ fn Shape.kept_in(self, other: Shape) -> List<Text> {
   kept.map(column => column.name)
 }
 
-fn Table.reshape(edit self, shape: Shape) {
+fn Shape.names_of(self, type: Str) -> List<Text> {
+  @columns.filter(column => column.type == type).map(column => column.name)
+}
+
+// Lists the columns that may have been replaced when this shape changed to a newer one.
+fn Shape.doubted_in(self, newer: Shape) -> List<Text> {
+  newer.columns.filter_map(column => {
+    names = @names_of(column.type)
+    if names == newer.names_of(column.type).first_items(names.size) { return none }
+    if column.is_key and @columns.has(column) { none } else { copy column.name }
+  })
+}
+
+fn Table.reshape(edit self, shape: Shape, is_older: Bool) {
   kept = @shape.kept_in(shape)
-  for edit row in @rows { row.retain((name, _) => kept.has(name)) }
+  doubted = if is_older { shape.doubted_in(@shape) } else { @shape.doubted_in(shape) }
+  for edit row in @rows {
+    row.retain((name, _) => kept.has(name) and not doubted.has(name))
+  }
+
   keys = @rows.filter_map(row => shape.key_of(row))
   @rows.retain(row => shape.key_of(row) is some(key) and keys.count(each => each == key) == 1)
   @shape = shape
@@ -125,10 +143,10 @@ pub fn Table.apply(edit self, shape: Shape, version: Int, change: Change) -> Tex
   // Columns that were added since are kept, and the change doesn't mention them.
   if only_gain_columns([shape] + @versions[version..]) {
     @go_to(@latest())
-    @reshape(@versions[@latest()])
+    @reshape(@versions[@latest()], is_older: false)
   } else {
     @go_to(version)
-    @reshape(shape)
+    @reshape(shape, is_older: shape != @versions[version])
   }
 
   match change {

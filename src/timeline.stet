@@ -4,6 +4,7 @@
 // changes, and later forward again, so that the row shares values only with the columns that were
 // there throughout. Two layouts alone don't show a column that was dropped and added between them.
 // If columns were only added, the row is applied under the latest layout, and leaves those alone.
+import ./columns { Direction }
 import ./descriptions { Description }
 import ./memory { KnownRow, Memory }
 import ./protocol { Cell, Layout, Oid, OldRow, Row, RowChange }
@@ -50,6 +51,10 @@ pub fn Timeline.apply(edit self, step: RowStep, now: Int) -> KnownRow {
   seen = history.seen_by(step, now)
   latest = history.extension_of(step.layout, seen) else {
     history.move_to(seen, edit @rows)
+    if history.versions.get(seen - 1)?.description.layout != step.layout {
+      @rows.describe(step.layout, :back)  // The row's layout is older still.
+    }
+
     return @rows.apply(step.layout, step.change)
   }
 
@@ -149,9 +154,15 @@ fn History.move_to(edit self, target: Size, edit rows: Memory) {
   require target <= @versions.size
 
   if target == @reached { return }
-  loop {
-    if @reached > 0 { rows.describe(@versions[@reached - 1].description.layout) }
-    if @reached == target { return }
+  if @reached > 0 {
+    rows.describe(@versions[@reached - 1].description.layout, :forward)
+  }
+
+  direction: Direction = if @reached < target { :forward } else { :back }
+  while @reached != target {
     @reached = if @reached < target { @reached + 1 } else { @reached - 1 }
+    if @reached > 0 {
+      rows.describe(@versions[@reached - 1].description.layout, direction)
+    }
   }
 }

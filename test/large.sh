@@ -53,12 +53,21 @@ run "$table"'
   print "stop\nabort 1 savepoint 12\ncommit 1"'
 expect_count 10 "INSERT"
 
+# Takes an awk expression for the type of column c, and drops the first of those columns.
+drop_from_widest() {
+  run '
+    printf "table t (id int4 key"; for (c = 1; c < 65535; c++) printf ", c%d %s", c, '"$1"'
+    printf ")\nbegin 1\ninsert t (0"; for (c = 1; c < 65535; c++) printf ", %d", c
+    printf ")\ntable t (id int4 key"; for (c = 2; c < 65535; c++) printf ", c%d %s", c, '"$1"'
+    printf ")\nupdate t (0"; for (c = 2; c < 65535; c++) printf ", unchanged"; print ")\ncommit"'
+}
+
 echo "the widest table, as a column is dropped"
-run '
-  printf "table t (id int4 key"; for (c = 1; c < 65535; c++) printf ", c%d text", c; print ")"
-  printf "begin 1\ninsert t (0"; for (c = 1; c < 65535; c++) printf ", %d", c; print ")"
-  printf "table t (id int4 key"; for (c = 2; c < 65535; c++) printf ", c%d text", c; print ")"
-  printf "update t (0"; for (c = 2; c < 65535; c++) printf ", unchanged"; print ")\ncommit"'
+drop_from_widest '"text"'
+expect_count 1 "c65534=unchanged(unknown)"
+drop_from_widest '(c == 1 ? "jsonb" : "text")'
+expect_count 1 "c65534=unchanged('65534')"
+drop_from_widest '"varchar modifier " c'
 expect_count 1 "c65534=unchanged('65534')"
 
 echo "a value of 100 MB"
