@@ -64,6 +64,15 @@ spec fn is_disturbed(type: ColumnType, older: [Column], newer: [Column]) -> Bool
   not names_of(type, older).is_prefix_of(names_of(type, newer))
 }
 
+proof fn lost_name_disturbs(gone: Column, older: [Column], newer: [Column]) {
+  claim if older.has(gone) and position_of(gone, newer) is none {
+    is_disturbed(gone.type, older, newer)
+  }
+
+  prove if older.has(gone) { names_of(gone.type, older).has(gone.name) }
+  prove if names_of(gone.type, newer).has(gone.name) { position_of(gone, newer) is not none }
+}
+
 spec fn is_in_key(layout: Layout, at: Int) -> Bool {
   layout.identity is not :full and layout.columns.get(at)?.is_key == true
 }
@@ -105,6 +114,20 @@ pub fn column_sources(before: Layout, after: Layout, direction: Direction) -> Li
     every at in 0..after.columns.size { result[at] == source_of(at, before, after, direction) }
   }
 
+  // A column that has lost its name may have been replaced by any other of its type. So only a key
+  // column of that type keeps its values, whichever way the change is crossed.
+  spec older = if direction is :forward { before } else { after }
+  spec newer = if direction is :forward { after } else { before }
+  claim every gone in older.columns {
+    if position_of(gone, newer.columns) is none {
+      every at, column in after.columns {
+        if column.type == gone.type and result[at] is some(from) {
+          is_in_key(before, from) and is_in_key(after, at)
+        }
+      }
+    }
+  }
+
   positions = find_namesakes(before.columns, after.columns)
   moved_back = find_moved_back(positions)
   moved_ahead = find_moved_ahead(positions)
@@ -113,6 +136,12 @@ pub fn column_sources(before: Layout, after: Layout, direction: Direction) -> Li
   disturbed = match direction {
     :forward => disturbed_types(before.columns, after.columns)
     :back => disturbed_types(after.columns, before.columns)
+  }
+
+  prove every gone in older.columns {
+    if position_of(gone, newer.columns) is none { disturbed.has(gone.type) }
+  } by {
+    lost_name_disturbs(gone, older.columns, newer.columns)
   }
 
   have_keys = before.identity != :full and after.identity != :full
@@ -132,16 +161,23 @@ fn disturbed_types(older: [Column], newer: [Column]) -> Set<ColumnType> {
   later_names = names_by_type(newer)
   var disturbed = Set<ColumnType>()
   for type, names in names_by_type(older) {
-    if later_names.get(type) is some(later) and names == later.first_items(names.size) { continue }
-    disturbed.add(type)
+    later = later_names.get(type) else []
+    if names != later.first_items(names.size) { disturbed.add(type) }
   }
 
   disturbed
 }
 
 fn names_by_type(columns: [Column]) -> Map<ColumnType, List<Name>> {
+  claim every type: ColumnType { (result.get(type) else []) == names_of(type, columns) }
+
   var names = Map<ColumnType, List<Name>>()
-  for column in columns { names.get_or_insert(column.type, []).push(column.name) }
+  for at, column in columns {
+    invariant every type: ColumnType { (names.get(type) else []) == names_of(type, columns[..at]) }
+
+    names.get_or_insert(column.type, []).push(column.name)
+  }
+
   names
 }
 
