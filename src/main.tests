@@ -689,3 +689,34 @@ test "a late row shares no value across a replacement, and keeps those of other 
     ]
   })
 }
+
+test "a row that's sent under an old layout shares no value across a replacement since"
+    with scenarios {
+  // Transaction 10 keeps its own layout, which looks as if only `data` had been dropped since.
+  script = """
+    table t (id int4 key, body text, data jsonb)
+    stream 10
+      table t (id int4 key, body text, data jsonb)
+    stop
+    table t (id int4 key, body text, new_body text)
+    table t (id int4 key, body text)
+    begin 20
+      insert t (1, 'new')
+    commit
+    stream 10
+      update t (1, unchanged, null)
+      insert t (2, 'old', null)
+    stop
+    commit 10
+    begin 30
+      update t (2, unchanged)
+    commit
+    """
+  with_tool(() => {
+    expect changes_in(script)[1..] == [
+      "UPDATE public.t id='1' body=unchanged(unknown) data=null",
+      "INSERT public.t id='2' body='old' data=null",
+      "UPDATE public.t id='2' body=unchanged(unknown)",
+    ]
+  })
+}
