@@ -10,7 +10,7 @@ data Update { key: Int, values: List<(Column, Text?)> }
 data Session {
   xid: Int,
   updates: List<Update> = [],
-  has_described: Bool = false,
+  described: List<Column>? = none,  // The layout that it last sent, which it may keep using.
   altered: Set<Int> = Set(),  // The columns that have come, or been put in doubt, since it began.
   has_seen_loss: Bool = false,
 }
@@ -52,10 +52,11 @@ fn Server.new_id(edit self) -> Int {
   @last_id
 }
 
-fn Server.describe(edit self) {
-  columns = @columns.map(column => ", {column.name} {column.type}")
-  @script.add("table t (id int4 key{columns.join("")})\n")
+fn spelled(columns: [Column]) -> Text {
+  columns.map(column => ", {column.name} {column.type}").join("")
 }
+
+fn Server.describe(edit self) { @script.add("table t (id int4 key{spelled(@columns)})\n") }
 
 fn Server.any_name(edit self) -> Text {
   ["a", "b", "c", "d", "e"][@rng.below(if @mostly_adds { 5 } else { 4 })]
@@ -108,6 +109,11 @@ fn Server.alter(edit self) {
   for edit session in @sessions {
     session.altered.add_all(altered)
     if found is not none { session.has_seen_loss = true }
+
+    // The stream can't tell a layout from a later one that looks the same.
+    if session.described is some(own) and spelled(own) == spelled(@columns) {
+      session.described = @columns
+    }
   }
 
   is_outside = @rng.below(2) == 0
@@ -120,14 +126,14 @@ fn Server.update(edit self) {
   at = @rng.below(min(@sessions.size + 1, 3))
   if at == @sessions.size { @sessions.push(Session { xid: @new_id() }) }
   @script.add("stream {@sessions[at].xid}\n")
-  if @sessions[at].has_described or @rng.below(4) == 0 {
+  if @rng.below(if @sessions[at].described is none { 4 } else { 2 }) == 0 {
     @describe()
-    @sessions[at].has_described = true
+    @sessions[at].described = @columns
   }
 
   var update = Update { key: @rng.below(key_count), values: [] }
   @script.add("update t ({update.key}")
-  for column in copy @columns {
+  for column in copy (@sessions[at].described else @columns) {
     value: Text? = if @rng.below(3) == 0 { "'{@new_id()}'" } else { none }
     @script.add(", {value else "unchanged"}")
     update.values.push((column, value))
