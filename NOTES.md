@@ -44,6 +44,8 @@ None.
   are those that the change put in doubt, even if they've been sent since. If its own transaction
   changes the layout too, the row goes through the other's change first, and its own counts as a
   change from the other's layout.
+- A transaction may keep using its own layout after others have changed the table. Such a row counts
+  as sent under the latest committed layout that looks like its own, or before them all if none does.
 - When a table's key changes, a row is kept if its new key is known and no other row shares it.
   A table with no key knows a row by all its values, so forgetting one column forgets its rows.
 - An update or a delete whose row can't be identified makes the table's values unknown.

@@ -720,3 +720,26 @@ test "a row that's sent under an old layout shares no value across a replacement
     ]
   })
 }
+
+test "first layouts that gave way share no value across a replacement" with scenarios {
+  script = """
+    stream 10
+      table t (id int4 key, body text, new_body text, data jsonb)
+      insert t (1, 'old', 'new', '1')
+    stop
+    stream 20
+      table t (id int4 key, body text, data jsonb, n int8)
+      update t (1, unchanged, unchanged, 5)
+      update t (1, unchanged, unchanged, unchanged)
+    stop
+    table t (id int4 key, body text, data jsonb)
+    commit 10
+    commit 20
+    """
+  with_tool(() => {
+    expect changes_in(script)[1..] == [
+      "UPDATE public.t id='1' body=unchanged(unknown) data=unchanged('1') n='5'",
+      "UPDATE public.t id='1' body=unchanged(unknown) data=unchanged('1') n=unchanged('5')",
+    ]
+  })
+}

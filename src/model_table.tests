@@ -34,7 +34,6 @@ pub fn Table.alter(edit self, shape: Shape) {
 
 fn Table.go_to(edit self, version: Int) {
   while @version != version {
-    @reshape(@versions[@version], is_older: false)
     is_older = version < @version
     @version += if is_older { -1 } else { 1 }
     @reshape(@versions[@version], is_older)
@@ -139,15 +138,12 @@ fn Table.take_row(edit self, old_row: OldFields?, fields: Fields) -> Row {
 }
 
 // Returns the fields as they should be shown, after the table's name.
-pub fn Table.apply(edit self, shape: Shape, version: Int, change: Change) -> Text {
+pub fn Table.apply(edit self, shape: Shape, sent_at: Int, change: Change) -> Text {
+  version = @versions[..sent_at + 1].find_last_where(each => each == shape)
+    else panic("the table has had this shape")
+
   // Columns that were added since are kept, and the change doesn't mention them.
-  if only_gain_columns([shape] + @versions[version..]) {
-    @go_to(@latest())
-    @reshape(@versions[@latest()], is_older: false)
-  } else {
-    @go_to(version)
-    @reshape(shape, is_older: shape != @versions[version])
-  }
+  @go_to(if only_gain_columns(@versions[version..]) { @latest() } else { version })
 
   match change {
     :insert(fields) => @write_row(fields, Row())

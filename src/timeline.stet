@@ -17,6 +17,8 @@ type History {
   versions: List<Version> = [],
   reached: Size = 0,  // How many of them the memory has been through.
   settled: Size = 0,  // Those after this one only add columns.
+  counts: Map<Frozen<Layout>, List<Size>> = Map(),  // How many there were as each layout came.
+  origin: Frozen<Layout>? = none,  // The last layout that a row brought from before them all.
 }
   claim @reached <= @versions.size and @settled < max(@versions.size, 1)
 
@@ -30,6 +32,7 @@ pub fn Timeline.describe(edit self, description: Description, now: Int) {
   latest = history.versions.last()?.description
   if not description.replaces(latest) { return }
   history.versions.push(Version { description, since: now })
+  history.counts.get_or_insert(description.layout, []).push(history.versions.size)
   if latest is some(earlier) and not is_extension(earlier.layout.value, description.layout.value) {
     history.settled = history.versions.size - 1
   }
@@ -50,9 +53,10 @@ pub fn Timeline.apply(edit self, step: RowStep, now: Int) -> KnownRow {
   edit history = @histories.get(step.layout.table) else return @rows.apply(step.layout, step.change)
   seen = history.seen_by(step, now)
   latest = history.extension_of(step.layout, seen) else {
-    history.move_to(seen, edit @rows)
-    if history.versions.get(seen - 1)?.description.layout != step.layout {
-      @rows.describe(step.layout, :back)  // The row's layout is older still.
+    if seen == 0 {
+      history.move_before_first(step.layout, edit @rows)
+    } else {
+      history.move_to(seen, edit @rows)
     }
 
     return @rows.apply(step.layout, step.change)
@@ -66,12 +70,23 @@ pub fn Timeline.apply(edit self, step: RowStep, now: Int) -> KnownRow {
 
 pub fn Timeline.truncate(edit self, tables: [Frozen<Layout>]) { @rows.truncate(tables) }
 
-// Counts the versions that came before a row. Its own transaction's layouts do, once they're taken.
+// Counts the versions up to a row's own, which is the latest before it that has its layout. Its own
+// transaction's layouts come before it, once they're taken.
 fn History.seen_by(self, step: RowStep, now: Int) -> Size {
   claim result <= @versions.size
 
-  if @versions.last()?.since == now { return @versions.size }
-  @versions.partition_point(version => version.since < step.arrival)
+  earlier = if @versions.last()?.since == now {
+    @versions.size
+  } else {
+    @versions.partition_point(version => version.since < step.arrival)
+  }
+
+  if @versions.get(earlier - 1)?.description.layout == step.layout { return earlier }
+
+  // A transaction can keep using a layout after others have changed it.
+  counts = @counts.get(step.layout) else return 0
+  at = counts.partition_point(count => count <= earlier)
+  if at == 0 { 0 } else { counts[at - 1] }
 }
 
 // Returns the latest layout, if columns have been added to a row's and nothing else has changed.
@@ -149,14 +164,8 @@ fn padded_row(take row: List<Cell>, width: Size) -> Row {
   row
 }
 
-// It starts by repeating the version that it's at, since a row may have brought an older layout.
 fn History.move_to(edit self, target: Size, edit rows: Memory) {
   require target <= @versions.size
-
-  if target == @reached { return }
-  if @reached > 0 {
-    rows.describe(@versions[@reached - 1].description.layout, :forward)
-  }
 
   direction: Direction = if @reached < target { :forward } else { :back }
   while @reached != target {
@@ -165,4 +174,16 @@ fn History.move_to(edit self, target: Size, edit rows: Memory) {
       rows.describe(@versions[@reached - 1].description.layout, direction)
     }
   }
+}
+
+// Goes back to a layout from before the first version. Two of those may be in either order, so the
+// way from one to another is through that version.
+fn History.move_before_first(edit self, layout: Frozen<Layout>, edit rows: Memory) {
+  @move_to(0, edit rows)
+  if @origin != layout and @versions.first() is some(first) {
+    rows.describe(first.description.layout, :forward)
+  }
+
+  rows.describe(layout, :back)
+  @origin = layout
 }

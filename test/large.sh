@@ -74,6 +74,15 @@ echo "a value of 100 MB"
 run "$table"'print "begin 1\ninsert t (1, \047z\047 * 100000000)\nupdate t (1, unchanged)\ncommit"'
 [ "$(tr -cd z < out | wc -c)" -eq 200000000 ]
 
+echo "many rows under a layout that has changed many times since"
+run "$table"'
+  print "stream 1"; '"$table"' print "stop"
+  for (i = 0; i < 200000; i++) print "table t (id int4 key, body text, c" i " jsonb)"
+  print "stream 1\ninsert t (1, 7)"
+  for (i = 0; i < 200000; i++) print "update t (1, unchanged)"
+  print "stop\ncommit 1"'
+expect_count 200000 "body=unchanged('7')"
+
 echo "many transactions that commit after a column was added to a large table"
 run "$table"'
   print "begin 1"
