@@ -743,3 +743,25 @@ test "first layouts that gave way share no value across a replacement" with scen
     ]
   })
 }
+
+test "a replacement counts even if it leads from a first layout to the committed one"
+    with scenarios {
+  script = """
+    stream 10
+      table t (id int4 key, body text)
+    stop
+    stream 20
+      table t (id int4 key, body text, new_body text)
+      insert t (1, 'old', 'new')
+    stop
+    commit 10
+    stream 20
+      table t (id int4 key, body text)
+      update t (1, unchanged)
+    stop
+    commit 20
+    """
+  with_tool(() => {
+    expect changes_in(script)[1..] == ["UPDATE public.t id='1' body=unchanged(unknown)"]
+  })
+}
