@@ -765,3 +765,33 @@ test "a replacement counts even if it leads from a first layout to the committed
     expect changes_in(script)[1..] == ["UPDATE public.t id='1' body=unchanged(unknown)"]
   })
 }
+
+test "a transaction's own replacement counts, whatever the others describe and commit"
+    with scenarios {
+  layouts = ["body text", "body text, new_body text", "body text, data jsonb"]
+  others: List<Text> = [
+    "stream 10\ntable t (id int4 key, {each(layouts)})\nstop",
+    "stream 30\ntable t (id int4 key, {each(layouts)})\nstop",
+    "commit 10",
+    "commit 30",
+  ]
+  own: List<Text> = [
+    "stream 20\ntable t (id int4 key, {layouts[1]})\ninsert t (1, 'old', 'new')\nstop",
+    "stream 20\ntable t (id int4 key, {layouts[0]})\nupdate t (1, unchanged)\nstop",
+    "commit 20",
+  ]
+  with_tool(() => {
+    // Each bit says whose event comes next.
+    for order in 0..128 {
+      turns = List.filled_by(7, at => (order >> at) % 2 == 1)
+      if turns.count(is_own => is_own) != own.size { continue }
+      var script = "", done = 0
+      for at, is_own in turns {
+        script.add("{if is_own { own[done] } else { others[at - done] }}\n")
+        if is_own { done += 1 }
+      }
+
+      expect changes_in(script)[1..] == ["UPDATE public.t id='1' body=unchanged(unknown)"]
+    }
+  })
+}
