@@ -34,6 +34,8 @@ None.
   isn't a change either, and replaces only another first layout that arrived before it. Any other
   layout is a change, as are all that follow it for that table in its transaction. Of two changes,
   the one that commits last stays.
+- The rules for forgetting apply from each of a committed transaction's layouts for a table to its
+  next, even if neither counts as a change.
 - A column's values are forgotten when it's dropped, renamed or given another type or modifier.
   README.md says when the other columns of its type are forgotten too.
 - When two columns change places, the one that moved back is forgotten. So is the one that moved

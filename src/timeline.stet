@@ -29,12 +29,15 @@ pub fn Timeline.new() -> Timeline { Timeline { rows: Memory() } }
 // Takes a layout from a commit that arrived at `now`, unless it's no news.
 pub fn Timeline.describe(edit self, description: Description, now: Int) {
   edit history = @histories.get_or_insert(description.layout.table, History {})
-  latest = history.versions.last()?.description
-  if not description.replaces(latest) { return }
-  history.versions.push(Version { description, since: now })
-  history.counts.get_or_insert(description.layout, []).push(history.versions.size)
-  if latest is some(earlier) and not is_extension(earlier.layout.value, description.layout.value) {
-    history.settled = history.versions.size - 1
+  if description.replaces(history.versions.last()?.description) {
+    history.add(description, now)
+  } else {
+    // A repeat that follows its transaction's first layout is a step away from that one. It isn't
+    // published, so the committed layout comes back after it.
+    if history.versions.last()?.since != now { return }
+    committed = history.versions.last_where(version => version.since < now) else return
+    history.add(description, now)
+    history.add(committed.description, now)
   }
 
   history.move_to(history.versions.size, edit @rows)
@@ -69,6 +72,16 @@ pub fn Timeline.apply(edit self, step: RowStep, now: Int) -> KnownRow {
 }
 
 pub fn Timeline.truncate(edit self, tables: [Frozen<Layout>]) { @rows.truncate(tables) }
+
+fn History.add(edit self, description: Description, now: Int) {
+  if @versions.last()?.description.layout is some(latest)
+      and not is_extension(latest.value, description.layout.value) {
+    @settled = @versions.size
+  }
+
+  @versions.push(Version { description, since: now })
+  @counts.get_or_insert(description.layout, []).push(@versions.size)
+}
 
 // Counts the versions up to a row's own, which is the latest before it that has its layout. Its own
 // transaction's layouts come before it, once they're taken.
