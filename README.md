@@ -120,8 +120,11 @@ The proofs are about one message, one change or one printed value at a time.
   about leaves none of the table's earlier rows. Any other row is kept until a new row takes its key,
   and no change touches another table.
 - Across a layout change, a value stays in its row and in the column of the same name, type and
-  modifier, or it's forgotten. It's forgotten just if there's no such column, if the order of the
-  columns casts doubt on it (NOTES.md says when), or if its row can no longer be identified.
+  modifier, or it's forgotten. It's forgotten just if there's no such column, if the rule above for
+  its type's names says so, if the order of the columns casts doubt on it (NOTES.md says when), or if
+  its row can no longer be identified.
+- When a layout change takes away a column's name, no other column of its type and modifier keeps a
+  value, unless it stays in the key.
 - A change is applied as it was sent, or under the same key with more columns that it leaves alone.
 
 **Printing**
@@ -135,15 +138,16 @@ written as `panic` calls, and the overflow of plain counters, are checked at run
 The rest is only tested:
 - That `decode` joins these parts rightly: it has to pass on every message, tell the memory of each
   layout and truncate in order, and print whole transactions.
-- Which layouts the memory is taken through for a row that commits after its table has changed, so
-  that the row shares no value with a later column of the same name.
+- Which layouts the memory is taken through, and which of two is the older. So it's only tested that
+  a row that commits after its table has changed shares no value with a later column of the same
+  name, and that a layout that's repeated or rolled back makes nothing unknown.
 - The rest of a printed line: which fields it has and their order, names, positions and times.
 - The bytes of the format, the place and the reason that a refusal gives, and scripts.
 
 Two tests compare the whole output with that of a plain model of a server. It interleaves
 transactions and savepoints on three tables at random, changes their columns and keys, sends old keys
 and whole old rows, and repeats layouts in later blocks and after rollbacks. That model shares the
-program's rules for matching columns, so two more tests know each column by an id, and check the
-values that are filled in against the true ones.
+program's rules for matching columns, so two more tests know each column by an id. They add, drop,
+rename and replace columns, and check the values that are filled in against the true ones.
 
 **The format hasn't been tried against a real server.** Its tests use messages written by hand.

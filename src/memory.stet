@@ -52,7 +52,7 @@ pub fn Memory.apply(edit self, layout: Frozen<Layout>, change: RowChange) -> Kno
 }
 
 // Every layout counts, even one that no row uses, or a column that's dropped and added again would
-// get its old values back.
+// get its old values back. The direction is `back` if the layout is older than the table's last.
 pub fn Memory.describe(edit self, layout: Frozen<Layout>, direction: Direction) {
   claim if (old @tables).has(layout.table) {
     identical(@tables.get(layout.table), some((old self).table_under(layout, direction)))
