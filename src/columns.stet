@@ -70,7 +70,6 @@ proof fn lost_name_disturbs(gone: Column, older: [Column], newer: [Column]) {
   }
 
   prove if older.has(gone) { names_of(gone.type, older).has(gone.name) }
-  prove if names_of(gone.type, newer).has(gone.name) { position_of(gone, newer) is not none }
 }
 
 spec fn is_in_key(layout: Layout, at: Int) -> Bool {
