@@ -1,7 +1,15 @@
 # Notes
 
 ## Open questions
-None.
+1. A transaction that's started over loses its layouts, as the ticket says. If another has changed
+   the table since it first began, the old layout that it sends again counts as a change. Should it
+   count as the repeat that it was? The server's locks should keep that from happening.
+2. A whole transaction that was cut off blocks later commits until it's printed, even if it's
+   aborted, or lies before the last commit and so never can be. Only a new state gets past it.
+   Should there be a way to give one up?
+3. Blocks under an id that was printed may be a replay, or a new transaction, as ids wrap around.
+   Only their commit tells. Until then they're named as unfinished, and the state keeps their rows,
+   which may be values that have since been overwritten. Should the id alone make them a replay?
 
 ## Rules that must always hold
 1. Nothing from an aborted or unfinished transaction, or a rolled-back savepoint, appears in the
@@ -15,6 +23,11 @@ None.
 6. A stream that can't be read is refused, with the place and the reason. No transaction is printed
    in part because of it.
 7. A layout change that was rolled back or never committed makes no value unknown.
+8. However the server replays, no change is printed twice, and no filled-in value goes back to an
+   earlier one.
+9. However a stream is cut between messages, decoding its pieces in turn with one `--state` prints
+   exactly what one run with `--resume` prints.
+10. The state is replaced whole or not at all, and only after the output has been written.
 
 ## Other rules
 - Two-phase commit and parallel streaming (protocol versions 3 and 4) are refused.
@@ -23,8 +36,19 @@ None.
 - A change from a savepoint that's been rolled back, by itself or with an outer one, is refused.
   Another rollback of it is passed over.
 - An abort of a transaction that was never sent is passed over. Any other use of one is refused.
-- A commit whose position isn't after the last one is refused. So is a replay after a reconnection,
-  at its first repeated commit or start.
+- A commit whose position isn't after the last one is refused. Without `--resume`, so is a replay
+  after a reconnection, at its first repeated commit or start.
+- With `--resume`, a commit with the id and position of a printed one is a replay even if no blocks
+  came before it, unless that transaction was cut off.
+- A replay's row has to fit the replay's own layout, if it has one for that table. Otherwise any
+  layout that the stream has described for the table will do. Blocks that needed an older layout, and
+  then commit as a new transaction, are refused at that commit.
+- A transaction that was cut off is named as unfinished, unless it was a whole one that announced
+  the position at which it had been printed. An abort ends one that was cut off in a block.
+- A whole transaction that was cut off is awaited at the lowest position that it announced, until a
+  commit with its id is printed, at any position.
+- With `--state`, unfinished transactions are named after a refusal too. If the stream's file can't
+  be read, the state stays as it was.
 - A transaction that commits with no changes left is still printed, as `BEGIN` and `COMMIT`.
 - A stream that ends between messages exits with 0. One that ends inside a message exits with 1.
 - Type, origin and application messages are read and not printed.
@@ -56,4 +80,6 @@ None.
   position defaults to 0x100 after the last one, and its time to the last one's, or the start of 2000.
 - In a script, a name keeps its table's id even after a rename, so a new table under the old name
   needs an `oid` of its own.
+- After a `reconnect` that leaves a block open, `build` refuses a layout or a change before the next
+  `begin` or `stream`, since `decode` would misread it as part of that block.
 - `build` refuses to write over its own script, even one that's on standard input.
