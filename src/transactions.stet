@@ -95,6 +95,9 @@ pub fn Assembler.accept(edit self, take message: Message) -> Outcome {
   // A message is refused if it makes no sense where it is, and for no other reason.
   claim succeeds == (old self).expects(old message)
 
+  // It's then as if the stream had ended just before it.
+  claim if fails { identical(self, old self) }
+
   // A transaction is open from its first message to its commit or its abort.
   claim if succeeds and subject is some(xid) {
     @pending.has(xid) == match old message {
@@ -231,7 +234,7 @@ pub fn Assembler.accept(edit self, take message: Message) -> Outcome {
         and @own_latest(xid, sent.table) == description)
   }
 
-  claim @messages_seen == old @messages_seen + 1
+  claim if succeeds { @messages_seen == old @messages_seen + 1 }
 
   // Nothing else that a transaction sends alters its layouts.
   claim if succeeds
@@ -291,7 +294,8 @@ pub fn Assembler.accept(edit self, take message: Message) -> Outcome {
       }
   }
 
-  @messages_seen += 1
+  arrival = @messages_seen + 1
+  var outcome = Outcome.nothing
   match take message {
     :begin(xid, commit) => {
       @check_is_between()
@@ -302,8 +306,7 @@ pub fn Assembler.accept(edit self, take message: Message) -> Outcome {
       if @place is not :whole(_, _) { @check_is_between() }
       :whole(xid, announced) = @place else fail Refusal.outside_transaction
       if commit.lsn != announced.lsn { fail Refusal.commit_differs_from_begin }
-      @place = :between
-      return :committed(@commit(xid, commit))
+      outcome = :committed(@commit(xid, commit, arrival))
     }
     :stream_start(xid, is_first) => {
       @check_is_between()
@@ -316,23 +319,25 @@ pub fn Assembler.accept(edit self, take message: Message) -> Outcome {
     }
     :stream_commit(xid, commit) => {
       @check_is_between()
-      return :committed(@commit(xid, commit))
+      outcome = :committed(@commit(xid, commit, arrival))
     }
     :stream_abort(xid, savepoint) => {
       @check_is_between()
       @abort(xid, savepoint)
     }
-    :content(owner, content) => {
-      xid = @current() else return @describe_for_all(content)
+    :content(owner, content) => if @current() is some(xid) {
       edit pending = @pending.get(xid) else panic("the current transaction is pending")
       savepoint = owner else xid
       rank = undo_log.rank(xid, savepoint)
       if pending.savepoints.is_rolled_back(rank) { fail Refusal.already_rolled_back(savepoint) }
-      pending.add(rank, content, @messages_seen, @committed_layouts)
+      pending.add(rank, content, arrival, @committed_layouts)
+    } else {
+      outcome = :described(@describe_for_all(content), arrival)
     }
   }
 
-  :nothing
+  @messages_seen = arrival
+  outcome
 }
 
 // Lists the transactions that have started and not ended.
@@ -359,15 +364,16 @@ fn Assembler.start(edit self, xid: Xid) {
   }
 }
 
-fn Assembler.commit(edit self, xid: Xid, commit: Commit) -> Transaction {
-  proved require @place is :between
+fn Assembler.commit(edit self, xid: Xid, commit: Commit, arrival: Int) -> Transaction {
+  proved require (@current() else xid) == xid
 
   // A replayed transaction would be printed twice, and filled in from rows that came after it.
   if @last_commit is some(last) and commit.lsn <= last { fail Refusal.commit_out_of_order }
   pending = @pending.swap_remove(xid) else fail Refusal.not_started(xid)
+  @place = :between
   @last_commit = commit.lsn
   pending.publish_layouts(edit @committed_layouts)
-  Transaction { xid, commit, arrival: @messages_seen, steps: (take pending.steps).into_items() }
+  Transaction { xid, commit, arrival, steps: (take pending.steps).into_items() }
 }
 
 // An abort of a transaction that was never sent has nothing to discard, so it does no harm.
@@ -381,11 +387,11 @@ fn Assembler.abort(edit self, xid: Xid, savepoint: Xid) {
   }
 }
 
-fn Assembler.describe_for_all(edit self, take content: Content) -> Outcome {
+fn Assembler.describe_for_all(edit self, take content: Content) -> Description {
   :layout(described) = take content else fail Refusal.outside_transaction
   description = Description { layout: checked_layout(described), standing: :change }
   @committed_layouts[description.layout.table] = description
-  :described(description, @messages_seen)
+  description
 }
 
 fn Pending.publish_layouts(self, edit committed: Map<Oid, Description>) {
@@ -460,7 +466,6 @@ fn Pending.add(
   arrival: Int,
   committed: Map<Oid, Description>,
 ) {
-  @savepoints.hear_of(rank)
   step: Step = match take content {
     :layout(described) => {
       layout = checked_layout(described)
@@ -469,8 +474,7 @@ fn Pending.add(
       standing = descriptions.standing_of(layout, arrival, own, current)
       is_repeat = if own is some(latest) { latest.layout == layout } else { standing is :repeat }
       description = Description { layout, standing }
-      @described.push(Entry { rank, item: layout.table })
-      @layouts.get_or_insert(layout.table, UndoLog()).push(Entry { rank, item: description })
+      @describe(rank, description)
       if is_repeat { return }
       :layout(description)
     }
@@ -483,6 +487,18 @@ fn Pending.add(
       :truncate(tables.map(table => @layout_of(table, committed)), options)
   }
 
+  @hold(rank, step)
+}
+
+fn Pending.describe(edit self, rank: Rank, description: Description) {
+  table = description.layout.table
+  @savepoints.hear_of(rank)
+  @described.push(Entry { rank, item: table })
+  @layouts.get_or_insert(table, UndoLog()).push(Entry { rank, item: description })
+}
+
+fn Pending.hold(edit self, rank: Rank, take step: Step) {
+  @savepoints.hear_of(rank)
   @steps.push(Entry { rank, item: step })
 }
 

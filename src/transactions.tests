@@ -256,3 +256,16 @@ test "naming a savepoint that's already rolled back discards nothing more" {
     [:stream_abort(10, each(11, 12)), :stream_commit(10, at(1))],
   ]) == ["10 a=later"]
 }
+
+test "a message that's refused changes nothing" {
+  (opening, wrong): (Message, Message) = each(
+    (:begin(20, at(1)), :commit(at(1))),
+    (:stream_start(20, true), :content(21, :row(1, :insert([])))),
+    (:stream_start(20, true), :stream_commit(20, at(3))),
+  )
+  var assembler = Assembler()
+  for message in whole(10, 2, [describe(none, "a")]) + [opening] { _ = assembler.accept(message) }
+  before = copy assembler
+  expect assembler.accept(wrong) fails _
+  expect assembler == before
+}
