@@ -51,7 +51,10 @@ pub fn Builder.messages_for(edit self, take statement: Statement) -> List<Messag
       oids = Tables.of(tables.map(table => @oid_of(table))) else fail Mistake.too_many_tables
       [@content(:truncate(oids, options))]
     }
-    :begin(xid, options) => [:begin(xid, @next_commit(options))]
+    :begin(xid, options) => {
+      @block = none
+      [:begin(xid, @next_commit(options))]
+    }
     :commit => [:commit(@last_commit)]
     :stream(xid) => {
       is_first = not @streamed.has(xid)
@@ -82,6 +85,11 @@ pub fn Builder.messages_for(edit self, take statement: Statement) -> List<Messag
     :stream_commit(xid, options) => {
       @streamed.swap_remove(xid)
       [:stream_commit(xid, @next_commit(options))]
+    }
+    :reconnect => {
+      @streamed = Map()
+      @block = none
+      []
     }
   }
 }

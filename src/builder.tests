@@ -63,3 +63,16 @@ test "savepoints follow the server's rules" {
 }
 
 expect build("insert t ()") fails Mistake.undefined_table
+
+test "a reconnection writes nothing, closes the savepoints and makes each next block a first" {
+  start = "table t (); stream 1; savepoint 2; stop; stream 5; savepoint 6; reconnect"
+  insert: Content = :row(16384, :insert([]))
+  expect build("{start}; stream 1; insert t (); savepoint 2; stop; stream 5")[4..]
+    == [:stream_start(1, true), :content(1, insert), :stream_stop, :stream_start(5, true)]
+  expect build("{start}; abort 1 savepoint 2") fails Mistake.savepoint_not_open(2)
+  expect build("{start}; savepoint 7") fails Mistake.no_block
+}
+
+test "a begin in the middle of a block has changes of its own" {
+  expect build("table t (); stream 1; begin 2; insert t ()").last() is some(:content(none, _))
+}

@@ -41,6 +41,7 @@ pub fn Reader.next(edit self) -> Message? {
 fn Reader.message(edit self) -> Message? {
   match @byte() {
     'B' => {
+      @is_in_block = false  // A lost connection leaves a block without its end.
       commit = Commit { lsn: @be64(), time: Int.wrap(@be64()) }
       :begin(@be32(), commit)
     }

@@ -108,3 +108,11 @@ test "a message that's cut anywhere is refused" {
   stream = stream_of(["U 00000007 4b 0001 740000000131 4e 0001 75"])
   expect read_bytes(stream[..each(1..stream.size)]) fails Damage.cut_short
 }
+
+test "content has no owner after a begin, even if a block was open" {
+  expect read_hex([
+    "S 00000009 01",
+    "B 0000000000000005 0000000000000007 0000000a",
+    "I 00000007 4e 0000",
+  ])[2..] == [:content(none, :row(7, :insert([])))]
+}

@@ -21,6 +21,7 @@ pub type Statement =
   | release(Xid)
   | abort(xid: Xid, savepoint: Xid?)
   | stream_commit(Xid, CommitOptions)
+  | reconnect
 
 // The built-in types that a script can name. It gives any other by its id.
 table TypeName | oid: Oid {
@@ -77,6 +78,7 @@ fn read_statement(edit line: Scanner) -> Statement {
     "savepoint" => :savepoint(read_u32(edit line))
     "release" => :release(read_u32(edit line))
     "abort" => :abort(read_u32(edit line), read_option(edit line, "savepoint", read_u32))
+    "reconnect" => :reconnect
     else => fail line.error_at(start, "unknown statement")
   }
 }

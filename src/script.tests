@@ -40,6 +40,7 @@ test "transactions" {
     == :stream_commit(1, CommitOptions { lsn: 10, time: 1_000_000 })
   expect parse_line("abort 1") == :abort(1, none)
   expect parse_line("abort 1 savepoint 2") == :abort(1, 2)
+  expect parse_line("reconnect # why") == :reconnect
 }
 
 // Gives the column and the message of a line's mistake.
