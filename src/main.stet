@@ -6,11 +6,13 @@ import io
 import scan
 import system
 import ./builder { Builder }
+import ./protocol { Message }
 import ./reader { Reader }
 import ./report
+import ./resume { Resumer }
 import ./script
 import ./timeline { Timeline }
-import ./transactions { Assembler, Transaction }
+import ./transactions { Transaction }
 import ./writer
 
 // Decodes and builds PostgreSQL logical replication streams (pgoutput).
@@ -20,7 +22,10 @@ type Command =
   | decode(Decode)  // print a stream's committed transactions
   | build(Build)    // build a stream from a script
 
-data Decode { stream: cli.FileOrDash? }
+data Decode {
+  stream: cli.FileOrDash?,
+  resume: Bool,  // accept what a reconnection leaves in the stream
+}
 
 data Build {
   script: cli.FileOrDash?,
@@ -81,10 +86,10 @@ fn print_transaction(
 
 fn decode(options: Decode) -> u8 {
   var stream = Reader(io.reader_or_stdin(options.stream?.path()))
-  var assembler = Assembler(), rows = Timeline()
+  var resumer = Resumer(if options.resume { :on } else { :off }), rows = Timeline()
   io.with_stdout(print => {
     while stream.next() is some(message) {
-      match assembler.accept(message) {
+      match resumer.accept(message) {
         :nothing => {}
         :described(description, arrival) => rows.describe(description, arrival)
         :committed(transaction) => print_transaction(transaction, edit rows, print)
@@ -100,7 +105,7 @@ fn decode(options: Decode) -> u8 {
   }
 
   // A capture has to stop somewhere, so this isn't a failure.
-  for xid in assembler.unfinished() {
+  for xid in resumer.unfinished() {
     _ = tell(0, "transaction {xid} is unfinished, and isn't shown")
   }
 
@@ -119,6 +124,15 @@ fn script_reader(named: Path?, redirected: io.File?) -> io.Reader {
   if redirected is some(file) { file.reader() } else { io.reader_or_stdin(named) }
 }
 
+fn check(edit checker: Resumer, take message: Message) {
+  // A reconnection can leave a block open. A reader would take this message's bytes for an owner.
+  if message is :content(none, _) and checker.open_block() is some(xid) {
+    fail transactions.Refusal.inside_transaction(xid)
+  }
+
+  _ = checker.accept(message)
+}
+
 fn build(options: Build) -> u8 {
   source = options.script?.path()
   out = options.out?.path()
@@ -127,14 +141,15 @@ fn build(options: Build) -> u8 {
     return cli.report(cli.invalid("txstream", "--out is the script itself"))
   }
 
-  var stream = Builder(), checker = Assembler(), line_number = 0, bytes = List<u8>()
+  var stream = Builder(), checker = Resumer(:off), line_number = 0, bytes = List<u8>()
   io.save_or_print(out, write => script_reader(source, redirected).each_line(line => {
     line_number += 1
     statement = script.parse_line(line.utf8() else fail NotUtf8 {}) else return
+    if statement is :reconnect { checker.turn_on() }
     for message in take stream.messages_for(statement) {
       bytes.clear()
       writer.put_message(edit bytes, message)
-      if not options.unchecked { _ = checker.accept(message) }
+      if not options.unchecked { check(edit checker, message) }
       write(bytes)
     }
   })) catch e {

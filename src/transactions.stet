@@ -33,6 +33,7 @@ pub type Refusal =
   | outside_block
   | already_started(Xid)
   | not_started(Xid)
+  | cut_off(Xid)
   | already_rolled_back(Xid)
   | commit_differs_from_begin
   | commit_out_of_order
@@ -47,6 +48,7 @@ pub fn Refusal.message(self) -> Text {
     :outside_block => "a block stops, but none was started"
     :already_started(xid) => "transaction {xid} starts twice"
     :not_started(xid) => "transaction {xid} hasn't started, or has already ended"
+    :cut_off(xid) => "transaction {xid} was cut off, and hasn't started over"
     :already_rolled_back(xid) => "savepoint {xid} is used after it was rolled back"
     :commit_differs_from_begin => "the commit isn't at the position that its begin announced"
     :commit_out_of_order => "the commit's position isn't after that of the commit before it"
@@ -75,10 +77,10 @@ type Pending {
   }
 
 // Whose messages the stream is in the middle of.
-type Place = between | whole(Xid, Commit) | block(Xid)
+pub type Place = between | whole(Xid, Commit) | block(Xid)
 
 pub type Assembler {
-  place: Place = :between,
+  pub readonly place: Place = :between,
   pending: Map<Xid, Pending> = Map(),
   committed_layouts: Map<Oid, Description> = Map(),
   messages_seen: Int = 0,
@@ -343,7 +345,13 @@ pub fn Assembler.accept(edit self, take message: Message) -> Outcome {
 // Lists the transactions that have started and not ended.
 pub fn Assembler.unfinished(self) -> List<Xid> { @pending.keys().sorted() }
 
-fn Assembler.current(self) -> Xid? {
+// Drops all that's held for a transaction, even if the stream is in the middle of it.
+pub fn Assembler.discard(edit self, xid: Xid) {
+  if @current() == xid { @place = :between }
+  @pending.swap_remove(xid)
+}
+
+pub fn Assembler.current(self) -> Xid? {
   match @place {
     :between => none
     :whole(xid, _) | :block(xid) => xid

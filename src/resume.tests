@@ -1,0 +1,100 @@
+// These tests run the real main on scripts with reconnections, which have semicolons between lines.
+import server/scenarios { CommandResult, run_command }
+import ./main
+
+fn with_tool(scene: fn()) { scenarios.run(main.main, autostart: false, scene) }
+
+const docs = "table t (id int4 key, a text)"
+
+// Lists the ids and changes that are printed, and then the messages, without their byte numbers.
+fn summary(decoded: CommandResult) -> List<Text> {
+  printed = decoded.stdout.lines().filter_map(line => {
+    if line.starts_with("COMMIT ") { return none }
+    copy (line.strip_prefix("BEGIN ") else try line.cut_text("public.t ").1)
+  })
+
+  printed + decoded.stderr.lines().map(line => copy (line.cut_last(':').1 else line).trim())
+}
+
+// Decodes a script with --resume, and checks that build agrees on whether it's refused.
+fn resumed(lines: Str, exit_code: Int = 0) -> List<Text> {
+  input = lines.replace(";", "\n")
+  expect run_command("build -o stream", input: input).exit_code == exit_code
+  expect run_command("build -o stream --unchecked", input: input) == CommandResult {}
+  decoded = run_command("decode --resume stream")
+  expect decoded.exit_code == exit_code
+  summary(decoded)
+}
+
+fn unfinished(xid: Xid) -> Text { "transaction {xid} is unfinished, and isn't shown" }
+
+// A transaction from its start to its commit, sent whole or in two blocks.
+fn either_way(xid: Xid, lsn: Str, content: Str) -> Text {
+  each(
+    "begin {xid} lsn {lsn}; {content}; commit",
+    "stream {xid}; stop; stream {xid}; {content}; stop; commit {xid} lsn {lsn}",
+  )
+}
+
+test "a transaction that starts over loses its changes and layouts" with scenarios {
+  lost = "table t (id int4 key, b text); insert t (1, 'lost')"
+  first = each("begin 1 lsn 0/100; {lost}", "stream 1; {lost}", "stream 1; {lost}; stop")
+  again = either_way(1, "0/100", "update t (1, unchanged)")
+  with_tool(() => {
+    expect resumed("{docs}; {first}; reconnect; {again}") == ["1", "id='1' a=unchanged(unknown)"]
+  })
+}
+
+test "a transaction that starts over can use a savepoint that it had rolled back" with scenarios {
+  block = "stream 1; savepoint 2; insert t (1, 'x'); stop"
+  with_tool(() => {
+    expect resumed("{docs}; {block}; abort 1 savepoint 2; reconnect; {block}; commit 1")
+      == ["1", "id='1' a='x'"]
+  })
+}
+
+test "a transaction that never comes back stays unfinished, unless it's aborted" with scenarios {
+  script = "{docs}; stream 1; insert t (1, 'lost'); {each("", "stop")}; reconnect;"
+    + either_way(2, "0/100", "update t (1, unchanged)")
+  printed: List<Text> = ["2", "id='1' a=unchanged(unknown)"]
+  with_tool(() => {
+    expect resumed(script) == printed + [unfinished(1)]
+    expect resumed("{script}; abort 1") == printed
+  })
+}
+
+test "a transaction that was cut off can't go on" with scenarios {
+  cut = "reconnect; stream 1; {each("begin 2; commit", "stream 2; stop")}"
+  with_tool(() => {
+    expect resumed("{cut}; {each("stream 1", "commit 1")}", exit_code: 1).last()
+      == "transaction 1 was cut off, and hasn't started over"
+  })
+}
+
+test "only a begin or a first block may interrupt" with scenarios {
+  open = each("begin 2", "stream 2")
+  intruder = each("stream 1", "commit 1", "abort 1", "abort 2", "commit 2")
+  with_tool(() => {
+    expect resumed("reconnect; stream 1; stop; {open}; {intruder}", exit_code: 1)
+      == ["this message can't come in the middle of transaction 2"]
+  })
+}
+
+test "build is strict until a reconnection, and decode is without the option" with scenarios {
+  reason = "this message can't come in the middle of transaction 1"
+  with_tool(() => {
+    expect run_command("build -o stream", input: "stream 1\nbegin 2\nreconnect")
+      == CommandResult { exit_code: 1, stderr: "txstream: line 2: {reason}\n" }
+    expect run_command("build -o stream", input: "stream 1\nreconnect\nbegin 2") == CommandResult {}
+    expect run_command("decode stream")
+      == CommandResult { exit_code: 1, stderr: "txstream: byte 7: {reason}\n" }
+  })
+}
+
+test "build refuses what would be misread as part of a block that was left open" with scenarios {
+  input = "{docs}\nstream 1\nreconnect\n{each(docs, "insert t (1, 'x')")}"
+  stderr = "txstream: line 4: this message can't come in the middle of transaction 1\n"
+  with_tool(() => {
+    expect run_command("build -o stream", input: input) == CommandResult { exit_code: 1, stderr }
+  })
+}
