@@ -2,24 +2,33 @@
 //
 // The stream doesn't mark a reconnection. The server just stops, wherever it is, and then sends its
 // recent transactions again from their starts.
-import ./protocol { Message, Xid }
+import ./ledger { Ledger }
+import ./protocol { Commit, Message, Xid }
 import ./transactions { Assembler, Outcome, Refusal }
 
-pub type Mode = off | on
+pub type Mode =
+  | off
+  | ready  // It refuses what `off` does, but keeps what it would need to be turned on.
+  | on
 
 pub type Resumer {
   mode: Mode,
   assembler: Assembler,
-  cut_off: Set<Xid> = Set(),  // Those that were interrupted, and haven't started over.
+  ledger: Ledger,
+  // Those that were interrupted and haven't started over, and whether each is known for a replay.
+  cut_off: Map<Xid, Bool> = Map(),
 }
 
-pub fn Resumer.new(mode: Mode) -> Resumer { Resumer { mode, assembler: Assembler() } }
+pub fn Resumer.new(mode: Mode) -> Resumer {
+  Resumer { mode, assembler: Assembler(), ledger: Ledger() }
+}
 
 pub fn Resumer.turn_on(edit self) { @mode = :on }
 
 pub fn Resumer.accept(edit self, take message: Message) -> Outcome {
   match @mode {
     :off => @assembler.accept(message)
+    :ready => @pass_on(message)
     :on => @resume(message)
   }
 }
@@ -29,9 +38,16 @@ pub fn Resumer.open_block(self) -> Xid? {
   if @assembler.place is :block(xid) { xid } else { none }
 }
 
-// Lists the transactions that have started and not ended.
+// Lists the transactions that have started and not ended, apart from known replays.
 pub fn Resumer.unfinished(self) -> List<Xid> {
-  (@assembler.unfinished() + @cut_off.keys()).sorted()
+  var xids = @assembler.unfinished()
+  if @is_in_replay() { xids.retain(xid => @assembler.current() != xid) }
+  for xid, is_replay in @cut_off {
+    if not is_replay { xids.push(xid) }
+  }
+
+  xids.sort()
+  xids
 }
 
 fn Resumer.resume(edit self, take message: Message) -> Outcome {
@@ -43,16 +59,41 @@ fn Resumer.resume(edit self, take message: Message) -> Outcome {
     (:between, :stream_start(xid, _) | :stream_commit(xid, _)) if @cut_off.has(xid) =>
       fail Refusal.cut_off(xid)
     (:between, :stream_abort(xid, savepoint)) if savepoint == xid => @discard(xid)
+    (:between, :stream_commit(xid, commit)) => if @ends_replay(xid, commit) { return :nothing }
+    (:whole(xid, announced), :commit(commit)) if commit.lsn == announced.lsn => if @ends_replay(
+      xid, commit,
+    ) {
+      return :nothing
+    }
     else => {}
   }
 
-  @assembler.accept(message)
+  @pass_on(message)
+}
+
+fn Resumer.pass_on(edit self, take message: Message) -> Outcome {
+  outcome = @assembler.accept(message)
+  if outcome is :committed(transaction) { @ledger.record(transaction.xid, transaction.commit.lsn) }
+  outcome
+}
+
+// Only a whole transaction shows that it's a replay before its commit.
+fn Resumer.is_in_replay(self) -> Bool {
+  @assembler.place is :whole(xid, announced) and @ledger.has_printed(xid, announced.lsn)
+}
+
+// Returns false if the commit is a new one, for the assembler to take.
+fn Resumer.ends_replay(edit self, xid: Xid, commit: Commit) -> Bool {
+  if not @ledger.has_printed(xid, commit.lsn) { return false }
+  @discard(xid)
+  true
 }
 
 fn Resumer.cut_off_current(edit self) {
   xid = @assembler.current() else return
+  is_replay = @is_in_replay()
   @discard(xid)
-  @cut_off.add(xid)
+  @cut_off[xid] = is_replay
 }
 
 fn Resumer.discard(edit self, xid: Xid) {

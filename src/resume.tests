@@ -98,3 +98,51 @@ test "build refuses what would be misread as part of a block that was left open"
     expect run_command("build -o stream", input: input) == CommandResult { exit_code: 1, stderr }
   })
 }
+
+test "a replay prints nothing, and brings back no old value or layout" with scenarios {
+  first = "{docs}; insert t (1, 'first')"
+  script = "begin 1; {first}; commit;"
+    + "begin 2; table t (id int4 key, a text, b text); update t (1, 'second', 'b'); commit;"
+    + "reconnect; {either_way(1, "0/100", "{first}; truncate t")};"
+    + "begin 3 lsn 0/300; update t (1, unchanged, unchanged); commit"
+  with_tool(() => {
+    expect resumed(script)[4..] == ["3", "id='1' a=unchanged('second') b=unchanged('b')"]
+  })
+}
+
+test "a commit that isn't after the last is refused, unless its id and position were printed"
+    with scenarios {
+  start = "begin 1; commit; begin 2; commit; reconnect"
+  (xid, lsn): (Xid, Str) = each((1, "0/200"), (2, "0/100"), (3, "0/200"), (1, "0/150"), (3, "0/50"))
+  with_tool(() => {
+    expect resumed("{start}; {either_way(xid, lsn, "")}", exit_code: 1)
+      == ["1", "2", "the commit's position isn't after that of the commit before it"]
+  })
+}
+
+test "an id that was printed can come again as a new transaction, and both can be replayed"
+    with scenarios {
+  both = either_way(1, "0/100", "insert t (1, 'x')") + ";" + either_way(1, "0/200", "truncate t")
+  with_tool(() => {
+    expect resumed("{docs}; reconnect; {both}; reconnect; {both}") == ["1", "id='1' a='x'", "1"]
+  })
+}
+
+test "a whole replay that stops early isn't unfinished, and can't go on" with scenarios {
+  script = "begin 1; commit; reconnect; begin 1 lsn 0/100"
+  cut = "{script}; reconnect; begin 2; commit"
+  with_tool(() => {
+    expect resumed(script) == ["1"]
+    expect resumed(cut) == ["1", "2"]
+    expect resumed("{cut}; commit 1 lsn 0/100", exit_code: 1)
+      == ["1", "2", "transaction 1 was cut off, and hasn't started over"]
+  })
+}
+
+test "a replay's commit needs no blocks, but a new one's does" with scenarios {
+  with_tool(() => {
+    expect resumed("begin 1; commit; reconnect; commit 1 lsn 0/100") == ["1"]
+    expect resumed("begin 1; commit; reconnect; commit 1 lsn 0/200", exit_code: 1)
+      == ["1", "transaction 1 hasn't started, or has already ended"]
+  })
+}
