@@ -1,11 +1,44 @@
-// Keeps track of which transactions have been printed.
+// Keeps track of which transactions have been printed, and which are known to be missing.
+import sorted { SortedMap }
 import ./protocol { Lsn, Xid }
 
-pub type Ledger { printed: Map<Lsn, Xid> = Map() }
+pub type Ledger {
+  printed: Map<Lsn, Xid> = Map(),
+  // Whole transactions that were cut off and haven't been printed, with where each is to commit.
+  pub readonly missing: Map<Xid, Lsn> = Map(),
+  missing_in_order: SortedMap<(Lsn, Xid), ()>,  // So that a commit needn't go through them all.
+}
 
-pub fn Ledger.new() -> Ledger { Ledger {} }
+pub fn Ledger.new() -> Ledger { Ledger { missing_in_order: SortedMap() } }
 
 // Ids wrap around, so it takes the position too to name a transaction.
 pub fn Ledger.has_printed(self, xid: Xid, lsn: Lsn) -> Bool { @printed.get(lsn) == xid }
 
-pub fn Ledger.record(edit self, xid: Xid, lsn: Lsn) { @printed[lsn] = xid }
+pub fn Ledger.record(edit self, xid: Xid, lsn: Lsn) {
+  @printed[lsn] = xid
+  @stop_awaiting(xid)
+}
+
+// If a transaction has announced several positions, the lowest counts.
+pub fn Ledger.miss(edit self, xid: Xid, lsn: Lsn) {
+  if @missing.get(xid) is some(earlier) and earlier <= lsn { return }
+  @stop_awaiting(xid)
+  @missing[xid] = lsn
+  _ = @missing_in_order.put((lsn, xid), ())
+}
+
+// Returns a missing transaction that this commit would overtake.
+pub fn Ledger.overtaken_by(self, xid: Xid, lsn: Lsn) -> Xid? {
+  for entry in @missing_in_order.iter() {
+    (announced, other) = entry.key
+    if other != xid {
+      return if announced <= lsn { other } else { none }
+    }
+  }
+
+  none
+}
+
+fn Ledger.stop_awaiting(edit self, xid: Xid) {
+  if @missing.swap_remove(xid) is some(lsn) { _ = @missing_in_order.remove((lsn, xid)) }
+}

@@ -46,7 +46,9 @@ pub fn Resumer.unfinished(self) -> List<Xid> {
     if not is_replay { xids.push(xid) }
   }
 
+  xids.append(@ledger.missing.keys())
   xids.sort()
+  xids.dedup()
   xids
 }
 
@@ -59,12 +61,9 @@ fn Resumer.resume(edit self, take message: Message) -> Outcome {
     (:between, :stream_start(xid, _) | :stream_commit(xid, _)) if @cut_off.has(xid) =>
       fail Refusal.cut_off(xid)
     (:between, :stream_abort(xid, savepoint)) if savepoint == xid => @discard(xid)
-    (:between, :stream_commit(xid, commit)) => if @ends_replay(xid, commit) { return :nothing }
-    (:whole(xid, announced), :commit(commit)) if commit.lsn == announced.lsn => if @ends_replay(
-      xid, commit,
-    ) {
-      return :nothing
-    }
+    (:between, :stream_commit(xid, commit)) => return @commit(xid, commit, message)
+    (:whole(xid, announced), :commit(commit)) if commit.lsn == announced.lsn =>
+      return @commit(xid, commit, message)
     else => {}
   }
 
@@ -82,16 +81,20 @@ fn Resumer.is_in_replay(self) -> Bool {
   @assembler.place is :whole(xid, announced) and @ledger.has_printed(xid, announced.lsn)
 }
 
-// Returns false if the commit is a new one, for the assembler to take.
-fn Resumer.ends_replay(edit self, xid: Xid, commit: Commit) -> Bool {
-  if not @ledger.has_printed(xid, commit.lsn) { return false }
-  @discard(xid)
-  true
+fn Resumer.commit(edit self, xid: Xid, commit: Commit, take message: Message) -> Outcome {
+  if @ledger.has_printed(xid, commit.lsn) {
+    @discard(xid)
+    return :nothing
+  }
+
+  if @ledger.overtaken_by(xid, commit.lsn) is some(other) { fail Refusal.missing(other) }
+  @pass_on(message)
 }
 
 fn Resumer.cut_off_current(edit self) {
   xid = @assembler.current() else return
   is_replay = @is_in_replay()
+  if @assembler.place is :whole(_, announced) and not is_replay { @ledger.miss(xid, announced.lsn) }
   @discard(xid)
   @cut_off[xid] = is_replay
 }

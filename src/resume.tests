@@ -146,3 +146,24 @@ test "a replay's commit needs no blocks, but a new one's does" with scenarios {
       == ["1", "transaction 1 hasn't started, or has already ended"]
   })
 }
+
+test "no commit gets past a whole transaction that was cut off, until that's printed"
+    with scenarios {
+  // Starting over isn't enough, and nor is a replay of an earlier use of its id.
+  meanwhile =
+    each("", "stream 7; stop", "abort 7", "begin 7 lsn 0/100; commit", "begin 7 lsn 0/900")
+  start = "begin 7; commit; begin 7 lsn 0/700; reconnect; begin 2 lsn 0/6FF; commit; {meanwhile}"
+  with_tool(() => {
+    expect resumed("{start}; {either_way(8, each("0/700", "0/800"), "")}", exit_code: 1)
+      == ["7", "2", "transaction 7 is missing, and should commit before this one"]
+  })
+}
+
+test "a whole transaction that was cut off is unfinished until it comes back" with scenarios {
+  cut = "begin 7 lsn 0/700; reconnect; begin 2 lsn 0/100; commit"
+  with_tool(() => {
+    expect resumed("{cut}; {each("", "abort 7", "stream 7")}") == ["2", unfinished(7)]
+    expect resumed("{cut}; {either_way(7, each("0/700", "0/750"), "")}; begin 8; commit")
+      == ["2", "7", "8"]
+  })
+}

@@ -37,6 +37,7 @@ pub type Refusal =
   | already_rolled_back(Xid)
   | commit_differs_from_begin
   | commit_out_of_order
+  | missing(Xid)
   | no_layout(Oid)
   | repeated_column(Oid)
   | wrong_width(table: Oid, columns: Int, values: Int)
@@ -52,6 +53,7 @@ pub fn Refusal.message(self) -> Text {
     :already_rolled_back(xid) => "savepoint {xid} is used after it was rolled back"
     :commit_differs_from_begin => "the commit isn't at the position that its begin announced"
     :commit_out_of_order => "the commit's position isn't after that of the commit before it"
+    :missing(xid) => "transaction {xid} is missing, and should commit before this one"
     :no_layout(table) => "no layout applies to table {table}"
     :repeated_column(table) => "table {table} has two columns with the same name"
     :wrong_width(table, columns, values) =>
