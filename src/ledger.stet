@@ -4,6 +4,7 @@ import ./protocol { Lsn, Xid }
 
 pub type Ledger {
   printed: Map<Lsn, Xid> = Map(),
+  printed_ids: Set<Xid> = Set(),
   // Whole transactions that were cut off and haven't been printed, with where each is to commit.
   pub readonly missing: Map<Xid, Lsn> = Map(),
   missing_in_order: SortedMap<(Lsn, Xid), ()>,  // So that a commit needn't go through them all.
@@ -14,8 +15,11 @@ pub fn Ledger.new() -> Ledger { Ledger { missing_in_order: SortedMap() } }
 // Ids wrap around, so it takes the position too to name a transaction.
 pub fn Ledger.has_printed(self, xid: Xid, lsn: Lsn) -> Bool { @printed.get(lsn) == xid }
 
+pub fn Ledger.has_printed_id(self, xid: Xid) -> Bool { @printed_ids.has(xid) }
+
 pub fn Ledger.record(edit self, xid: Xid, lsn: Lsn) {
   @printed[lsn] = xid
+  @printed_ids.add(xid)
   @stop_awaiting(xid)
 }
 

@@ -85,6 +85,15 @@ pub fn RowChange.fits(self, layout: Layout) -> Bool {
   }
 }
 
+// How many values each of the change's rows has, unless they differ.
+pub fn RowChange.width(self) -> Int? {
+  match self {
+    :insert(row) | :update(none, row) => row.size
+    :update(some(before), row) => if before.cells.size == row.size { row.size } else { none }
+    :delete(before) => before.cells.size
+  }
+}
+
 pub data TruncateOptions { cascade: Bool = false, restart_identity: Bool = false }
 
 pub type Tables = List<Oid> where it.size <= max_truncated_tables

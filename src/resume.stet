@@ -3,7 +3,7 @@
 // The stream doesn't mark a reconnection. The server just stops, wherever it is, and then sends its
 // recent transactions again from their starts.
 import ./ledger { Ledger }
-import ./protocol { Commit, Message, Xid }
+import ./protocol { Commit, Message, Oid, RowChange, Xid }
 import ./transactions { Assembler, Outcome, Refusal }
 
 pub type Mode =
@@ -11,12 +11,17 @@ pub type Mode =
   | ready  // It refuses what `off` does, but keeps what it would need to be turned on.
   | on
 
+// A row that fits only an older layout than the committed one, which a replay alone may use.
+pub data Misfit { table: Oid, columns: Int, values: Int }
+
 pub type Resumer {
   mode: Mode,
   assembler: Assembler,
   ledger: Ledger,
   // Those that were interrupted and haven't started over, and whether each is known for a replay.
   cut_off: Map<Xid, Bool> = Map(),
+  widths: Set<(Oid, Int)> = Set(),    // How many columns each table has been described with.
+  misfits: Map<Xid, Misfit> = Map(),  // The first in each open transaction that has any.
 }
 
 pub fn Resumer.new(mode: Mode) -> Resumer {
@@ -64,6 +69,11 @@ fn Resumer.resume(edit self, take message: Message) -> Outcome {
     (:between, :stream_commit(xid, commit)) => return @commit(xid, commit, message)
     (:whole(xid, announced), :commit(commit)) if commit.lsn == announced.lsn =>
       return @commit(xid, commit, message)
+    (:whole(xid, _) | :block(xid), :content(owner, :row(table, change))) => if @skips_replayed_row(
+      xid, owner, table, change,
+    ) {
+      return :nothing
+    }
     else => {}
   }
 
@@ -71,7 +81,14 @@ fn Resumer.resume(edit self, take message: Message) -> Outcome {
 }
 
 fn Resumer.pass_on(edit self, take message: Message) -> Outcome {
+  described: (Oid, Int)? = if message is :content(_, :layout(layout)) {
+    (layout.table, layout.columns.size)
+  } else {
+    none
+  }
+
   outcome = @assembler.accept(message)
+  if described is some(width) { @widths.add(width) }
   if outcome is :committed(transaction) { @ledger.record(transaction.xid, transaction.commit.lsn) }
   outcome
 }
@@ -81,12 +98,40 @@ fn Resumer.is_in_replay(self) -> Bool {
   @assembler.place is :whole(xid, announced) and @ledger.has_printed(xid, announced.lsn)
 }
 
+// Blocks under a printed id may yet be a new transaction, so they keep the rows that one could
+// have.
+fn Resumer.skips_replayed_row(
+  edit self,
+  xid: Xid,
+  owner: Xid?,
+  table: Oid,
+  change: RowChange,
+) -> Bool {
+  is_replay = @is_in_replay()
+  if not is_replay and not (@open_block() == xid and @ledger.has_printed_id(xid)) { return false }
+  (layout, is_own) = @assembler.layout_for(xid, table) else return false
+  values = change.width() else return false
+  columns = layout.columns.size
+  is_skipped = if values == columns {
+    is_replay
+  } else {
+    not is_own and @widths.has((table, values))
+  }
+
+  if not is_skipped { return false }
+
+  @assembler.pass_over(owner)
+  if not is_replay and not @misfits.has(xid) { @misfits[xid] = Misfit { table, columns, values } }
+  true
+}
+
 fn Resumer.commit(edit self, xid: Xid, commit: Commit, take message: Message) -> Outcome {
   if @ledger.has_printed(xid, commit.lsn) {
     @discard(xid)
     return :nothing
   }
 
+  if @misfits.get(xid) is some(row) { fail Refusal.wrong_width(row.table, row.columns, row.values) }
   if @ledger.overtaken_by(xid, commit.lsn) is some(other) { fail Refusal.missing(other) }
   @pass_on(message)
 }
@@ -102,4 +147,5 @@ fn Resumer.cut_off_current(edit self) {
 fn Resumer.discard(edit self, xid: Xid) {
   @assembler.discard(xid)
   @cut_off.swap_remove(xid)
+  @misfits.swap_remove(xid)
 }

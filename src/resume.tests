@@ -1,6 +1,7 @@
 // These tests run the real main on scripts with reconnections, which have semicolons between lines.
 import server/scenarios { CommandResult, run_command }
 import ./main
+import ./protocol { Column, ColumnType, Layout }
 
 fn with_tool(scene: fn()) { scenarios.run(main.main, autostart: false, scene) }
 
@@ -166,4 +167,66 @@ test "a whole transaction that was cut off is unfinished until it comes back" wi
     expect resumed("{cut}; {either_way(7, each("0/700", "0/750"), "")}; begin 8; commit")
       == ["2", "7", "8"]
   })
+}
+
+// Transaction 1 is printed under a layout that transaction 2 changes.
+const widened = "{docs}; begin 1; insert t (1, 'first'); commit;"
+  + "begin 2; table t (id int4 key, a text, b text); update t (1, 'second', 'b'); commit; reconnect"
+
+test "a replay can use an older layout without describing it" with scenarios {
+  replay = either_way(1, "0/100", "insert t (1, 'first')")
+  again = either_way(1, "0/300", "update t (1, unchanged, unchanged)")
+  with_tool(() => {
+    expect resumed("{widened}; {replay}; {again}")[4..]
+      == ["1", "id='1' a=unchanged('second') b=unchanged('b')"]
+  })
+}
+
+test "a new transaction can't use a replay's layout, even under a printed id" with scenarios {
+  replay = either_way(1, "0/100", docs)
+  new = either_way(each(1, 3), "0/300", "insert t (1, 'x')")
+  with_tool(() => {
+    expect resumed("{widened}; {replay}; {new}", exit_code: 1)[4..]
+      == ["table 16384 has 3 columns, but the row has 2"]
+  })
+}
+
+test "blocks that used an older layout can start over as a new transaction" with scenarios {
+  new = either_way(1, "0/300", "insert t (2, 'x', 'y')")
+  with_tool(() => {
+    expect resumed("{widened}; stream 1; insert t (1, 'first'); stop; reconnect; {new}")[4..]
+      == ["1", "id='2' a='x' b='y'"]
+  })
+}
+
+test "a replay's row is refused if it fits no layout that could apply" with scenarios {
+  (wrong, reason) = each(
+    ("insert t (1)", "table 16384 has 3 columns, but the row has 1"),
+    ("update t (1, 2, 3) old row (1, 2)", "table 16384 has 3 columns, but the row has 2"),
+    ("{docs}; insert t (1, 2, 3)", "table 16384 has 2 columns, but the row has 3"),
+    ("insert u ()", "no layout applies to table 16385"),
+  )
+  script = "{widened}; stream 9; table u (); stop; {either_way(1, "0/100", wrong)}"
+  with_tool(() => { expect resumed(script, exit_code: 1)[4..] == [reason] })
+}
+
+test "a replay's row is refused if its savepoint was rolled back, whatever its layout" {
+  var resumer = Resumer(:on)
+  layout = Layout { table: 1, schema: [], name: [], identity: :default, columns: [] }
+  wider = Layout { ..layout, columns: [Column { name: [], type: ColumnType { oid: 25 } }] }
+  commit = Commit { lsn: 1, time: 0 }
+  row: Message = :content(12, :row(1, :insert([])))
+  messages: List<Message> = [
+    :content(none, :layout(layout)),
+    :begin(10, commit),
+    :commit(commit),
+    :content(none, :layout(wider)),
+    :stream_start(10, true),
+    row,
+    :stream_stop,
+    :stream_abort(10, 11),
+    :stream_start(10, false),
+  ]
+  for message in messages { _ = resumer.accept(message) }
+  expect resumer.accept(row) fails Refusal.already_rolled_back(12)
 }

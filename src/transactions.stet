@@ -331,10 +331,7 @@ pub fn Assembler.accept(edit self, take message: Message) -> Outcome {
     }
     :content(owner, content) => if @current() is some(xid) {
       edit pending = @pending.get(xid) else panic("the current transaction is pending")
-      savepoint = owner else xid
-      rank = undo_log.rank(xid, savepoint)
-      if pending.savepoints.is_rolled_back(rank) { fail Refusal.already_rolled_back(savepoint) }
-      pending.add(rank, content, arrival, @committed_layouts)
+      pending.add(pending.rank_of(xid, owner), content, arrival, @committed_layouts)
     } else {
       outcome = :described(@describe_for_all(content), arrival)
     }
@@ -351,6 +348,19 @@ pub fn Assembler.unfinished(self) -> List<Xid> { @pending.keys().sorted() }
 pub fn Assembler.discard(edit self, xid: Xid) {
   if @current() == xid { @place = :between }
   @pending.swap_remove(xid)
+}
+
+// Takes note of a row in the current transaction, without reading it or holding it.
+pub fn Assembler.pass_over(edit self, owner: Xid?) {
+  xid = @current() else fail Refusal.outside_transaction
+  edit pending = @pending.get(xid) else panic("the current transaction is pending")
+  pending.savepoints.hear_of(pending.rank_of(xid, owner))
+}
+
+// Returns the layout that a transaction's next row would be read under, and whether it's its own.
+pub fn Assembler.layout_for(self, xid: Xid, table: Oid) -> (Frozen<Layout>, Bool)? {
+  if (try @pending.get(xid)).own_latest(table) is some(own) { return (own.layout, true) }
+  ((try @committed_layouts.get(table)).layout, false)
 }
 
 pub fn Assembler.current(self) -> Xid? {
@@ -467,6 +477,13 @@ fn roll_back_layouts(
     edit own = layouts.get(described.entries[at].item) else panic("a described table has layouts")
     own.roll_back(savepoint)
   }
+}
+
+fn Pending.rank_of(self, xid: Xid, owner: Xid?) -> Rank {
+  savepoint = owner else xid
+  rank = undo_log.rank(xid, savepoint)
+  if @savepoints.is_rolled_back(rank) { fail Refusal.already_rolled_back(savepoint) }
+  rank
 }
 
 fn Pending.add(
