@@ -15,6 +15,7 @@ type Session {
   actions: List<Action> = [],
   savepoints: List<(Int, List<Action>)> = [],
   described: Set<Text> = Set(),  // The tables that it has described since its last rollback.
+  is_late: Bool = false,         // Whether another has altered a table that it had used.
 }
 
 pub type Server {
@@ -28,7 +29,8 @@ pub type Server {
   sessions: List<Session> = [],
   last_xid: Int = 4_294_967_290,  // Ids wrap around during a run.
   last_value: Int = 0,
-  commits: Int = 0,
+  committed: List<Session> = [],
+  reconnects: Bool,
   rng: Rng,
 }
 
@@ -44,15 +46,19 @@ fn first_shape() -> Shape {
   }
 }
 
-pub fn run(seed: u32, steps: Int) -> Server {
-  var server = Server { rng: random.new(seed) }
+pub fn run(seed: u32, steps: Int, reconnects: Bool = false) -> Server {
+  var server = Server { reconnects, rng: random.new(seed) }
   for name in ["t", "u", "v"] {
     server.tables[name] = Table(first_shape())
     server.shapes[name] = first_shape()
     if server.rng.below(3) == 0 { server.alter_outside(name, first_shape()) }
   }
 
-  for _ in 0..steps { server.step() }
+  for _ in 0..steps {
+    server.step()
+    if server.loses_connection() { server.reconnect() }
+  }
+
   while server.sessions.pop() is some(session) { server.script.add("abort {session.xid}\n") }
   server
 }
@@ -74,7 +80,7 @@ fn Server.step(edit self) {
   match @rng.below(12) {
     0 => return @script.add("abort {session.xid}\n")
     1 | 2 => {
-      @script.add("commit {session.xid}\n")
+      @script.add("commit {session.xid}{@next_position()}\n")
       return @commit(session)
     }
     3..=5 if session.savepoints.size > 0 => {
@@ -98,10 +104,72 @@ fn Server.new_xid(edit self) -> Int {
 
 fn Server.run_small_transaction(edit self) {
   var session = Session { xid: @new_xid() }
-  @script.add("begin {session.xid}\n")
+  @script.add("begin {session.xid}{@next_position()}\n")
   for _ in 0..@rng.below(4) { @act(edit session) }
-  @script.add("commit\n")
+  if @loses_connection() {
+    @reconnect()
+    @script.add(@sent_again(session, @committed.size).join(""))
+  } else {
+    @script.add("commit\n")
+  }
+
   @commit(session)
+}
+
+fn position(commits_before: Int) -> Text { " lsn 0/{(commits_before + 1).hex(1).upper_ascii()}00" }
+
+// A script's default position follows the last commit in it, which may be a replay.
+fn Server.next_position(self) -> Text {
+  if @reconnects { position(@committed.size) } else { "" }
+}
+
+fn Server.loses_connection(edit self) -> Bool { @reconnects and @rng.below(10) == 0 }
+
+// Replays recent transactions, perhaps several times and in part, and starts the open ones over.
+fn Server.reconnect(edit self) {
+  if @script.ends_with("stop\n") and @rng.below(2) == 0 { @script.truncate(@script.size - 5) }
+  for _ in 0..=@rng.below(2) {
+    var lines = List<Text>()
+    for at in max(@committed.size - @rng.below(8), 0)..@committed.size {
+      lines.append(@sent_again(@committed[at], at))
+    }
+
+    if @rng.below(2) == 0 { lines.truncate(@rng.below(lines.size + 1)) }
+    @script.add("reconnect\n{lines.join("")}")
+  }
+
+  // Only a begin or a first block can follow a transaction that's left without its end.
+  @script.add("reconnect\nstream {@new_xid()}\nstop\nabort {@last_xid}\n")
+  for session in take replace(edit @sessions, []) {
+    if session.is_late {  // Its old layouts couldn't be told from new ones.
+      @script.add("abort {session.xid}\n")
+    } else {
+      @script.add("stream {session.xid}\n{session.actions.map(line_of).join("")}stop\n")
+      @sessions.push(Session { ..session, savepoints: [] })
+    }
+  }
+}
+
+// The lines of a transaction from its start to its commit, whole or in blocks.
+fn Server.sent_again(edit self, session: Session, commits_before: Int) -> List<Text> {
+  (xid, lsn) = (session.xid, position(commits_before))
+  is_whole = @rng.below(2) == 0
+  var lines: List<Text> = [if is_whole { "begin {xid}{lsn}\n" } else { "stream {xid}\n" }]
+  for action in session.actions {
+    if not is_whole and @rng.below(4) == 0 { lines.append(["stop\n", "stream {xid}\n"]) }
+    lines.push(line_of(action))
+  }
+
+  lines.append(if is_whole { ["commit\n"] } else { ["stop\n", "commit {xid}{lsn}\n"] })
+  lines
+}
+
+fn line_of(action: Action) -> Text {
+  match action {
+    :describe(table, shape) | :alter(table, shape) => definition(table, shape)
+    :change(table, shape, change, _) => "{statement(table, shape, change)}\n"
+    :truncate(names) => "truncate {names.join(", ")}\n"
+  }
 }
 
 fn Server.run_block(edit self, edit session: Session) {
@@ -203,9 +271,16 @@ fn Server.alter(edit self, edit session: Session, table: Str) {
 
 fn Server.alter_outside(edit self, table: Str, shape: Shape) {
   @describe(table, shape)
+  @publish(table, shape)
+}
+
+fn Server.publish(edit self, table: Str, shape: Shape) {
   @tables[table].alter(shape)
   @shapes[table] = shape
   @published.add(table)
+  for edit session in @sessions {
+    if session.actions.any(action => action.touches(table)) { session.is_late = true }
+  }
 }
 
 fn Server.altered(edit self, take shape: Shape) -> Shape {
@@ -237,11 +312,13 @@ fn Server.altered(edit self, take shape: Shape) -> Shape {
   shape
 }
 
-fn Server.describe(edit self, table: Str, shape: Shape) {
+fn Server.describe(edit self, table: Str, shape: Shape) { @script.add(definition(table, shape)) }
+
+fn definition(table: Str, shape: Shape) -> Text {
   columns = shape.columns.map(
     column => "{column.name} {column.type}{if column.is_key { " key" } else { "" }}"
   )
-  @script.add("table {table} ({columns.join(", ")}) identity {shape.identity.name}\n")
+  "table {table} ({columns.join(", ")}) identity {shape.identity.name}\n"
 }
 
 fn Server.new_change(edit self, table: Str, shape: Shape) -> Change {
@@ -324,10 +401,8 @@ fn Server.commit(edit self, session: Session) {
     match action {
       :describe(table, _) => @published.add(table)
       :alter(table, shape) => {
-        @published.add(table)
         altered.add(table)
-        @tables[table].alter(shape)
-        @shapes[table] = shape
+        @publish(table, shape)
       }
       :change(table, shape, change, sent_at) => {
         if shape != @shapes[table] { @late_commits += 1 }
@@ -342,7 +417,6 @@ fn Server.commit(edit self, session: Session) {
     }
   }
 
-  @commits += 1
-  lsn = "0/{@commits.hex(1).upper_ascii()}00"
-  @output.add("COMMIT {session.xid} lsn {lsn} time 2000-01-01T00:00:00.000000Z\n")
+  @output.add("COMMIT {session.xid}{position(@committed.size)} time 2000-01-01T00:00:00.000000Z\n")
+  @committed.push(session)
 }

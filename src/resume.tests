@@ -1,6 +1,7 @@
 // These tests run the real main on scripts with reconnections, which have semicolons between lines.
 import server/scenarios { CommandResult, run_command }
 import ./main
+import ./model
 import ./protocol { Column, ColumnType, Layout }
 
 fn with_tool(scene: fn()) { scenarios.run(main.main, autostart: false, scene) }
@@ -229,4 +230,22 @@ test "a replay's row is refused if its savepoint was rolled back, whatever its l
   ]
   for message in messages { _ = resumer.accept(message) }
   expect resumer.accept(row) fails Refusal.already_rolled_back(12)
+}
+
+test "however a random server replays, each change is printed once, with the latest values" (
+  seed: u32,
+) with scenarios {
+  server = model.run(seed, steps: 150, reconnects: true)
+  with_tool(() => {
+    expect run_command("build -o stream", input: server.script) == CommandResult {}
+    decoded = run_command("decode --resume stream")
+    expect decoded.exit_code == 0 and decoded.stdout == server.output
+  })
+}
+
+test "the model reaches replays, and cuts off each kind of transaction" {
+  script = model.run(1, steps: 2000, reconnects: true).script
+  for words in ["reconnect\nbegin", "reconnect\nstream", ")\nreconnect", "00\nreconnect"] {
+    expect script.count(words) > 5
+  }
 }
