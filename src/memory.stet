@@ -2,10 +2,11 @@
 //
 // It's given only committed changes, in commit order, so it holds what a replica would. Where it
 // can't be sure which row a value belongs to, it forgets the value.
-part memory_rules, proofs/memory
+part memory_rules, memory_saving, proofs/memory
 
 import ./columns { Direction, column_sources, is_same_column, source_of }
 import ./protocol { Cell, Column, Layout, Oid, RowChange, Value, have_distinct_names }
+import ./saved
 
 // A row's value in each column, or none where that isn't known.
 pub type KnownRow = List<Value?>
@@ -278,12 +279,11 @@ fn Table.old_key(self, change: RowChange) -> Key? {
 }
 
 fn Table.key_of(self, row: KnownRow) -> Key? {
-  require row.size == @layout.columns.size
   claim (result is not none) == is_same_row(@layout.value, row, row)
   claim if result is some(key) { is_key_of(key, @key_columns, row) }
 
   var key = Key()
-  for at in @key_columns { key.push(try row[at]) }
+  for at in @key_columns { key.push(try try row.get(at)) }
   key
 }
 

@@ -4,10 +4,13 @@
 // changes, and later forward again, so that the row shares values only with the columns that were
 // there throughout. Two layouts alone don't show a column that was dropped and added between them.
 // If columns were only added, the row is applied under the latest layout, and leaves those alone.
+part timeline_saving
+
 import ./columns { Direction }
 import ./descriptions { Description }
 import ./memory { KnownRow, Memory }
 import ./protocol { Cell, Layout, Oid, OldRow, Row, RowChange }
+import ./saved
 import ./transactions { RowStep }
 
 // A layout, with the arrival of the message that committed it.
