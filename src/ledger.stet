@@ -1,6 +1,7 @@
 // Keeps track of which transactions have been printed, and which are known to be missing.
 import sorted { SortedMap }
 import ./protocol { Lsn, Xid }
+import ./saved
 
 pub type Ledger {
   printed: Map<Lsn, Xid> = Map(),
@@ -45,4 +46,15 @@ pub fn Ledger.overtaken_by(self, xid: Xid, lsn: Lsn) -> Xid? {
 
 fn Ledger.stop_awaiting(edit self, xid: Xid) {
   if @missing.swap_remove(xid) is some(lsn) { _ = @missing_in_order.remove((lsn, xid)) }
+}
+
+pub fn Ledger.into_saved(take self) -> saved.Ledger {
+  saved.Ledger { printed: take @printed, missing: take @missing }
+}
+
+pub fn Ledger.restore(stored: saved.Ledger) -> Ledger {
+  var ledger = Ledger()
+  for lsn, xid in stored.printed { ledger.record(xid, lsn) }
+  for xid, lsn in stored.missing { ledger.miss(xid, lsn) }
+  ledger
 }

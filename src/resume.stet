@@ -3,7 +3,8 @@
 // The stream doesn't mark a reconnection. The server just stops, wherever it is, and then sends its
 // recent transactions again from their starts.
 import ./ledger { Ledger }
-import ./protocol { Commit, Message, Oid, RowChange, Xid }
+import ./protocol { Commit, Layout, Message, Oid, RowChange, Xid }
+import ./saved
 import ./transactions { Assembler, Outcome, Refusal }
 
 pub type Mode =
@@ -148,4 +149,26 @@ fn Resumer.discard(edit self, xid: Xid) {
   @assembler.discard(xid)
   @cut_off.swap_remove(xid)
   @misfits.swap_remove(xid)
+}
+
+pub fn Resumer.into_saved(take self, edit numbering: saved.Numbering) -> saved.Resumer {
+  saved.Resumer {
+    assembler: (take @assembler).into_saved(edit numbering),
+    ledger: (take @ledger).into_saved(),
+    cut_off: take @cut_off,
+    widths: take @widths,
+    misfits: take @misfits,
+  }
+}
+
+// Returns none if no resumer could have been saved as this.
+pub fn Resumer.restore(take stored: saved.Resumer, layouts: [Frozen<Layout>]) -> Resumer? {
+  Resumer {
+    mode: :on,
+    assembler: try Assembler.restore(take stored.assembler, layouts),
+    ledger: Ledger.restore(stored.ledger),
+    cut_off: take stored.cut_off,
+    widths: take stored.widths,
+    misfits: take stored.misfits,
+  }
 }

@@ -2,7 +2,11 @@
 //
 // Many rows share one layout, so each layout is saved once, and named by its number elsewhere.
 import ./descriptions { Standing }
-import ./protocol { Layout, Oid, Value }
+import ./protocol { Layout, Lsn, Oid, RowChange, TruncateOptions, Value, Xid }
+import ./resume { Misfit }
+import ./savepoints { Span }
+import ./transactions { Place }
+import ./undo_log { Entry, Rank }
 
 pub type LayoutNumber = Int
 
@@ -15,6 +19,37 @@ pub data Version { description: Description, since: Int }
 pub data History { table: Oid, versions: List<Version>, reached: Int, origin: LayoutNumber? }
 
 pub data Timeline { tables: List<Table>, histories: List<History> }
+
+pub type Step =
+  | layout(Description)
+  | row(layout: LayoutNumber, change: RowChange, arrival: Int)
+  | truncate(List<LayoutNumber>, TruncateOptions)
+
+pub data Pending {
+  xid: Xid,
+  steps: List<Entry<Step>>,
+  layouts: List<Entry<Description>>,
+  rolled_back: List<Span>,
+  highest: Rank,
+}
+
+pub data Assembler {
+  place: Place,
+  pending: List<Pending>,
+  committed_layouts: List<Description>,
+  messages_seen: Int,
+  last_commit: Lsn?,
+}
+
+pub data Ledger { printed: Map<Lsn, Xid>, missing: Map<Xid, Lsn> }
+
+pub data Resumer {
+  assembler: Assembler,
+  ledger: Ledger,
+  cut_off: Map<Xid, Bool>,
+  widths: Set<(Oid, Int)>,
+  misfits: Map<Xid, Misfit>,
+}
 
 // Numbers the layouts of a state that's being saved.
 pub type Numbering { numbers: Map<Frozen<Layout>, LayoutNumber> = Map() }

@@ -1,14 +1,8 @@
-import ./builder { Builder }
+import ./helpers { messages_of }
 import ./model
-import ./protocol { Message }
-import ./script
+import ./resume
 import ./timeline
 import ./transactions
-
-fn messages_of(text: Str) -> List<Message> {
-  var builder = Builder()
-  text.lines().filter_map(script.parse_line).flat_map(statement => builder.messages_for(statement))
-}
 
 fn take_in(edit rows: timeline.Timeline, outcome: transactions.Outcome) {
   if outcome is :described(description, arrival) { rows.describe(description, arrival) }
@@ -29,5 +23,17 @@ test "a timeline is restored as it was, after any message" (seed: u32) {
     var numbering = Numbering()
     stored = rows.into_saved(edit numbering)
     expect timeline.Timeline.restore(stored, numbering.layouts()) == rows
+  }
+}
+
+test "a resumer is restored with what's printed, missing, cut off and only fit for a replay" {
+  script = "table t (a text); begin 1; commit; table t (); stream 1; insert t (1); stop; stream 2;"
+    + "begin 7 lsn 0/700; begin 5 lsn 0/900; begin 6 lsn 0/500; reconnect; begin 1 lsn 0/100; stream 3"
+  var resumer = resume.Resumer(:on)
+  for message in messages_of(script) {
+    _ = resumer.accept(message)
+    var numbering = Numbering()
+    stored = resumer.into_saved(edit numbering)
+    expect resume.Resumer.restore(stored, numbering.layouts()) == resumer
   }
 }

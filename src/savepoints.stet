@@ -1,11 +1,11 @@
 // Keeps track of which of a transaction's savepoints have been rolled back.
 import ./undo_log { Rank }
 
-data Span { first: Rank, last: Rank }
+pub data Span { first: Rank, last: Rank }
 
 pub type Savepoints {
   pub readonly highest: Rank = 0,  // No savepoint above this one has been heard of.
-  rolled_back: List<Span> = [],
+  pub readonly rolled_back: List<Span> = [],
 }
   claim every at, span in @rolled_back {
     span.first <= span.last <= @highest
@@ -38,4 +38,17 @@ pub fn Savepoints.roll_back(edit self, savepoint: Rank) {
   @hear_of(savepoint)
   @rolled_back.truncate(@rolled_back.partition_point(span => span.last < savepoint))
   @rolled_back.push(Span { first: savepoint, last: @highest })
+}
+
+// Returns none if the spans overlap, or are out of order.
+pub fn Savepoints.restore(rolled_back: [Span], highest: Rank) -> Savepoints? {
+  var savepoints = Savepoints()
+  for span in rolled_back {
+    if savepoints.is_rolled_back(span.first) or span.last < savepoints.highest { return none }
+    savepoints.hear_of(span.last)
+    savepoints.roll_back(span.first)
+  }
+
+  savepoints.hear_of(highest)
+  savepoints
 }

@@ -1,8 +1,9 @@
 // Assembles interleaved messages into transactions, and holds each one back until it commits.
-part transactions_rules
+part transactions_rules, transactions_saving
 
 import ./descriptions { Description }
 import ./protocol { Commit, Content, Layout, Lsn, Message, Oid, RowChange, TruncateOptions, Xid }
+import ./saved
 import ./savepoints { Savepoints }
 import ./undo_log { Entry, Rank, UndoLog }
 
@@ -376,12 +377,7 @@ fn Assembler.check_is_between(self) {
 
 fn Assembler.start(edit self, xid: Xid) {
   if @pending.has(xid) { fail Refusal.already_started(xid) }
-  @pending[xid] = Pending {
-    steps: UndoLog(),
-    layouts: Map(),
-    described: UndoLog(),
-    savepoints: Savepoints(),
-  }
+  @pending[xid] = Pending(Savepoints())
 }
 
 fn Assembler.commit(edit self, xid: Xid, commit: Commit, arrival: Int) -> Transaction {
@@ -412,6 +408,10 @@ fn Assembler.describe_for_all(edit self, take content: Content) -> Description {
   description = Description { layout: checked_layout(described), standing: :change }
   @committed_layouts[description.layout.table] = description
   description
+}
+
+fn Pending.new(take savepoints: Savepoints) -> Pending {
+  Pending { steps: UndoLog(), layouts: Map(), described: UndoLog(), savepoints }
 }
 
 fn Pending.publish_layouts(self, edit committed: Map<Oid, Description>) {

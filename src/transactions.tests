@@ -1,3 +1,5 @@
+import ./helpers
+import ./model
 import ./protocol { Column, ColumnType }
 
 // Describes table 1, which has one column.
@@ -268,4 +270,20 @@ test "a message that's refused changes nothing" {
   before = copy assembler
   expect assembler.accept(wrong) fails _
   expect assembler == before
+}
+
+test "an assembler is restored as it was, after any message" (seed: u32) {
+  var assembler = Assembler()
+  for message in helpers.messages_of(model.run(seed, steps: 80).script) {
+    _ = assembler.accept(message)
+    var numbering = saved.Numbering(), expected = copy assembler
+    stored = assembler.into_saved(edit numbering)
+
+    // A table whose layouts were all rolled back isn't saved, since that's like having none.
+    for _, edit pending in expected.pending {
+      pending.layouts.retain((_, own) => not own.entries.is_empty())
+    }
+
+    expect Assembler.restore(stored, numbering.layouts()) == expected
+  }
 }

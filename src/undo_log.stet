@@ -66,3 +66,5 @@ pub fn UndoLog.into_items(take self) -> List<T> {
   for entry in take @entries { items.push(take entry.item) }
   items
 }
+
+pub fn UndoLog.into_entries(take self) -> List<Entry<T>> { take @entries }
