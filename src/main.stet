@@ -11,6 +11,7 @@ import ./reader { Reader }
 import ./report
 import ./resume { Resumer }
 import ./script
+import ./state { State }
 import ./timeline { Timeline }
 import ./transactions { Transaction }
 import ./writer
@@ -24,7 +25,8 @@ type Command =
 
 data Decode {
   stream: cli.FileOrDash?,
-  resume: Bool,  // accept what a reconnection leaves in the stream
+  resume: Bool,      // accept what a reconnection leaves in the stream
+  state: cli.File?,  // resume, and keep what's known in this file from run to run
 }
 
 data Build {
@@ -34,7 +36,7 @@ data Build {
 }
 
 Options is cli.Cli { command as "COMMAND" }
-Decode is cli.Cli { stream as "STREAM" }
+Decode is cli.Cli { stream as "STREAM", state as "--state FILE" }
 Build is cli.Cli { script as "SCRIPT", out as "-o --out" }
 
 const exit_bad_input: u8 = 1
@@ -84,32 +86,61 @@ fn print_transaction(
   print(line)
 }
 
-fn decode(options: Decode) -> u8 {
-  var stream = Reader(io.reader_or_stdin(options.stream?.path()))
-  var resumer = Resumer(if options.resume { :on } else { :off }), rows = Timeline()
-  io.with_stdout(print => {
+// Returns the place and the reason if the stream is refused.
+fn print_stream(edit stream: Reader, edit state: State, print: fn([u8]) fails io.Error) -> Text? {
+  {
     while stream.next() is some(message) {
-      match resumer.accept(message) {
+      match state.resumer.accept(message) {
         :nothing => {}
-        :described(description, arrival) => rows.describe(description, arrival)
-        :committed(transaction) => print_transaction(transaction, edit rows, print)
+        :described(description, arrival) => state.rows.describe(description, arrival)
+        :committed(transaction) => print_transaction(transaction, edit state.rows, print)
       }
     }
-  }) catch e {
+  } catch e {
     return match e {
-      reader.Damage(damage) => tell(exit_bad_input, "byte {stream.offset}: {damage.message}")
-      transactions.Refusal(refusal) =>
-        tell(exit_bad_input, "byte {stream.offset}: {refusal.message()}")
+      reader.Damage(damage) => "byte {stream.offset}: {damage.message}"
+      transactions.Refusal(refusal) => "byte {stream.offset}: {refusal.message()}"
       io.Error(failure) => fail failure
     }
   }
 
-  // A capture has to stop somewhere, so this isn't a failure.
-  for xid in resumer.unfinished() {
-    _ = tell(0, "transaction {xid} is unfinished, and isn't shown")
+  none
+}
+
+// Returns none if the file is there, and isn't a state.
+fn load_state(path: Path) -> State? {
+  file = io.read(path) catch io.Error { reason: :missing, .. } { return State(:on) }
+  State.from_file(file)
+}
+
+fn decode(options: Decode) -> u8 {
+  state_file = options.state?.path()
+  var state = if state_file is some(path) {
+    load_state(path) else return tell(exit_io_failure, "\"{path}\": not a state, or damaged")
+  } else {
+    State(if options.resume { :on } else { :off })
   }
 
-  0
+  input = io.reader_or_stdin(options.stream?.path())
+  var stream = Reader(input, is_in_block: state.resumer.open_block() is not none)
+
+  // A refusal isn't passed through with_stdout, where it would hide that output was lost.
+  var refusal: Text? = none
+  io.with_stdout(print => { refusal = print_stream(edit stream, edit state, print) }) catch e {
+    if refusal is none or state_file is not none { fail e }
+  }
+
+  exit_code: u8 = if refusal is some(reason) { tell(exit_bad_input, reason) } else { 0 }
+
+  // A capture has to stop somewhere, so this isn't a failure.
+  if refusal is none or state_file is not none {
+    for xid in state.resumer.unfinished() {
+      _ = tell(0, "transaction {xid} is unfinished, and isn't shown")
+    }
+  }
+
+  if state_file is some(path) { io.save(path, state.into_file()) }
+  exit_code
 }
 
 type NotUtf8 {}

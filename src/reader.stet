@@ -19,11 +19,14 @@ pub table Damage | message: Str {
 
 pub unique type Reader {
   input: io.Reader,
-  is_in_block: Bool = false,     // In a block, content has an extra field for its owner.
+  is_in_block: Bool,             // In a block, content has an extra field for its owner.
   pub readonly offset: Int = 0,  // Where the latest message starts.
 }
 
-pub fn Reader.new(take input: io.Reader) -> Reader { Reader { input } }
+// A capture starts in a block if the one before it ended there.
+pub fn Reader.new(take input: io.Reader, is_in_block: Bool = false) -> Reader {
+  Reader { input, is_in_block }
+}
 
 // Returns the next message, or none at the end of the stream.
 pub fn Reader.next(edit self) -> Message? {

@@ -1,0 +1,131 @@
+// These tests run the real main, with its state in the file "slot".
+import server/scenarios { CommandResult, read_file_bytes, run_command, write_file }
+import ./helpers { messages_of }
+import ./main
+import ./model
+import ./model_columns
+import ./protocol { Message }
+import ./writer
+
+fn with_tool(scene: fn()) { scenarios.run(main.main, autostart: false, scene) }
+
+fn stream_of(messages: [Message]) -> List<u8> {
+  var stream = List<u8>()
+  for message in messages { writer.put_message(edit stream, message) }
+  stream
+}
+
+fn carry_on(stream: [u8]) -> CommandResult { run_command("decode --state slot", input: stream) }
+
+fn slot() -> List<u8> { read_file_bytes("slot") else panic("the state was saved") }
+
+// Decodes the messages in pieces of the given sizes, taken in turn, and then all in one run.
+fn expect_same_in_pieces(messages: [Message], sizes: [u8; 4]) {
+  var printed = "", last = CommandResult {}, done = 0, runs = 0
+  while done < messages.size {
+    piece = messages[done..].first_items(sizes[runs % 4] % 24 + runs % 2)
+    last = carry_on(stream_of(piece))
+    expect last.exit_code == 0
+    printed.add(last.stdout)
+    done += piece.size
+    runs += 1
+  }
+
+  expect run_command("decode --resume", input: stream_of(messages))
+    == CommandResult { stdout: printed, stderr: last.stderr }
+}
+
+test "the pieces of a stream print what the whole does, however it's cut" (
+  seed: u32,
+  sizes: [u8; 4],
+) with scenarios {
+  script = if seed % 3 == 2 {
+    model_columns.run(seed, steps: 30).script
+  } else {
+    model.run(seed, steps: 30, reconnects: true).script
+  }
+
+  with_tool(() => expect_same_in_pieces(messages_of(script), sizes))
+}
+
+const opening = "table t (id int4 key, a text); begin 1; insert t (1, 'kept'); commit"
+
+test "a file that's empty, damaged or not a state is named and left alone" with scenarios {
+  stderr = "txstream: \"slot\": not a state, or damaged\n"
+  with_tool(() => {
+    stream = stream_of(messages_of("{opening}; stream 2; update t (1, 'held')"))
+    _ = carry_on(stream)
+    good = slot()
+    var files: List<List<u8>> = [stream, good + [0]]
+    for at in 0..good.size {
+      var flipped = copy good
+      flipped[at] ^= 1
+      files.append([copy good[..at], flipped])
+    }
+
+    for file in files { expect State.from_file(file) is none }
+    for file in files[..6] {
+      write_file("slot", file)
+      expect carry_on(stream) == CommandResult { exit_code: 2, stderr }
+      expect slot() == file
+    }
+  })
+}
+
+test "after a refusal, the state is that of the message before" with scenarios {
+  (accepted, wrong): (Str, Str) = each(
+    ("begin 2 lsn 0/50; insert t (2, 'x')", "commit"),
+    ("begin 7; reconnect; begin 8; update t (1, 'x')", "commit"),
+    ("stream 2; savepoint 3", "insert t (1)"),
+    ("stream 2; insert t (2, 'x')", "commit 2"),
+    ("stream 2; stream 3; stop", "stream 2"),
+    ("begin 1 lsn 0/100", "table t (a text, a text, a text)"),
+  )
+  messages = messages_of("{opening}; {accepted}; {wrong}")
+  before = stream_of(messages[..messages.size - 1])
+
+  // A message may also be refused for being cut short.
+  stream = each(stream_of(messages), stream_of(messages)[..before.size + 2])
+  with_tool(() => {
+    ended = carry_on(before)
+    expected = slot()
+    scenarios.remove_file("slot")
+
+    // Byte numbers count from the start of each capture.
+    first = stream_of(messages[..1])
+    expect carry_on(first) == CommandResult {}
+    refused = carry_on(stream[first.size..])
+    expect refused.exit_code == 1 and refused.stdout == ended.stdout and slot() == expected
+    expect refused.stderr.starts_with("txstream: byte {before.size - first.size}: ")
+    expect refused.stderr.cut('\n').1 == ended.stderr
+  })
+}
+
+test "the state keeps no value that's been overwritten or deleted, even if it's replayed"
+    with scenarios {
+  first = "begin 1 lsn 0/100; insert t (1, 'gone'); insert t (2, 'gone'); insert u ('gone')"
+  script = "table t (id int4 key, a text); table u (a text); {first}; commit;"
+    + "begin 2; update t (1, 'kept'); delete t old key (2, null); truncate u; commit; reconnect;"
+    + each(first, "{first}; begin 3", "stream 1; insert t (1, 'gone'); begin 3")
+  with_tool(() => {
+    expect carry_on(stream_of(messages_of(script))).exit_code == 0
+    expect slot().contains("kept") and not slot().contains("gone")
+  })
+}
+
+test "the state is replaced whole or not at all" with scenarios {
+  messages = messages_of("{opening}; begin 2; update t (1, 'new'); commit")
+  with_tool(() => {
+    _ = carry_on(stream_of(messages[..4]))
+    scenarios.check_all_or_nothing("decode --state slot", input: stream_of(messages[4..]))
+  })
+}
+
+test "a state that can't be written, or a stream that can't be read, exits with 2" with scenarios {
+  stream = stream_of(messages_of(opening) + each([], [Message.stream_stop]))
+  with_tool(() => {
+    expect run_command("decode --state missing/slot", input: stream).exit_code == 2
+    expect run_command("decode --state slot missing").exit_code == 2
+    expect read_file_bytes("slot") is none
+  })
+}
