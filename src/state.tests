@@ -1,4 +1,5 @@
 // These tests run the real main, with its state in the file "slot".
+import codec
 import server/scenarios { CommandResult, read_file_bytes, run_command, write_file }
 import ./helpers { messages_of }
 import ./main
@@ -127,5 +128,135 @@ test "a state that can't be written, or a stream that can't be read, exits with 
     expect run_command("decode --state missing/slot", input: stream).exit_code == 2
     expect run_command("decode --state slot missing").exit_code == 2
     expect read_file_bytes("slot") is none
+  })
+}
+
+const first_capture = """
+  begin 1 lsn 0/100
+    table docs (id int4 key, body text)
+    insert docs (1, 'first')
+  commit
+  begin 2 lsn 0/200
+    update docs (1, 'second')
+  commit
+  begin 3 lsn 0/300
+    table docs (id int4 key, body text, stars int4)
+    update docs (1, unchanged, 4)
+  commit
+  stream 10
+    table docs (id int4 key, body text, stars int4)
+    insert docs (2, 'large', 1)
+  stop
+  begin 4 lsn 0/400
+    update docs (1, unchanged, 5)
+
+  reconnect  # The replay has the old layout, and is cut short.
+  begin 1 lsn 0/100
+    table docs (id int4 key, body text)
+    insert docs (1, 'first')
+  commit
+  begin 2 lsn 0/200
+    update docs (1, 'second')
+
+  reconnect
+  stream 10
+    table docs (id int4 key, body text, stars int4)
+    insert docs (2, 'large', 1)
+  stop
+  begin 4 lsn 0/400
+    table docs (id int4 key, body text, stars int4)
+    update docs (1, unchanged, 5)
+  commit
+  stream 10
+    insert docs (3, '', null)
+  """
+
+const last_capture = """
+  stream 4  # These two are replayed, each in the other way.
+    table docs (id int4 key, body text, stars int4)
+    update docs (1, unchanged, 5)
+  stop
+  commit 4 lsn 0/400
+  begin 10 lsn 0/500
+    insert docs (2, 'large', 1)
+    insert docs (3, '', null)
+    update docs (2, unchanged, 2)
+  commit
+  begin 20 lsn 0/600
+    update docs (1, unchanged, 6)
+    update docs (2, unchanged, 3)
+  commit
+  begin 7007 lsn 0/700
+    update docs (1, 'lost', 7)
+
+  reconnect  # 7007 never comes again.
+  begin 7008 lsn 0/800
+    table docs (id int4 key, body text, stars int4)
+    update docs (1, unchanged, 8)
+  commit
+  """
+
+// An update in transaction 10's open block, the end of that block, and the commit.
+fn middle_capture() -> List<u8> {
+  hex = "55 0000000a 00004000 4e 0003 740000000132 75 740000000132 0a 45 0a"
+    + "63 0000000a 00 0000000000000500 0000000000000530 0000000000000000 0a"
+  codec.from_hex(hex.replace(" ", "")) else panic("the test's hex is wrong")
+}
+
+test "a slot is followed through reconnections and three captures" with scenarios {
+  before_loss = """
+    BEGIN 1
+      INSERT public.docs id='1' body='first'
+    COMMIT 1 lsn 0/100 time 2000-01-01T00:00:00.000000Z
+    BEGIN 2
+      UPDATE public.docs id='1' body='second'
+    COMMIT 2 lsn 0/200 time 2000-01-01T00:00:00.000000Z
+    BEGIN 3
+      UPDATE public.docs id='1' body=unchanged('second') stars='4'
+    COMMIT 3 lsn 0/300 time 2000-01-01T00:00:00.000000Z
+
+    """
+  after_loss = """
+    BEGIN 4
+      UPDATE public.docs id='1' body=unchanged('second') stars='5'
+    COMMIT 4 lsn 0/400 time 2000-01-01T00:00:00.000000Z
+
+    """
+  middle = """
+    BEGIN 10
+      INSERT public.docs id='2' body='large' stars='1'
+      INSERT public.docs id='3' body='' stars=null
+      UPDATE public.docs id='2' body=unchanged('large') stars='2'
+    COMMIT 10 lsn 0/500 time 2000-01-01T00:00:00.000000Z
+
+    """
+  last = """
+    BEGIN 20
+      UPDATE public.docs id='1' body=unchanged('second') stars='6'
+      UPDATE public.docs id='2' body=unchanged('large') stars='3'
+    COMMIT 20 lsn 0/600 time 2000-01-01T00:00:00.000000Z
+
+    """
+  with_tool(() => {
+    write_file("a.txt", first_capture)
+    write_file("b.txt", last_capture)
+    expect run_command("build a.txt -o a.stream") == CommandResult {}
+    expect run_command("build b.txt -o b.stream --unchecked") == CommandResult {}
+
+    plain = run_command("decode a.stream")
+    expect plain.exit_code == 1 and plain.stdout == before_loss and plain.stderr.contains("middle")
+    for option in ["--resume", "--state slot"] {
+      expect run_command("decode {option} a.stream") == CommandResult {
+        stdout: before_loss + after_loss,
+        stderr: "txstream: transaction 10 is unfinished, and isn't shown\n",
+      }
+    }
+
+    expect carry_on(middle_capture()) == CommandResult { stdout: middle }
+    refused = run_command("decode --state slot b.stream")
+    expect refused.exit_code == 1 and refused.stdout == last
+    expect refused.stderr.contains("transaction 7007 is missing")
+    expect run_command("decode --state a.txt a.stream")
+      == CommandResult { exit_code: 2, stderr: "txstream: \"a.txt\": not a state, or damaged\n" }
   })
 }
