@@ -172,7 +172,7 @@ fn build(options: Build) -> u8 {
     return cli.report(cli.invalid("txstream", "--out is the script itself"))
   }
 
-  var stream = Builder(), checker = Resumer(:ready), line_number = 0, bytes = List<u8>()
+  var stream = Builder(), checker = Resumer(:ready([])), line_number = 0, bytes = List<u8>()
   io.save_or_print(out, write => script_reader(source, redirected).each_line(line => {
     line_number += 1
     statement = script.parse_line(line.utf8() else fail NotUtf8 {}) else return

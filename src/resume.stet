@@ -3,13 +3,14 @@
 // The stream doesn't mark a reconnection. The server just stops, wherever it is, and then sends its
 // recent transactions again from their starts.
 import ./ledger { Ledger }
-import ./protocol { Commit, Layout, Message, Oid, RowChange, Xid }
+import ./protocol { Commit, Layout, Lsn, Message, Oid, RowChange, Xid }
 import ./saved
-import ./transactions { Assembler, Outcome, Refusal }
+import ./transactions { Assembler, Outcome, Refusal, Transaction }
 
 pub type Mode =
   | off
-  | ready  // It refuses what `off` does, but keeps what it would need to be turned on.
+  // It refuses what `off` does, but may be turned on. A list is much cheaper to keep than a ledger.
+  | ready(printed: List<(Xid, Lsn)>)
   | on
 
 // A row that fits only an older layout than the committed one, which a replay alone may use.
@@ -29,12 +30,15 @@ pub fn Resumer.new(mode: Mode) -> Resumer {
   Resumer { mode, assembler: Assembler(), ledger: Ledger() }
 }
 
-pub fn Resumer.turn_on(edit self) { @mode = :on }
+pub fn Resumer.turn_on(edit self) {
+  :ready(printed) = replace(edit @mode, :on) else return
+  for (xid, lsn) in printed { @ledger.record(xid, lsn) }
+}
 
 pub fn Resumer.accept(edit self, take message: Message) -> Outcome {
   match @mode {
     :off => @assembler.accept(message)
-    :ready => @pass_on(message)
+    :ready(_) => @pass_on(message)
     :on => @resume(message)
   }
 }
@@ -90,7 +94,14 @@ fn Resumer.pass_on(edit self, take message: Message) -> Outcome {
 
   outcome = @assembler.accept(message)
   if described is some(width) { @widths.add(width) }
-  if outcome is :committed(transaction) { @ledger.record(transaction.xid, transaction.commit.lsn) }
+  if outcome is :committed(Transaction { xid, commit, .. }) {
+    if edit @mode is :ready(printed) {
+      printed.push((xid, commit.lsn))
+    } else {
+      @ledger.record(xid, commit.lsn)
+    }
+  }
+
   outcome
 }
 
