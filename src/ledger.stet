@@ -10,6 +10,9 @@ pub type Ledger {
   pub readonly missing: Map<Xid, Lsn> = Map(),
   missing_in_order: SortedMap<(Lsn, Xid), ()>,  // So that a commit needn't go through them all.
 }
+  claim @missing_in_order.is_valid()
+  claim every xid, lsn in @missing { @missing_in_order.has((lsn, xid)) }
+  claim every entry in @missing_in_order.entries() { @missing.get(entry.key.1) == entry.key.0 }
 
 pub fn Ledger.new() -> Ledger { Ledger { missing_in_order: SortedMap() } }
 
@@ -34,6 +37,12 @@ pub fn Ledger.miss(edit self, xid: Xid, lsn: Lsn) {
 
 // Returns a missing transaction that this commit would overtake.
 pub fn Ledger.overtaken_by(self, xid: Xid, lsn: Lsn) -> Xid? {
+  claim if result is some(other) {
+    other != xid and @missing.get(other) is some(announced) and announced <= lsn
+  } else {
+    every other, announced in @missing { other == xid or lsn < announced }
+  }
+
   for entry in @missing_in_order.iter() {
     (announced, other) = entry.key
     if other != xid {

@@ -114,6 +114,9 @@ fn load_state(path: Path) -> State? {
 }
 
 fn decode(options: Decode) -> u8 {
+  // The state never says that something was printed when it wasn't.
+  claim before io.save(_, _, _) { io.with_stdout returned _ }
+
   state_file = options.state?.path()
   var state = if state_file is some(path) {
     load_state(path) else return tell(exit_io_failure, "\"{path}\": not a state, or damaged")

@@ -62,7 +62,80 @@ pub fn Resumer.unfinished(self) -> List<Xid> {
   xids
 }
 
+// The id and position that a message commits, if it's in its place and its transaction isn't cut
+// off.
+spec fn Resumer.commit_in(self, message: Message) -> (Xid, Lsn)? {
+  match (@assembler.place, message) {
+    (:between, :stream_commit(xid, commit)) if not @cut_off.has(xid) => (xid, commit.lsn)
+    (:whole(xid, announced), :commit(commit)) if commit.lsn == announced.lsn => (xid, commit.lsn)
+    else => none
+  }
+}
+
 fn Resumer.resume(edit self, take message: Message) -> Outcome {
+  proved require @mode is :on
+  spec before = old self
+
+  // A state that's saved after a refusal is that of the message before.
+  claim if fails { identical(self, before) }
+
+  // Whatever is replayed, no position is passed on twice, and none is out of order.
+  claim if succeeds and result is :committed(transaction) {
+    @assembler.last_commit == transaction.commit.lsn
+      and if before.assembler.last_commit is some(last) { last < transaction.commit.lsn }
+  } else {
+    @assembler.last_commit == before.assembler.last_commit
+  }
+
+  // What's passed on is what was held. It overtakes nothing that's missing.
+  claim if succeeds and result is :committed(Transaction { xid, commit, steps, .. }) {
+    steps == before.assembler.held(xid).map(entry => entry.item)
+      and (every other, lsn in before.ledger.missing { other == xid or commit.lsn < lsn })
+      and @ledger.has_printed(xid, commit.lsn)
+      and not @ledger.missing.has(xid)
+  }
+
+  // A replay's commit is accepted, and passes on no change and no layout.
+  claim if before.commit_in(old message) is some((xid, lsn))
+      and before.ledger.has_printed(xid, lsn) {
+    succeeds and result is :nothing
+  }
+
+  claim if succeeds and result is :nothing {
+    identical(@assembler.committed_layouts, before.assembler.committed_layouts)
+  }
+
+  // Any other commit is passed on or refused, and never dropped in silence.
+  claim if succeeds and old message is :commit(_) | :stream_commit(_, _) {
+    before.commit_in(old message) is some((xid, lsn))
+      and (before.ledger.has_printed(xid, lsn) or result is :committed(_))
+  }
+
+  // A begin or a first block is never refused. It starts afresh, and cuts off what it interrupts.
+  claim if old message is :begin(xid, _) | :stream_start(xid, true) {
+    succeeds
+      and @assembler.is_fresh(xid)
+      and not @cut_off.has(xid)
+      and if before.assembler.current() is some(other) and other != xid { @cut_off.has(other) }
+  }
+
+  claim if old message is :stream_start(xid, false) | :stream_commit(xid, _)
+      and before.cut_off.has(xid) {
+    fails
+  }
+
+  // A whole transaction that's cut off is missing, and stays so until it's passed on.
+  claim if old message is :begin(_, _) | :stream_start(_, true)
+      and before.assembler.place is :whole(xid, announced)
+      and not before.ledger.has_printed(xid, announced.lsn) {
+    @ledger.missing.get(xid) is some(lsn) and lsn <= announced.lsn
+  }
+
+  claim every xid, announced in before.ledger.missing {
+    (@ledger.missing.get(xid) is some(lsn) and lsn <= announced)
+      or (succeeds and result is :committed(transaction) and transaction.xid == xid)
+  }
+
   match (@assembler.place, message) {
     (_, :begin(xid, _) | :stream_start(xid, true)) => {
       @cut_off_current()

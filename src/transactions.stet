@@ -85,9 +85,9 @@ pub type Place = between | whole(Xid, Commit) | block(Xid)
 pub type Assembler {
   pub readonly place: Place = :between,
   pending: Map<Xid, Pending> = Map(),
-  committed_layouts: Map<Oid, Description> = Map(),
-  messages_seen: Int = 0,
-  last_commit: Lsn? = none,
+  pub readonly committed_layouts: Map<Oid, Description> = Map(),
+  messages_seen: Size = 0,
+  pub readonly last_commit: Lsn? = none,
 }
   claim every table, committed in @committed_layouts { committed.layout.table == table }
   claim if @place is :whole(xid, _) | :block(xid) { @pending.has(xid) }
@@ -111,6 +111,8 @@ pub fn Assembler.accept(edit self, take message: Message) -> Outcome {
       else => true
     }
   }
+
+  claim if succeeds and old message is :begin(xid, _) | :stream_start(xid, true) { @is_fresh(xid) }
 
   // A rollback ends its savepoint, and the later ones up to the highest that the stream has named.
   spec rolls_back = (old self).rolled_back_by(old message)
@@ -338,7 +340,7 @@ pub fn Assembler.accept(edit self, take message: Message) -> Outcome {
     }
   }
 
-  @messages_seen = arrival
+  @messages_seen += 1
   outcome
 }
 

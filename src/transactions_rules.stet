@@ -2,8 +2,17 @@
 part of transactions
 
 // What a transaction would show if it committed now.
-spec fn Assembler.held(self, xid: Xid) -> [Entry<Step>] {
+pub spec fn Assembler.held(self, xid: Xid) -> [Entry<Step>] {
   if @pending.get(xid) is some(pending) { pending.steps.entries } else { [] }
+}
+
+// Whether a transaction is open, and has no changes, layouts or savepoints.
+pub spec fn Assembler.is_fresh(self, xid: Xid) -> Bool {
+  @pending.get(xid) is some(pending)
+    and pending.steps.entries.is_empty()
+    and pending.layouts.is_empty()
+    and pending.savepoints.rolled_back.is_empty()
+    and pending.savepoints.highest == 0
 }
 
 // The layouts that a transaction has sent for a table, and hasn't rolled back.
@@ -45,7 +54,7 @@ spec fn Assembler.applying(self, xid: Xid, table: Oid) -> Frozen<Layout>? {
 }
 
 // The transaction that a message is about.
-spec fn Assembler.subject(self, message: Message) -> Xid? {
+pub spec fn Assembler.subject(self, message: Message) -> Xid? {
   match message {
     :begin(xid, _) | :stream_start(xid, _) | :stream_commit(xid, _) | :stream_abort(xid, _) => xid
     :commit(_) | :stream_stop | :content(_, _) => match @place {
@@ -74,7 +83,7 @@ spec fn Assembler.can_commit(self, xid: Xid, commit: Commit) -> Bool {
 }
 
 // Whether a message makes sense where it is.
-spec fn Assembler.expects(self, message: Message) -> Bool {
+pub spec fn Assembler.expects(self, message: Message) -> Bool {
   match (@place, message) {
     (:between, :begin(xid, _)) => not @pending.has(xid)
     (:between, :stream_start(xid, is_first)) => is_first != @pending.has(xid)

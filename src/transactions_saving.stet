@@ -15,7 +15,11 @@ pub fn Assembler.into_saved(take self, edit numbering: saved.Numbering) -> saved
 
 // Returns none if no assembler could have been saved as this.
 pub fn Assembler.restore(take stored: saved.Assembler, layouts: [Frozen<Layout>]) -> Assembler? {
-  var assembler = Assembler { messages_seen: stored.messages_seen, last_commit: stored.last_commit }
+  var assembler = Assembler {
+    messages_seen: try Size.of(stored.messages_seen),
+    last_commit: stored.last_commit,
+  }
+
   for committed in stored.committed_layouts {
     description = try committed.restored(layouts)
     assembler.committed_layouts[description.layout.table] = description
