@@ -46,6 +46,63 @@ Unfinished transactions, each table's layouts and the latest version of every ro
 A stream of 160 MB, with two million changes to a million rows, takes about 1.5 seconds and 350 MB.
 A layout change that does more than add columns goes through all of that table's rows.
 
+## Reconnections and rotated captures
+After a lost connection, the server sends recent transactions again. `--resume` accepts that.
+`--state FILE` does too, and carries all that's known from one run to the next. Here,
+[Monday's capture](examples/monday.txt) has a reconnection, and [Tuesday's](examples/tuesday.txt)
+replays an old value before it leaves that column out:
+
+    $ ./txstream build examples/monday.txt -o monday.stream
+    $ ./txstream build examples/tuesday.txt -o tuesday.stream
+    $ ./txstream decode --resume monday.stream
+    BEGIN 1
+      INSERT public.docs id='1' stars='0' body='a long text'
+    COMMIT 1 lsn 0/100 time 2000-01-01T00:00:00.000000Z
+    BEGIN 2
+      UPDATE public.docs id='1' stars='1' body='a longer text'
+    COMMIT 2 lsn 0/200 time 2000-01-01T00:00:00.000000Z
+    $ ./txstream decode --state slot.state monday.stream > /dev/null
+    $ ./txstream decode --state slot.state tuesday.stream
+    BEGIN 3
+      UPDATE public.docs id='1' stars='2' body=unchanged('a longer text')
+    COMMIT 3 lsn 0/300 time 2000-01-01T00:00:00.000000Z
+
+Remove slot.state to run that again, since it now says that all three have been printed.
+
+**With `--resume`:**
+- A commit with the id and position of one that's been printed is a replay. It prints nothing, and
+  changes no value or layout. Any other commit that isn't after the last one printed is refused.
+- A begin or a first block starts its transaction over, whole or in blocks, however it came before.
+- If that interrupts a whole transaction or a block, the interrupted one is cut off. Its later blocks
+  and its commit are refused until it starts over.
+- If a whole transaction is cut off before it's printed, another's commit at or past its position is
+  refused, and the message names the one that's missing.
+
+**With `--state FILE`:**
+- FILE has the known values, the layouts, what's been printed and the unfinished transactions, so a
+  capture may end between any two messages. Byte numbers count from each capture's start.
+- If FILE doesn't exist, the run starts afresh. If it's empty, damaged or not a state, the run prints
+  nothing, leaves it alone and exits with 2.
+- FILE is replaced, whole or not at all, when the stream ends or is refused. After a refusal, it's as
+  if the capture had ended just before that message. If it can't be written, the run exits with 2.
+- If the output can't be written or the run is killed, FILE stays as it was. Decoding that capture
+  again loses nothing, and repeats whatever did get printed.
+
+**Their limits:**
+- **Some replayed layouts can't be told from new ones,** and are taken as changes. That's any layout
+  outside a transaction, and an old one in a transaction that hasn't been printed, even if that's
+  been started over. Such a layout can make values unknown, and applies to later rows until the table
+  is described again, in anything but a replay. If it looks like the latest layout, its rows count as
+  sent under that one.
+- **A skipped capture may go unnoticed,** since positions have gaps anyway. A value that it changed
+  is then filled in out of date. If a replay later brings one of its transactions, that's refused.
+- Blocks under an id that's been printed count as unfinished until their commit shows that they're a
+  replay. FILE has their rows until then, or until they're cut off, started over or aborted. It keeps
+  no other committed value that has since been overwritten or deleted.
+- The id and position of every printed transaction are kept, at about 50 bytes of memory and 10 of
+  FILE each. A million rows of 100 bytes make a FILE of 100 MB, and add under a second to each run.
+- Runs that share a FILE have to take turns. Nothing locks it, and the last to finish replaces it.
+
 ## Values after a layout change
 The stream has no column ids. When `(id, body, new_body)` becomes `(id, body)`, either `new_body` was
 dropped, or `body` was and `new_body` took its name. So values are forgotten by one rule:
@@ -69,6 +126,7 @@ other reasons for which a value is forgotten.
 - a table rewrite
 - a replacement that leaves the names and types looking as before, or only added to
 - a change that the publication leaves out, since the stream is taken to have every change
+- a capture that was skipped, with `--state`
 
 ## Scripts
 A script has one statement on each line, and `#` starts a comment.
@@ -85,6 +143,7 @@ A script has one statement on each line, and `#` starts a comment.
 | `update T (2, unchanged) [old key (1, null)]` | An old key has every column, with null for those outside the key |
 | `delete T old key (1, null)` | Here and in an update, `old row (1, 'a')` sends a whole old row |
 | `truncate T, U [restart identity] [cascade]` | |
+| `reconnect` | Writes nothing. It leaves any whole transaction or block without its end, closes all savepoints, and makes each transaction's next block its first. Tables keep their ids |
 
 - A value is `null`, `unchanged`, a number, `'text'` or `x'00ff'`. `'ab' * 5000` repeats one.
 - A table is `name` or `schema.name`. A name that isn't letters, digits and `_` goes in `"quotes"`.
@@ -92,16 +151,17 @@ A script has one statement on each line, and `#` starts a comment.
   `varchar`, `json`, `jsonb`, `uuid`, `date`, `timestamp`, `timestamptz` or a type's numeric id.
   `modifier N` may follow it. Values aren't checked against types.
 
-A script whose stream `decode` would refuse is refused too, unless you pass `--unchecked`. After a
-mistake, the file that `-o` names is left as it was, but standard output may have part of the stream.
+A script whose stream `decode` would refuse is refused too, unless you pass `--unchecked`. From its
+first `reconnect` on, it's checked as `decode --resume` would read it. After a mistake, the file that
+`-o` names is left as it was, but standard output may have part of the stream.
 
 ## What's proved, and what's tested
 The proofs are about one message, one change or one printed value at a time.
 
-**Transactions**
+**Transactions,** without `--resume`
 - A message is refused exactly when it's out of place, has no layout to fit, repeats a column's name,
   comes from a savepoint that was rolled back, itself or with an outer one, or commits at the wrong
-  position.
+  position. It then changes nothing.
 - A transaction is passed on at its commit and at no other time, with exactly the changes that were
   held for it, in order. Each commit's position is after the one before.
 - An abort discards its transaction. A savepoint's rollback discards just the changes and layouts
@@ -111,6 +171,18 @@ The proofs are about one message, one change or one printed value at a time.
   committed one. A transaction's layouts don't reach the committed ones before it commits.
 - A commit publishes the layouts that its transaction changed. One that it only repeated, or that was
   a table's first, never replaces a change. [NOTES.md](NOTES.md) says which is which.
+
+**Reconnections,** with `--resume` or `--state`
+- Each commit that's passed on is after the one before, has exactly the changes that were held for
+  it, and is noted as printed. Any other commit is refused, or has an id and position noted as printed.
+- A commit with those is accepted if it's in its place and its transaction isn't cut off. It passes on
+  nothing, and the committed layouts stay as they were.
+- A begin or a first block is never refused, leaves its transaction with no changes, layouts or
+  savepoints, and marks the one that it interrupts as cut off. A later block, or a commit by id, is
+  refused for a transaction with that mark.
+- A whole transaction that's cut off, and wasn't printed, is missing until it's passed on. No other is
+  passed on at or past its position meanwhile.
+- A message that's refused changes nothing, and the state is saved only after the output was written.
 
 **Values that are filled in**
 - Such a value comes from the change's old row, or from the same column of the remembered row that
@@ -132,7 +204,7 @@ The proofs are about one message, one change or one printed value at a time.
   one that was filled in, from that same column, or is `unknown` if there was none. No two of these
   look alike, so null, empty, unchanged and unknown stay distinct.
 
-No input can make an index or a conversion in this program's code fail. Four assumptions that are
+No input can make an index or a conversion in this program's code fail. Five assumptions that are
 written as `panic` calls, and the overflow of plain counters, are checked at run time instead.
 
 The rest is only tested:
@@ -141,6 +213,10 @@ The rest is only tested:
 - Which layouts the memory is taken through, and which of two is the older. So it's only tested that
   a row that commits after its table has changed shares no value with a later column of the same
   name, and that a layout that's repeated or rolled back makes nothing unknown.
+- That a state is read back as it was saved, so that a stream's pieces print what the whole does.
+  Also that damage to it is noticed, that it's replaced whole, and that it drops old values.
+- With `--resume`, which rows are held, which layouts a replay may use, and that nothing else is
+  refused. So it's only tested that a replay leaves later output as it would have been.
 - The rest of a printed line: which fields it has and their order, names, positions and times.
 - The bytes of the format, the place and the reason that a refusal gives, and scripts.
 
@@ -148,6 +224,7 @@ Two tests compare the whole output with that of a plain model of a server. It in
 transactions and savepoints on three tables at random, changes their columns and keys, sends old keys
 and whole old rows, and repeats layouts in later blocks and after rollbacks. That model shares the
 program's rules for matching columns, so two more tests know each column by an id. They add, drop,
-rename and replace columns, and check the values that are filled in against the true ones.
+rename and replace columns, and check the values that are filled in against the true ones. Another
+test has the model lose its connection and replay, and one cuts such streams into pieces at random.
 
 **The format hasn't been tried against a real server.** Its tests use messages written by hand.

@@ -260,3 +260,33 @@ test "a slot is followed through reconnections and three captures" with scenario
       == CommandResult { exit_code: 2, stderr: "txstream: \"a.txt\": not a state, or damaged\n" }
   })
 }
+
+const readme: [u8] = embed "../README.md"
+const monday: [u8] = embed "../examples/monday.txt"
+const tuesday: [u8] = embed "../examples/tuesday.txt"
+
+test "the README's example of both options runs as shown" with scenarios {
+  commands = [
+    "build examples/monday.txt -o monday.stream",
+    "build examples/tuesday.txt -o tuesday.stream",
+    "decode --resume monday.stream",
+    "decode --state slot.state monday.stream > /dev/null",
+    "decode --state slot.state tuesday.stream",
+  ]
+  with_tool(() => {
+    write_file("examples/monday.txt", monday)
+    write_file("examples/tuesday.txt", tuesday)
+    var shown = ""
+    for command in commands {
+      shown.add("    $ ./txstream {command}\n")
+      (arguments, redirection) = command.cut('>')
+      ran = run_command(arguments)
+      expect ran.exit_code == 0 and ran.stderr == ""
+      if redirection is none {
+        for line in ran.stdout.lines() { shown.add("    {line}\n") }
+      }
+    }
+
+    expect readme.contains("\n\n{shown}\n")
+  })
+}
