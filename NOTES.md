@@ -1,21 +1,17 @@
 # Notes
 
 ## Open questions
-1. A transaction that's started over loses its layouts, as the ticket says. If another has changed
-   the table since it first began, the old layout that it sends again counts as a change. Should it
-   count as the repeat that it was? The server's locks should keep that from happening.
-2. A whole transaction that was cut off blocks later commits until it's printed, even if it's
-   aborted, or lies before the last commit and so never can be. Only a new state gets past it.
-   Should there be a way to give one up?
-3. Blocks under an id that was printed may be a replay, or a new transaction, as ids wrap around.
-   Only their commit tells. Until then they're named as unfinished, and the state keeps their rows,
-   which may be values that have since been overwritten. Should the id alone make them a replay?
+1. The ticket for `--table` doesn't say what becomes of a value that's already known when a change to
+   its row is passed over. Keeping it would break rule 4, so that row is forgotten. The table's other
+   rows stay, in memory and in a state. Should a run drop all that it knows of the other tables, to
+   save that memory? A later run that chose them would then show more values as unknown.
 
 ## Rules that must always hold
 1. Nothing from an aborted or unfinished transaction, or a rolled-back savepoint, appears in the
    output: not as a row, not as a layout, and not as a value that's filled in.
-2. Every other change is printed once. Transactions come in commit order, and a transaction's
-   changes come in the order that they were made.
+2. Every other change is printed once. With `--table`, that's each change to a chosen table, and no
+   other is printed. Transactions come in commit order, and a transaction's changes come in the order
+   that they were made.
 3. Null, empty and unchanged values never look alike.
 4. An unchanged value is the latest value of that column in that row, and never that of a column
    whose name it took, or else it's shown as unknown. That's within the limits that README.md gives.
@@ -26,8 +22,11 @@
 8. However the server replays, no change is printed twice, and no filled-in value goes back to an
    earlier one.
 9. However a stream is cut between messages, decoding its pieces in turn with one `--state` prints
-   exactly what one run with `--resume` prints.
+   exactly what one run with `--resume` prints, if all the runs choose the same tables.
 10. The state is replaced whole or not at all, and only after the output has been written.
+11. Choosing tables never changes whether or where a stream is refused, or which transactions are
+    named as unfinished.
+12. The values of a change that's passed over aren't remembered after its commit.
 
 ## Other rules
 - Two-phase commit and parallel streaming (protocol versions 3 and 4) are refused.
@@ -46,10 +45,14 @@
 - A transaction that was cut off is named as unfinished, unless it was a whole one that announced
   the position at which it had been printed. An abort ends one that was cut off in a block.
 - A whole transaction that was cut off is awaited at the lowest position that it announced, until a
-  commit with its id is printed, at any position.
+  commit with its id is printed, at any position. It's awaited even if it's aborted, or lies before
+  the last commit and so never can be printed.
 - With `--state`, unfinished transactions are named after a refusal too. If the stream's file can't
   be read, the state stays as it was.
-- A transaction that commits with no changes left is still printed, as `BEGIN` and `COMMIT`.
+- Without `--table`, a transaction that commits with no changes left is still printed, as `BEGIN` and
+  `COMMIT`.
+- A `--table` NAME may have spaces around its parts, as in a script, but no comment.
+- A table whose schema is sent empty is printed under `pg_catalog`, and only that name chooses it.
 - A stream that ends between messages exits with 0. One that ends inside a message exits with 1.
 - Type, origin and application messages are read and not printed.
 - A layout outside any transaction applies at once. One that only repeats the committed layout, or

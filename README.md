@@ -76,7 +76,8 @@ Remove slot.state to run that again, since it now says that all three have been 
 - If that interrupts a whole transaction or a block, the interrupted one is cut off. Its later blocks
   and its commit are refused until it starts over.
 - If a whole transaction is cut off before it's printed, another's commit at or past its position is
-  refused, and the message names the one that's missing.
+  refused, and the message names the one that's missing. Only a new state gets past a missing
+  transaction that never comes.
 
 **With `--state FILE`:**
 - FILE has the known values, the layouts, what's been printed and the unfinished transactions, so a
