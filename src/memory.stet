@@ -52,6 +52,17 @@ pub fn Memory.apply(edit self, layout: Frozen<Layout>, change: RowChange) -> Kno
   table.apply(change)
 }
 
+pub fn Memory.has_table(self, table: Oid) -> Bool { @tables.has(table) }
+
+// Forgets the rows that a change makes out of date, and remembers none of its values.
+pub fn Memory.pass_over(edit self, layout: Frozen<Layout>, change: RowChange) {
+  require change.fits(layout.value)
+
+  edit table = @tables.get(layout.table) else return
+  table.change_layout(layout, :forward)
+  table.pass_over(change)
+}
+
 // Every layout counts, even one that no row uses, or a column that's dropped and added again would
 // get its old values back. The direction is `back` if the layout is older than the table's last.
 pub fn Memory.describe(edit self, layout: Frozen<Layout>, direction: Direction) {
@@ -253,6 +264,15 @@ fn Table.apply(edit self, change: RowChange) -> KnownRow {
   }
 
   before
+}
+
+fn Table.pass_over(edit self, change: RowChange) {
+  require change.fits(@layout.value)
+
+  before = @apply(change)
+  if change.new_row() is some(cells) and @key_of(filled(cells, before)) is some(key) {
+    @rows.swap_remove(key)
+  }
 }
 
 // Returns the key of the row that an update or a delete is about, if the change tells it.

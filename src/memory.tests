@@ -178,3 +178,28 @@ test "rows that a new key doesn't tell apart are forgotten" {
   expect memory.update(layout_of("id# *a b"), "1 x ~") == "? ? ?"
   expect memory.update(layout_of("id# *a b"), "4 y ~") == "4 y s"
 }
+
+test "a change that's passed over takes away the rows that it touches, and no others" {
+  docs = layout_of("*id# a")
+  (change, left): (RowChange, Str) = each(
+    (:insert(cells("1 new")), "? ?, 2 y, 3 z, ? ?"),
+    (:insert(cells("4 new")), "1 x, 2 y, 3 z, ? ?"),
+    (:update(none, cells("1 new")), "? ?, 2 y, 3 z, ? ?"),
+    (:update(key("1 -"), cells("2 ~")), "? ?, ? ?, 3 z, ? ?"),
+    (:update(key("1 -"), cells("4 ~")), "? ?, 2 y, 3 z, ? ?"),
+    (:delete(key("2 -")), "1 x, ? ?, 3 z, ? ?"),
+    (:update(none, cells("~ new")), "? ?, ? ?, ? ?, ? ?"),
+  )
+  var memory = Memory()
+  for row in ["1 x", "2 y", "3 z"] { memory.insert(docs, row) }
+  memory.pass_over(docs, change)
+  var known = List<Text>()
+  for id in 1..=4 { known.push(memory.update(docs, "{id} ~")) }
+  expect known.join(", ") == left
+}
+
+test "a table whose changes are all passed over takes no memory" {
+  var memory = Memory()
+  memory.pass_over(layout_of("*id# a"), :insert(cells("1 x")))
+  expect not memory.has_table(1)
+}

@@ -56,25 +56,38 @@ pub fn Timeline.apply(edit self, step: RowStep, now: Int) -> KnownRow {
     and is_padded(step.change, change)
     and result.is_prefix_of(given)
 
-  edit history = @histories.get(step.layout.table) else return @rows.apply(step.layout, step.change)
-  seen = history.seen_by(step, now)
-  latest = history.extension_of(step.layout, seen) else {
-    if seen == 0 {
-      history.move_before_first(step.layout, edit @rows)
-    } else {
-      history.move_to(seen, edit @rows)
-    }
-
-    return @rows.apply(step.layout, step.change)
-  }
-
-  history.move_to(history.versions.size, edit @rows)
+  latest = @prepare_for(step, now) else return @rows.apply(step.layout, step.change)
   var before = @rows.apply(latest, padded(step.change, latest.columns.size))
   before.truncate(step.layout.columns.size)
   before
 }
 
+// Takes a row whose values aren't to be remembered. What's known of it would go out of date, and
+// may have come under another of the table's names, or from an earlier run.
+pub fn Timeline.pass_over(edit self, step: RowStep, now: Int) {
+  if not @rows.has_table(step.layout.table) { return }
+  latest = @prepare_for(step, now) else return @rows.pass_over(step.layout, step.change)
+  @rows.pass_over(latest, padded(step.change, latest.columns.size))
+}
+
 pub fn Timeline.truncate(edit self, tables: [Frozen<Layout>]) { @rows.truncate(tables) }
+
+// Takes the memory to a row's layout. If columns have only been added since, takes it to the latest
+// layout instead, and returns that.
+fn Timeline.prepare_for(edit self, step: RowStep, now: Int) -> Frozen<Layout>? {
+  edit history = try @histories.get(step.layout.table)
+  seen = history.seen_by(step, now)
+  latest = history.extension_of(step.layout, seen)
+  if latest is not none {
+    history.move_to(history.versions.size, edit @rows)
+  } else if seen == 0 {
+    history.move_before_first(step.layout, edit @rows)
+  } else {
+    history.move_to(seen, edit @rows)
+  }
+
+  latest
+}
 
 fn History.add(edit self, description: Description, now: Int) {
   if @versions.last()?.description.layout is some(latest)
