@@ -6,6 +6,7 @@ import io
 import scan
 import system
 import ./builder { Builder }
+import ./choice { Choice }
 import ./protocol { Message }
 import ./reader { Reader }
 import ./report
@@ -25,8 +26,9 @@ type Command =
 
 data Decode {
   stream: cli.FileOrDash?,
-  resume: Bool,      // accept what a reconnection leaves in the stream
-  state: cli.File?,  // resume, and keep what's known in this file from run to run
+  resume: Bool,        // accept what a reconnection leaves in the stream
+  state: cli.File?,    // resume, and keep what's known in this file from run to run
+  tables: List<Text>,  // show only the tables that are named, each as name or schema.name
 }
 
 data Build {
@@ -36,7 +38,11 @@ data Build {
 }
 
 Options is cli.Cli { command as "COMMAND" }
-Decode is cli.Cli { stream as "STREAM", state as "--state FILE" }
+
+Decode is cli.Cli {
+  stream as "STREAM", state as "--state FILE", tables as "--table NAME"
+}
+
 Build is cli.Cli { script as "SCRIPT", out as "-o --out" }
 
 const exit_bad_input: u8 = 1
@@ -49,12 +55,14 @@ fn tell(exit_code: u8, message: Str) -> u8 {
 
 fn print_transaction(
   transaction: Transaction,
+  choice: Choice,
   edit rows: Timeline,
   print: fn([u8]) fails io.Error,
 ) {
-  // A line is written for each change to a row, with what the memory gave for that change.
+  // A line is written for each change to a chosen table's row, with what the memory gave for it.
   claim if succeeds {
-    report.put_row_change.calls.size == transaction.steps.count(step => step is :row(_))
+    report.put_row_change.calls.size
+      == transaction.steps.count(step => step is :row(row) and choice.has(row.layout.value))
   }
 
   claim before report.put_row_change(_, layout, change, known) {
@@ -64,36 +72,47 @@ fn print_transaction(
       and given == known
   }
 
+  is_shown = choice.shows(transaction)
   var line = List<u8>()
-  report.put_begin(edit line, transaction)
+  if is_shown { report.put_begin(edit line, transaction) }
   for step in transaction.steps {
-    print(line)
+    if not line.is_empty() { print(line) }
     line.clear()
     match step {
       :layout(description) => rows.describe(description, transaction.arrival)
+      :row(row) if not choice.shows_step(step) => rows.pass_over(row, transaction.arrival)
       :row(row) => {
         before = rows.apply(row, transaction.arrival)
         report.put_row_change(edit line, row.layout.value, row.change, before)
       }
       :truncate(tables, options) => {
         rows.truncate(tables)
-        report.put_truncate(edit line, tables, options)
+        if choice.shows_step(step) {
+          report.put_truncate(edit line, tables.filter(layout => choice.has(layout.value)), options)
+        }
       }
     }
   }
 
-  report.put_commit(edit line, transaction)
-  print(line)
+  if is_shown {
+    report.put_commit(edit line, transaction)
+    print(line)
+  }
 }
 
 // Returns the place and the reason if the stream is refused.
-fn print_stream(edit stream: Reader, edit state: State, print: fn([u8]) fails io.Error) -> Text? {
+fn print_stream(
+  edit stream: Reader,
+  choice: Choice,
+  edit state: State,
+  print: fn([u8]) fails io.Error,
+) -> Text? {
   {
     while stream.next() is some(message) {
       match state.resumer.accept(message) {
         :nothing => {}
         :described(description, arrival) => state.rows.describe(description, arrival)
-        :committed(transaction) => print_transaction(transaction, edit state.rows, print)
+        :committed(transaction) => print_transaction(transaction, choice, edit state.rows, print)
       }
     }
   } catch e {
@@ -117,6 +136,16 @@ fn decode(options: Decode) -> u8 {
   // The state never says that something was printed when it wasn't.
   claim before io.save(_, _, _) { io.with_stdout returned _ }
 
+  var tables = List<script.TableName>()
+  for name in options.tables {
+    tables.push(script.parse_table_name(name) catch e {
+      return cli.report(
+        cli.invalid("txstream", "--table {name}: {system.unquoted_line(e.message)}")
+      )
+    })
+  }
+
+  choice = Choice(tables)
   state_file = options.state?.path()
   var state = if state_file is some(path) {
     load_state(path) else return tell(exit_io_failure, "\"{path}\": not a state, or damaged")
@@ -129,7 +158,9 @@ fn decode(options: Decode) -> u8 {
 
   // A refusal isn't passed through with_stdout, where it would hide that output was lost.
   var refusal: Text? = none
-  io.with_stdout(print => { refusal = print_stream(edit stream, edit state, print) }) catch e {
+  io.with_stdout(print => {
+    refusal = print_stream(edit stream, choice, edit state, print)
+  }) catch e {
     if refusal is none or state_file is not none { fail e }
   }
 

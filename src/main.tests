@@ -1,10 +1,10 @@
 // These tests run the real main on a simulated machine.
 import server/scenarios { CommandResult, read_file, run_command, write_file }
+import ./helpers { stream_of }
 import ./model
 import ./model_columns
 import ./protocol { Cell, Column, ColumnType, Commit, Content, Layout, Message, OldRow }
 import ./protocol { TruncateOptions }
-import ./writer
 
 fn with_tool(scene: fn()) { scenarios.run(main, autostart: false, scene) }
 
@@ -15,12 +15,6 @@ test "a stream that can't be read is refused" with scenarios {
     expect run_command("decode x")
       == CommandResult { exit_code: 2, stderr: "txstream: \"x\": no such file or folder\n" }
   })
-}
-
-fn stream_of(messages: [Message]) -> List<u8> {
-  var stream = List<u8>()
-  for message in messages { writer.put_message(edit stream, message) }
-  stream
 }
 
 const commit = Commit { lsn: 0x1000, time: 0 }

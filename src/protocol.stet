@@ -52,6 +52,11 @@ pub spec fn have_distinct_names(columns: [Column]) -> Bool {
 
 pub data Layout { table: Oid, schema: Name, name: Name, identity: Identity, columns: Columns }
 
+// The protocol leaves out the name of the system's own schema.
+pub fn Layout.schema_name(self) -> [u8] {
+  if @schema.is_empty() { "pg_catalog".bytes } else { @schema }
+}
+
 // The row before a change. If it isn't whole, only its key columns mean anything, and the others
 // are sent as null.
 pub data OldRow { is_whole: Bool, cells: Row }

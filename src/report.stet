@@ -68,13 +68,7 @@ pub fn put_truncate(edit out: List<u8>, tables: [Frozen<Layout>], options: Trunc
 }
 
 fn put_table(edit out: List<u8>, layout: Layout) {
-  // The protocol leaves out the name of the system's own schema.
-  if layout.schema.is_empty() {
-    out.extend("pg_catalog")
-  } else {
-    put_name(edit out, layout.schema)
-  }
-
+  put_name(edit out, layout.schema_name())
   out.push('.')
   put_name(edit out, layout.name)
 }

@@ -52,6 +52,14 @@ pub fn parse_line(text: Str) -> Statement? {
   statement
 }
 
+// Reads a table's name by itself. A # isn't a comment here, or a#b would quietly mean a.
+pub fn parse_table_name(text: Str) -> TableName {
+  var line = scan.new(text)
+  name = read_table_name(edit line)
+  if line.skip_to_token() is not none { fail line.error("expected the end of the name") }
+  name
+}
+
 fn read_statement(edit line: Scanner) -> Statement {
   start = line.offset()
   match line.eat_word(word_bytes) {

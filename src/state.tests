@@ -1,20 +1,13 @@
 // These tests run the real main, with its state in the file "slot".
 import codec
 import server/scenarios { CommandResult, read_file_bytes, run_command, write_file }
-import ./helpers { messages_of }
+import ./helpers { messages_of, stream_of }
 import ./main
 import ./model
 import ./model_columns
 import ./protocol { Message }
-import ./writer
 
 fn with_tool(scene: fn()) { scenarios.run(main.main, autostart: false, scene) }
-
-fn stream_of(messages: [Message]) -> List<u8> {
-  var stream = List<u8>()
-  for message in messages { writer.put_message(edit stream, message) }
-  stream
-}
 
 fn carry_on(stream: [u8]) -> CommandResult { run_command("decode --state slot", input: stream) }
 

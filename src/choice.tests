@@ -1,0 +1,154 @@
+// These tests run the real main on scripts that may have semicolons between their lines.
+import server/scenarios { CommandResult, run_command, write_file }
+import ./helpers { messages_of, stream_of }
+import ./main
+import ./protocol { TruncateOptions }
+
+fn with_tool(scene: fn()) { scenarios.run(main.main, autostart: false, scene) }
+
+const shop = """
+  table docs (id int4 key, stars int4, body text)
+  table audit.docs (id int4 key, note text)
+  table "Event Log" (id int4 key, line text)
+  begin 1
+    insert docs (1, 0, 'a long text')
+    insert audit.docs (1, 'created')
+    insert docs (2, 0, '')
+  commit
+  stream 10
+    insert "Event Log" (1, 'started')
+    savepoint 11
+    insert docs (3, 0, 'undone')
+  stop
+  abort 10 savepoint 11
+  begin 2
+    update audit.docs (1, unchanged)
+  commit
+  commit 10
+  begin 3
+  commit
+  begin 4
+    update docs (1, 5, unchanged)
+    truncate "Event Log", docs, audit.docs restart identity cascade
+    truncate audit.docs
+  commit
+  stream 20
+    insert audit.docs (2, 'never finished')
+  stop
+  """
+
+test "only the chosen tables are shown, and the same transactions are unfinished" with scenarios {
+  stderr = "txstream: transaction 20 is unfinished, and isn't shown\n"
+  docs = """
+    BEGIN 1
+      INSERT public.docs id='1' stars='0' body='a long text'
+      INSERT public.docs id='2' stars='0' body=''
+    COMMIT 1 lsn 0/100 time 2000-01-01T00:00:00.000000Z
+    BEGIN 4
+      UPDATE public.docs id='1' stars='5' body=unchanged('a long text')
+      TRUNCATE public.docs RESTART IDENTITY CASCADE
+    COMMIT 4 lsn 0/500 time 2000-01-01T00:00:00.000000Z
+
+    """
+  others = """
+    BEGIN 1
+      INSERT audit.docs id='1' note='created'
+    COMMIT 1 lsn 0/100 time 2000-01-01T00:00:00.000000Z
+    BEGIN 2
+      UPDATE audit.docs id='1' note=unchanged('created')
+    COMMIT 2 lsn 0/200 time 2000-01-01T00:00:00.000000Z
+    BEGIN 10
+      INSERT public."Event Log" id='1' line='started'
+    COMMIT 10 lsn 0/300 time 2000-01-01T00:00:00.000000Z
+    BEGIN 4
+      TRUNCATE public."Event Log", audit.docs RESTART IDENTITY CASCADE
+      TRUNCATE audit.docs
+    COMMIT 4 lsn 0/500 time 2000-01-01T00:00:00.000000Z
+
+    """
+  with_tool(() => {
+    write_file("s.txt", shop)
+    expect run_command("build s.txt -o s.stream") == CommandResult {}
+    for options in ["--table docs", "--table docs --table public.docs --table absent"] {
+      expect run_command("decode {options} s.stream") == CommandResult { stdout: docs, stderr }
+    }
+
+    expect run_command(`decode --table audit.docs --table '"Event Log"' s.stream`)
+      == CommandResult { stdout: others, stderr }
+    expect run_command("decode --table Docs s.stream") == CommandResult { stderr }
+  })
+}
+
+test "a name that can't be read is a bad option, and no state is saved" with scenarios {
+  with_tool(() => {
+    for name in ["shop.public.docs", "", "a.", ".a", "a b", "a,b", "a#b", `"a`, `"\x00"`, "é"] {
+      refused = run_command("decode --state slot --table docs --table '{name}'")
+      expect refused.exit_code == 2 and refused.stdout == "" and refused.stderr.contains("--table")
+    }
+
+    expect scenarios.read_file_bytes("slot") is none
+  })
+}
+
+test "a transaction that isn't shown still counts for replays and commit order" with scenarios {
+  script = """
+    table docs (id int4 key, stars int4, body text)
+    table logs (id int4 key, line text)
+    begin 1 lsn 0/100; insert docs (1, 0, 'a long text'); commit
+    begin 2 lsn 0/200; insert logs (1, 'one'); commit
+    reconnect
+    begin 2 lsn 0/200; insert logs (1, 'one'); commit
+    begin 3 lsn 0/300; update docs (1, 1, unchanged); delete logs old key (1, null); commit
+    begin 4 lsn 0/500; insert logs (2, 'two'); commit
+    begin 5 lsn 0/400; insert docs (2, 0, 'out of order'); commit
+    """
+  stdout = """
+    BEGIN 1
+      INSERT public.docs id='1' stars='0' body='a long text'
+    COMMIT 1 lsn 0/100 time 2000-01-01T00:00:00.000000Z
+    BEGIN 3
+      UPDATE public.docs id='1' stars='1' body=unchanged('a long text')
+    COMMIT 3 lsn 0/300 time 2000-01-01T00:00:00.000000Z
+
+    """
+  with_tool(() => {
+    write_file("r.txt", script.replace(";", "\n"))
+    expect run_command("build r.txt --unchecked -o r.stream") == CommandResult {}
+    refused = run_command("decode --table public.docs --state slot.state r.stream")
+    expect refused.exit_code == 1 and refused.stdout == stdout
+    expect refused.stderr.contains("position")
+  })
+}
+
+// Decodes a stream, and lists the changes that are printed.
+fn changes(options: Str, input: [u8]) -> List<Text> {
+  decoded = run_command("decode {options}", input: input)
+  expect decoded.exit_code == 0
+  decoded.stdout.lines().filter_map(line => copy try line.strip_prefix("  "))
+}
+
+fn stream(script: Str) -> List<u8> { stream_of(messages_of(script)) }
+
+test "a table is chosen by the name that it's printed under, and by no other" with scenarios {
+  names = [`"".t`, "t", "s.t", `"s.t"`, "T", `"#\xff\n"`]
+  printed = ["pg_catalog.t", "public.t", "s.t", `public."s.t"`, "public.T", `public."#\xff\n"`]
+  input =
+    stream("begin 1; {names.map(name => "table {name} (); insert {name} ();").join("")} commit")
+  with_tool(() => {
+    for name in printed {
+      expect changes("--table '{name}'", input) == ["INSERT {name}"]
+    }
+
+    expect changes(`--table ' "s" . t '`, input) == ["INSERT s.t"]
+    expect changes(`--table '"".t'`, input).is_empty()
+  })
+}
+
+test "a truncate of no tables is printed only without the option" with scenarios {
+  messages = messages_of("begin 1; commit")
+  input = stream_of([messages[0], :content(none, :truncate([], TruncateOptions {})), messages[1]])
+  with_tool(() => {
+    expect changes("", input) == ["TRUNCATE"]
+    expect run_command("decode --table t", input: input) == CommandResult {}
+  })
+}
