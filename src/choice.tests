@@ -1,5 +1,5 @@
 // These tests run the real main on scripts that may have semicolons between their lines.
-import server/scenarios { CommandResult, run_command, write_file }
+import server/scenarios { CommandResult, read_file_bytes, run_command, write_file }
 import ./helpers { messages_of, stream_of }
 import ./main
 import ./protocol { TruncateOptions }
@@ -86,7 +86,7 @@ test "a name that can't be read is a bad option, and no state is saved" with sce
       expect refused.exit_code == 2 and refused.stdout == "" and refused.stderr.contains("--table")
     }
 
-    expect scenarios.read_file_bytes("slot") is none
+    expect read_file_bytes("slot") is none
   })
 }
 
@@ -150,5 +150,89 @@ test "a truncate of no tables is printed only without the option" with scenarios
   with_tool(() => {
     expect changes("", input) == ["TRUNCATE"]
     expect run_command("decode --table t", input: input) == CommandResult {}
+  })
+}
+
+test "a change goes by its table's name at the time, and leaves no value out of date"
+    with scenarios {
+  (unseen, first, second): (Str, Str, Str) = each(
+    ("", "'one'", "'two'"),
+    ("update tmp (1, 'new')", "unknown", "'two'"),
+    ("update tmp (2, unchanged) old key (1, null)", "unknown", "unknown"),
+    ("delete tmp old key (2, null)", "'one'", "unknown"),
+    ("insert tmp (3, 'new')", "'one'", "'two'"),
+    ("truncate tmp", "unknown", "unknown"),
+    ("table tmp (id int4 key) oid 7; table tmp (id int4 key, a text) oid 7", "unknown", "unknown"),
+  )
+  input = stream("""
+    table t (id int4 key, a text) oid 7
+    begin 1; insert t (1, 'one'); insert t (2, 'two'); commit
+    begin 2; table tmp (id int4 key, a text) oid 7; {unseen}; commit
+    begin 3; table t (id int4 key, a text); update t (1, unchanged); update t (2, unchanged); commit
+    """)
+  with_tool(() => {
+    expect changes("--table t", input)[2..] == [
+      "UPDATE public.t id='1' a=unchanged({first})",
+      "UPDATE public.t id='2' a=unchanged({second})",
+    ]
+  })
+}
+
+test "a late row that's passed over is forgotten by its own key, under any layout" with scenarios {
+  (columns, second): (Str, Str) =
+    each(("id int4 key, a text, b int8", "'two'"), ("id int4, a text, b int8 key", "unknown"))
+  input = stream("""
+    table tmp (id int4 key, a text) oid 7
+    stream 1; update tmp (1, 'new'); stop
+    table t ({columns}) oid 7
+    begin 2; insert t (1, 'one', 5); insert t (2, 'two', 6); commit
+    commit 1
+    begin 3; update t (1, unchanged, 5); update t (2, unchanged, 6); commit
+    """)
+  with_tool(() => {
+    expect changes("--table t", input)[2..] == [
+      "UPDATE public.t id='1' a=unchanged(unknown) b='5'",
+      "UPDATE public.t id='2' a=unchanged({second}) b='6'",
+    ]
+  })
+}
+
+const two_tables = "table t (id int4 key, a text); table u (id int4 key, a text)"
+
+test "a state keeps neither a value that's passed over, nor the one that it replaced"
+    with scenarios {
+  messages = messages_of("""
+    {two_tables}
+    begin 1; insert u (1, 'gone'); insert u (2, 'kept'); commit
+    begin 2; update u (1, 'hidden'); insert u (3, 'hidden'); commit
+    begin 3; update u (1, unchanged); update u (2, unchanged); update u (3, unchanged); commit
+    """)
+  with_tool(() => {
+    expect changes("--state slot", stream_of(messages[..6])).size == 2
+    expect changes("--state slot --table t", stream_of(messages[6..10])).is_empty()
+    expect read_file_bytes("slot") is some(slot)
+      and not slot.contains("gone")
+      and not slot.contains("hidden")
+
+    // The replay of transaction 2 isn't printed, though its table is chosen now.
+    expect changes("--state slot", stream_of(messages[6..])) == [
+      "UPDATE public.u id='1' a=unchanged(unknown)",
+      "UPDATE public.u id='2' a=unchanged('kept')",
+      "UPDATE public.u id='3' a=unchanged(unknown)",
+    ]
+  })
+}
+
+test "an unfinished transaction goes by the choice of the run in which it commits" with scenarios {
+  messages = messages_of(
+    two_tables + each(
+      "; begin 1; insert t (1, 'x'); insert u (1, 'y'); commit",
+      "; stream 1; insert t (1, 'x'); insert u (1, 'y'); stop; commit 1",
+    )
+  )
+  with_tool(() => {
+    expect changes("--state slot --table t", stream_of(messages[..5])).is_empty()
+    expect changes("--state slot --table u", stream_of(messages[5..]))
+      == ["INSERT public.u id='1' a='y'"]
   })
 }
