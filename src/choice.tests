@@ -1,7 +1,10 @@
 // These tests run the real main on scripts that may have semicolons between their lines.
+import random
 import server/scenarios { CommandResult, read_file_bytes, run_command, write_file }
 import ./helpers { messages_of, stream_of }
 import ./main
+import ./model
+import ./model_names
 import ./protocol { TruncateOptions }
 
 fn with_tool(scene: fn()) { scenarios.run(main.main, autostart: false, scene) }
@@ -234,5 +237,54 @@ test "an unfinished transaction goes by the choice of the run in which it commit
     expect changes("--state slot --table t", stream_of(messages[..5])).is_empty()
     expect changes("--state slot --table u", stream_of(messages[5..]))
       == ["INSERT public.u id='1' a='y'"]
+  })
+}
+
+fn options_for(chosen: [Text]) -> Text { chosen.map(name => " --table {name}").join("") }
+
+const choices: List<List<Text>> = [["t"], ["u"], ["v", "t"], ["t", "u", "v"], ["w"]]
+
+test "a random server's chosen tables are shown as the model says" (seed: u32, reconnects: Bool)
+    with scenarios {
+  chosen = choices[Int(seed) % choices.size]
+  server = model.run(seed, steps: 100, reconnects: reconnects, chosen: chosen)
+  command = "decode{options_for(chosen)}{if reconnects { " --resume" } else { "" }}"
+  with_tool(() => {
+    decoded = run_command(command, input: stream(server.script))
+    expect decoded.exit_code == 0 and decoded.stdout == server.output
+  })
+}
+
+test "a damaged stream is refused in the same way, whichever tables are chosen" (seed: u32)
+    with scenarios {
+  var rng = random.new(seed)
+  var messages = messages_of(model.run(seed, steps: 40, reconnects: seed % 2 == 0).script)
+  (one, other) = (rng.below(messages.size), rng.below(messages.size))
+  match rng.below(4) {
+    0 => _ = messages.remove(one)
+    1 => messages.swap(one, other)
+    2 => messages.truncate(one)
+    else => {}
+  }
+
+  var input = stream_of(messages)
+  if not input.is_empty() and rng.below(3) == 0 { input[rng.below(input.size)] ^= 1 }
+  options = options_for(choices[rng.below(choices.size)])
+  with_tool(() => {
+    for mode in ["", "--resume"] {
+      all = run_command("decode {mode}", input: input)
+      chosen = run_command("decode {mode}{options}", input: input)
+      expect chosen.exit_code == all.exit_code and chosen.stderr == all.stderr
+    }
+  })
+}
+
+test "however names and choices change, a value that's filled in is the true one" (seed: u32)
+    with scenarios {
+  with_tool(() => {
+    for capture in model_names.run(seed) {
+      expect changes("--state slot{options_for(capture.chosen)}", stream(capture.script))
+        == capture.changes
+    }
   })
 }

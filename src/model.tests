@@ -31,6 +31,7 @@ pub type Server {
   last_value: Int = 0,
   committed: List<Session> = [],
   reconnects: Bool,
+  chosen: List<Text>,  // The tables whose changes are shown, if that isn't all of them.
   rng: Rng,
 }
 
@@ -46,8 +47,8 @@ fn first_shape() -> Shape {
   }
 }
 
-pub fn run(seed: u32, steps: Int, reconnects: Bool = false) -> Server {
-  var server = Server { reconnects, rng: random.new(seed) }
+pub fn run(seed: u32, steps: Int, reconnects: Bool = false, chosen: [Text] = []) -> Server {
+  var server = Server { reconnects, chosen, rng: random.new(seed) }
   for name in ["t", "u", "v"] {
     server.tables[name] = Table(first_shape())
     server.shapes[name] = first_shape()
@@ -394,9 +395,10 @@ table verb(change: Change) -> Str {
   :delete(_)    => "DELETE"
 }
 
+fn Server.shows(self, table: Str) -> Bool { @chosen.is_empty() or @chosen.has(table) }
+
 fn Server.commit(edit self, session: Session) {
-  @output.add("BEGIN {session.xid}\n")
-  var altered = Set<Text>()
+  var altered = Set<Text>(), lines = ""
   for action in session.actions {
     match action {
       :describe(table, _) => @published.add(table)
@@ -408,15 +410,20 @@ fn Server.commit(edit self, session: Session) {
         if shape != @shapes[table] { @late_commits += 1 }
         version = if altered.has(table) { @tables[table].latest() } else { sent_at }
         shown = @tables[table].apply(shape, version, change)
-        @output.add("  {verb(change)} public.{table}{shown}\n")
+        if @shows(table) { lines.add("  {verb(change)} public.{table}{shown}\n") }
       }
       :truncate(names) => {
         for name in names { @tables[name].rows.clear() }
-        @output.add("  TRUNCATE {names.map(name => "public.{name}").join(", ")}\n")
+        listed = names.filter(name => @shows(name)).map(name => "public.{name}")
+        if not listed.is_empty() { lines.add("  TRUNCATE {listed.join(", ")}\n") }
       }
     }
   }
 
-  @output.add("COMMIT {session.xid}{position(@committed.size)} time 2000-01-01T00:00:00.000000Z\n")
+  if @chosen.is_empty() or not lines.is_empty() {
+    @output.add("BEGIN {session.xid}\n{lines}COMMIT {session.xid}{position(@committed.size)}")
+    @output.add(" time 2000-01-01T00:00:00.000000Z\n")
+  }
+
   @committed.push(session)
 }
