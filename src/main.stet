@@ -132,19 +132,19 @@ fn load_state(path: Path) -> State? {
   State.from_file(file)
 }
 
+fn read_table_option(name: Str) -> script.TableName {
+  typed = system.raw_name_bytes(name)
+  text = typed.utf8() else fail cli.invalid("txstream", "--table {name}: the name isn't UTF-8")
+  script.parse_table_name(text) catch e {
+    fail cli.invalid("txstream", "--table {name}: {system.unquoted_line(e.message)}")
+  }
+}
+
 fn decode(options: Decode) -> u8 {
   // The state never says that something was printed when it wasn't.
   claim before io.save(_, _, _) { io.with_stdout returned _ }
 
-  var tables = List<script.TableName>()
-  for name in options.tables {
-    tables.push(script.parse_table_name(name) catch e {
-      return cli.report(
-        cli.invalid("txstream", "--table {name}: {system.unquoted_line(e.message)}")
-      )
-    })
-  }
-
+  tables = options.tables.map(name => read_table_option(name)) catch e { return cli.report(e) }
   choice = Choice(tables)
   state_file = options.state?.path()
   var state = if state_file is some(path) {

@@ -60,6 +60,10 @@ for source in '' - /dev/stdin script ./script link; do
   done
 done
 
+# As in a script, a byte that isn't UTF-8 has to be written as an escape.
+expect_exit 2 "$PROGRAM" decode --table "$(printf '"\377"')" stream
+expect_text err "the name isn't UTF-8"
+
 expect_exit 2 "$PROGRAM" decode missing
 expect_text err 'no such file or folder'
 
