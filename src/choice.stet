@@ -6,8 +6,19 @@ import ./transactions { Step, Transaction }
 
 pub type Choice { names_by_schema: Map<Name, Set<Name>> }
 
+spec fn is_name_of(table: TableName, layout: Layout) -> Bool {
+  table.name == layout.name
+    and table.schema
+      == if layout.schema.is_empty() { "pg_catalog".bytes } else { layout.schema[..] }
+}
+
 // With no names, everything is shown.
 pub fn Choice.new(tables: [TableName]) -> Choice {
+  claim result.is_everything() == tables.is_empty()
+  claim every layout: Layout {
+    result.has(layout) == (tables.is_empty() or any table in tables { is_name_of(table, layout) })
+  }
+
   var names_by_schema = Map<Name, Set<Name>>()
   for table in tables {
     names_by_schema.get_or_insert(table.schema, Set()).add(table.name)
@@ -25,6 +36,13 @@ pub fn Choice.has(self, layout: Layout) -> Bool {
 }
 
 pub fn Choice.shows_step(self, step: Step) -> Bool {
+  // No change to a chosen table is hidden, and nothing else is shown.
+  claim result == match step {
+    :layout(_) => false
+    :row(row) => @has(row.layout.value)
+    :truncate(tables, _) => @is_everything() or any layout in tables { @has(layout.value) }
+  }
+
   match step {
     :layout(_) => false
     :row(row) => @has(row.layout.value)

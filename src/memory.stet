@@ -57,6 +57,15 @@ pub fn Memory.has_table(self, table: Oid) -> Bool { @tables.has(table) }
 // Forgets the rows that a change makes out of date, and remembers none of its values.
 pub fn Memory.pass_over(edit self, layout: Frozen<Layout>, change: RowChange) {
   require change.fits(layout.value)
+  claim if (old @tables).has(layout.table) {
+    @tables.get(layout.table) is some(after)
+      and after.layout == layout
+      and (old self).table_under(layout, :forward).only_loses_rows_to(change, after)
+  } else {
+    not @tables.has(layout.table)
+  }
+
+  claim @leaves_other_tables(old self, layout.table)
 
   edit table = @tables.get(layout.table) else return
   table.change_layout(layout, :forward)
@@ -268,6 +277,7 @@ fn Table.apply(edit self, change: RowChange) -> KnownRow {
 
 fn Table.pass_over(edit self, change: RowChange) {
   require change.fits(@layout.value)
+  claim (old self).only_loses_rows_to(change, self)
 
   before = @apply(change)
   if change.new_row() is some(cells) and @key_of(filled(cells, before)) is some(key) {

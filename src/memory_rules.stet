@@ -105,6 +105,20 @@ spec fn Table.keeps(self, change: RowChange, known: [Value?], after: Table) -> B
   }
 }
 
+// Whether a change's new row was sent with this row's key.
+spec fn lands_on(layout: Layout, change: RowChange, row: [Value?]) -> Bool {
+  new_row(change, []) is some(sent) and is_same_row(layout, sent, row)
+}
+
+// A change that's passed over adds no row and no value, and leaves no row that it may have altered.
+spec fn Table.only_loses_rows_to(self, change: RowChange, after: Table) -> Bool {
+  every key, row in after.rows {
+    @rows.get(key) == row
+      and spares(@layout.value, change, row)
+      and not lands_on(@layout.value, change, row)
+  }
+}
+
 spec fn is_key_of(key: [Value], key_columns: [Size], row: [Value?]) -> Bool {
   key.size == key_columns.size
     and every place, at in key_columns { value_at(row, at) == key[place] }

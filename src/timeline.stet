@@ -65,6 +65,13 @@ pub fn Timeline.apply(edit self, step: RowStep, now: Int) -> KnownRow {
 // Takes a row whose values aren't to be remembered. What's known of it would go out of date, and
 // may have come under another of the table's names, or from an earlier run.
 pub fn Timeline.pass_over(edit self, step: RowStep, now: Int) {
+  claim Memory.apply never called
+  claim if (old @rows).has_table(step.layout.table) {
+    last Memory.pass_over(_, layout, change) returned _
+      and (layout == step.layout or widens(step.layout.value, layout.value))
+      and is_padded(step.change, change)
+  }
+
   if not @rows.has_table(step.layout.table) { return }
   latest = @prepare_for(step, now) else return @rows.pass_over(step.layout, step.change)
   @rows.pass_over(latest, padded(step.change, latest.columns.size))
@@ -75,6 +82,8 @@ pub fn Timeline.truncate(edit self, tables: [Frozen<Layout>]) { @rows.truncate(t
 // Takes the memory to a row's layout. If columns have only been added since, takes it to the latest
 // layout instead, and returns that.
 fn Timeline.prepare_for(edit self, step: RowStep, now: Int) -> Frozen<Layout>? {
+  claim if result is some(latest) { widens(step.layout.value, latest.value) }
+
   edit history = try @histories.get(step.layout.table)
   seen = history.seen_by(step, now)
   latest = history.extension_of(step.layout, seen)
