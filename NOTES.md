@@ -75,8 +75,9 @@
   change from the other's layout.
 - A transaction may keep using its own layout after others have changed the table. Such a row counts
   as sent under the latest committed layout that looks like its own, or before them all if none does.
-- When a table's key changes, a row is kept if its new key is known and no other row shares it.
-  A table with no key knows a row by all its values, so forgetting one column forgets its rows.
+- When a table's key changes, a row is kept if its new key is known and no other remembered row
+  shares it. A table with no key knows a row by all its values, so forgetting one column forgets its
+  rows.
 - An update or a delete whose row can't be identified makes the table's values unknown.
 - A commit time outside the years 0 to 9999 is printed as microseconds since 2000.
 - In a script, a table's schema defaults to `public`, and table ids count up from 16384. A commit's

@@ -46,6 +46,37 @@ Unfinished transactions, each table's layouts and the latest version of every ro
 A stream of 160 MB, with two million changes to a million rows, takes about 1.5 seconds and 350 MB.
 A layout change that does more than add columns goes through all of that table's rows.
 
+## Choosing tables
+`--table NAME` shows only that table, and may be given several times. Here,
+[examples/shop.txt](examples/shop.txt) also has `audit.docs`, which is all that transaction 2 changes:
+
+    $ ./txstream build examples/shop.txt -o shop.stream
+    $ ./txstream decode --table docs --table '"Event Log"' shop.stream
+    BEGIN 1
+      INSERT public.docs id='1' stars='0' body='a long text'
+      INSERT public."Event Log" id='1' line='started'
+    COMMIT 1 lsn 0/100 time 2000-01-01T00:00:00.000000Z
+    BEGIN 3
+      UPDATE public.docs id='1' stars='5' body=unchanged('a long text')
+      TRUNCATE public."Event Log" CASCADE
+    COMMIT 3 lsn 0/300 time 2000-01-01T00:00:00.000000Z
+
+- NAME is written as in a [script](#scripts), with `public` as the default schema. It has to be exactly
+  the name that a change would be printed under, so a table that's renamed needs both names. A NAME
+  that can't be read is a bad option. One that the stream never has is no error.
+- A truncate lists only the chosen tables, and is left out if it has none.
+- A transaction with no change left to show isn't printed. It still counts as printed, for commit
+  order and for replays, so a later run with the same state won't show it either.
+- The whole stream is still checked, and the same transactions are named as unfinished.
+- A change to any other table is passed over, and its values aren't remembered after its commit.
+  Until then they're held, in a state too, since the choice belongs to the run and isn't saved.
+- If its row was known, from an earlier run or under another name, that row is forgotten. So a value
+  that's needed later shows as unknown, and not out of date. The table's other rows stay known, as
+  they would without the option.
+
+Passing over a million rows of 100 bytes, in small transactions, takes 13 MB where showing them takes
+300 MB.
+
 ## Reconnections and rotated captures
 After a lost connection, the server sends recent transactions again. `--resume` accepts that.
 `--state FILE` does too, and carries all that's known from one run to the next. Here,
@@ -185,6 +216,14 @@ The proofs are about one message, one change or one printed value at a time.
   passed on at or past its position meanwhile.
 - A message that's refused changes nothing, and the state is saved only after the output was written.
 
+**Chosen tables**
+- A table is chosen just if its schema and name are among those given, or none were.
+- Of a transaction that's passed on, a line is written for each change to a chosen table, in order, and
+  for no other. A truncate's line has just its chosen tables, in order, and its options. With
+  `--table`, `BEGIN` and `COMMIT` are written just if there's such a line.
+- A row of any other table is passed over. That adds no row or value to the memory, and leaves no row
+  that the change is about, or that has the key that it sent.
+
 **Values that are filled in**
 - Such a value comes from the change's old row, or from the same column of the remembered row that
   the change names. If neither has it, it's unknown.
@@ -218,6 +257,8 @@ The rest is only tested:
   Also that damage to it is noticed, that it's replaced whole, and that it drops old values.
 - With `--resume`, which rows are held, which layouts a replay may use, and that nothing else is
   refused. So it's only tested that a replay leaves later output as it would have been.
+- With `--table`, how NAME is read, that the same streams are refused and the same transactions are
+  unfinished, and that a table's other rows stay known when one is passed over.
 - The rest of a printed line: which fields it has and their order, names, positions and times.
 - The bytes of the format, the place and the reason that a refusal gives, and scripts.
 
@@ -227,5 +268,6 @@ and whole old rows, and repeats layouts in later blocks and after rollbacks. Tha
 program's rules for matching columns, so two more tests know each column by an id. They add, drop,
 rename and replace columns, and check the values that are filled in against the true ones. Another
 test has the model lose its connection and replay, and one cuts such streams into pieces at random.
+The model chooses tables too, and a smaller one swaps their names and changes the choice between runs.
 
 **The format hasn't been tried against a real server.** Its tests use messages written by hand.

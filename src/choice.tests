@@ -1,7 +1,7 @@
 // These tests run the real main on scripts that may have semicolons between their lines.
 import random
 import server/scenarios { CommandResult, read_file_bytes, run_command, write_file }
-import ./helpers { messages_of, stream_of }
+import ./helpers { expect_in_readme, messages_of, stream_of }
 import ./main
 import ./model
 import ./model_names
@@ -286,5 +286,17 @@ test "however names and choices change, a value that's filled in is the true one
       expect changes("--state slot{options_for(capture.chosen)}", stream(capture.script))
         == capture.changes
     }
+  })
+}
+
+const example: [u8] = embed "../examples/shop.txt"
+
+test "the README's example of --table runs as shown" with scenarios {
+  with_tool(() => {
+    write_file("examples/shop.txt", example)
+    expect_in_readme([
+      "build examples/shop.txt -o shop.stream",
+      `decode --table docs --table '"Event Log"' shop.stream`,
+    ])
   })
 }

@@ -1,3 +1,4 @@
+import server/scenarios { run_command }
 import ./builder { Builder }
 import ./protocol { Message }
 import ./script
@@ -14,4 +15,22 @@ pub fn stream_of(messages: [Message]) -> List<u8> {
   var stream = List<u8>()
   for message in messages { writer.put_message(edit stream, message) }
   stream
+}
+
+const readme: [u8] = embed "../README.md"
+
+// Runs the commands, and checks that README.md shows them with what they print.
+pub fn expect_in_readme(commands: [Str]) {
+  var shown = ""
+  for command in commands {
+    shown.add("    $ ./txstream {command}\n")
+    (arguments, redirection) = command.cut('>')
+    ran = run_command(arguments)
+    expect ran.exit_code == 0 and ran.stderr == ""
+    if redirection is none {
+      for line in ran.stdout.lines() { shown.add("    {line}\n") }
+    }
+  }
+
+  expect readme.contains("\n\n{shown}\n")
 }

@@ -1,7 +1,7 @@
 // These tests run the real main, with its state in the file "slot".
 import codec
 import server/scenarios { CommandResult, read_file_bytes, run_command, write_file }
-import ./helpers { messages_of, stream_of }
+import ./helpers { expect_in_readme, messages_of, stream_of }
 import ./main
 import ./model
 import ./model_columns
@@ -254,7 +254,6 @@ test "a slot is followed through reconnections and three captures" with scenario
   })
 }
 
-const readme: [u8] = embed "../README.md"
 const monday: [u8] = embed "../examples/monday.txt"
 const tuesday: [u8] = embed "../examples/tuesday.txt"
 
@@ -269,17 +268,6 @@ test "the README's example of both options runs as shown" with scenarios {
   with_tool(() => {
     write_file("examples/monday.txt", monday)
     write_file("examples/tuesday.txt", tuesday)
-    var shown = ""
-    for command in commands {
-      shown.add("    $ ./txstream {command}\n")
-      (arguments, redirection) = command.cut('>')
-      ran = run_command(arguments)
-      expect ran.exit_code == 0 and ran.stderr == ""
-      if redirection is none {
-        for line in ran.stdout.lines() { shown.add("    {line}\n") }
-      }
-    }
-
-    expect readme.contains("\n\n{shown}\n")
+    expect_in_readme(commands)
   })
 }
