@@ -188,56 +188,63 @@ first `reconnect` on, it's checked as `decode --resume` would read it. After a m
 `-o` names is left as it was, but standard output may have part of the stream.
 
 ## What's proved, and what's tested
-The proofs are about one message, one change or one printed value at a time.
+`decode` reads each message from the stream's bytes, and holds a transaction's changes until it
+commits. It then *releases* them for printing, and fills in values from its *memory* of earlier rows.
+The proofs are about one of those steps at a time. That they add up to the right output for a whole
+stream is only tested, as are the other things in the last list below.
 
 **Transactions,** without `--resume`
-- A message is refused exactly when it's out of place, has no layout to fit, repeats a column's name,
-  comes from a savepoint that was rolled back, itself or with an outer one, or commits at the wrong
-  position. It then changes nothing.
-- A transaction is passed on at its commit and at no other time, with exactly the changes that were
+- A message that can be read is refused exactly when it's out of place, has no layout to fit, repeats
+  a column's name, comes from a savepoint that was rolled back, or commits at the wrong position. It
+  then changes nothing.
+- A transaction is released at its commit and at no other time, with exactly the changes that were
   held for it, in order. Each commit's position is after the one before.
 - An abort discards its transaction. A savepoint's rollback discards just the changes and layouts
   that came under its id or a later one, and only once. No message alters what's held for another
   transaction.
 - A row keeps the layout that applied when it arrived: its transaction's own latest, or else the
-  committed one. A transaction's layouts don't reach the committed ones before it commits.
-- A commit publishes the layouts that its transaction changed. One that it only repeated, or that was
-  a table's first, never replaces a change. [NOTES.md](NOTES.md) says which is which.
+  committed one.
+- A transaction's layout changes apply to other transactions from its commit, and no earlier. A layout
+  that it only repeated, or that was a table's first, never replaces a change. [NOTES.md](NOTES.md)
+  says which is which.
 
 **Reconnections,** with `--resume` or `--state`
-- Each commit that's passed on is after the one before, has exactly the changes that were held for
-  it, and is noted as printed. Any other commit is refused, or has an id and position noted as printed.
-- A commit with those is accepted if it's in its place and its transaction isn't cut off. It passes on
-  nothing, and the committed layouts stay as they were.
-- A begin or a first block is never refused, leaves its transaction with no changes, layouts or
-  savepoints, and marks the one that it interrupts as cut off. A later block, or a commit by id, is
-  refused for a transaction with that mark.
-- A whole transaction that's cut off, and wasn't printed, is missing until it's passed on. No other is
-  passed on at or past its position meanwhile.
+- A transaction that's released comes after the one before, has exactly the changes that were held for
+  it, and goes on the list of those printed. Any other commit is refused, unless its id and position
+  are on that list.
+- A commit that's on the list is accepted, unless it's out of place or its transaction is cut off. It
+  releases nothing, and changes no committed layout.
+- A begin or a first block is never refused, and leaves its transaction with no changes, layouts or
+  savepoints. The transaction that it interrupts is cut off. While a transaction is cut off, its later
+  blocks and a commit that names it are refused.
+- If a whole transaction is cut off before it's printed, no other is released at or past its position
+  until it has been.
 - A message that's refused changes nothing, and the state is saved only after the output was written.
 
 **Chosen tables**
-- A table is chosen just if its schema and name are among those given, or none were.
-- Of a transaction that's passed on, a line is written for each change to a chosen table, in order, and
-  for no other. A truncate's line has just its chosen tables, in order, and its options. With
-  `--table`, `BEGIN` and `COMMIT` are written just if there's such a line.
-- A row of any other table is passed over. That adds no row or value to the memory, and leaves no row
-  that the change is about, or that has the key that it sent.
+- A table is chosen exactly when its schema and name were given, or no `--table` was.
+- For a released transaction, one line is made for each change to a chosen table, in order, and none
+  for any other change. A truncate's line has just its chosen tables, in order, and its options. With
+  `--table`, `BEGIN` and `COMMIT` lines are made exactly when there's a change to show.
+- A change to a row of any other table adds nothing to the memory. The row that it changed is
+  forgotten, and so is any row with the key that it sent.
 
 **Values that are filled in**
-- Such a value comes from the change's old row, or from the same column of the remembered row that
-  the change names. If neither has it, it's unknown.
+- Such a value comes from the change's old row, or from the same column of the remembered row with the
+  same key. If neither has it, it's unknown. Keys are compared as they were sent, so a key in text
+  and the same key in binary count as two rows.
 - A new row is remembered as it's shown, if its key is known. A deleted or truncated row is forgotten,
-  and a moved one isn't found by its old key. An update or a delete that doesn't say which row it's
-  about leaves none of the table's earlier rows. Any other row is kept until a new row takes its key,
-  and no change touches another table.
-- Across a layout change, a value stays in its row and in the column of the same name, type and
-  modifier, or it's forgotten. It's forgotten just if there's no such column, if the rule above for
-  its type's names says so, if the order of the columns casts doubt on it (NOTES.md says when), or if
-  its row can no longer be identified.
+  and a row whose key changes isn't found by its old one. After an update or a delete that doesn't say
+  which row it's about, the table's earlier rows are all forgotten.
+- A change leaves other tables alone, and its own table's other rows, unless its new row takes one's key.
+- Across a layout change, a value never moves to another row, or to a column with another name, type or
+  modifier. It's forgotten exactly when its column has gone, the
+  [rule above](#values-after-a-layout-change) says so, the order of the columns casts doubt on it
+  (NOTES.md says when), or its row can no longer be identified.
 - When a layout change takes away a column's name, no other column of its type and modifier keeps a
   value, unless it stays in the key.
-- A change is applied as it was sent, or under the same key with more columns that it leaves alone.
+- The memory is given each change as it was sent. If columns were added before it committed, it may
+  also be told that those are unchanged.
 
 **Printing**
 - A printed value reads back as the one that was sent. What's inside `unchanged(…)` reads back as the
@@ -247,20 +254,25 @@ The proofs are about one message, one change or one printed value at a time.
 No input can make an index or a conversion in this program's code fail. Five assumptions that are
 written as `panic` calls, and the overflow of plain counters, are checked at run time instead.
 
-The rest is only tested:
-- That `decode` joins these parts rightly: it has to pass on every message, tell the memory of each
-  layout and truncate in order, and print whole transactions.
-- Which layouts the memory is taken through, and which of two is the older. So it's only tested that
-  a row that commits after its table has changed shares no value with a later column of the same
-  name, and that a layout that's repeated or rolled back makes nothing unknown.
+**Only tested**
+- That the stream's bytes are read as the right messages, and the place and the reason that a refusal
+  gives. [REVIEWS.md](REVIEWS.md) has a case that's misread after a reconnection.
+- That `decode` joins the steps rightly: every message is handled, the memory is told of each layout
+  and truncate in order, and every line that's made reaches the output.
+- Which layout changes the memory is told of, and which of two layouts is the older. So it's only
+  tested that a layout that's repeated or rolled back makes nothing unknown, and that a row that
+  commits after its table has changed shares no value with a later column of the same name.
+- With `--resume`, that the list of printed transactions has all of those and no others. So it's only
+  tested that a new transaction is never dropped as a replay, and that a replay is always recognized.
+- With `--resume`, that the right changes are held, and so that aborted and rolled-back ones stay out.
+  Also that a transaction stays cut off until it starts over, that nothing else is refused, which
+  layouts a replay may use, and that a replay leaves later output as it would have been.
 - That a state is read back as it was saved, so that a stream's pieces print what the whole does.
   Also that damage to it is noticed, that it's replaced whole, and that it drops old values.
-- With `--resume`, which rows are held, which layouts a replay may use, and that nothing else is
-  refused. So it's only tested that a replay leaves later output as it would have been.
 - With `--table`, how NAME is read, that the same streams are refused and the same transactions are
-  unfinished, and that a table's other rows stay known when one is passed over.
+  unfinished, and that a table's other rows stay known when a change is passed over.
 - The rest of a printed line: which fields it has and their order, names, positions and times.
-- The bytes of the format, the place and the reason that a refusal gives, and scripts.
+- `build` and its scripts.
 
 Two tests compare the whole output with that of a plain model of a server. It interleaves
 transactions and savepoints on three tables at random, changes their columns and keys, sends old keys
