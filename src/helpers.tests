@@ -1,6 +1,6 @@
 import server/scenarios { run_command }
 import ./builder { Builder }
-import ./protocol { Message }
+import ./protocol { Lsn, Message, Xid }
 import ./script
 import ./writer
 
@@ -15,6 +15,20 @@ pub fn stream_of(messages: [Message]) -> List<u8> {
   var stream = List<u8>()
   for message in messages { writer.put_message(edit stream, message) }
   stream
+}
+
+// Where a server sends an application's message.
+pub type Source = outside | whole | block(owner: Xid)
+
+// Scripts have no statement for these.
+pub fn application_message(source: Source, lsn: Lsn, prefix: Str, content: [u8]) -> List<u8> {
+  var message: List<u8> = ['M']
+  if source is :block(owner) { message.put_be32(owner) }
+  message.push(u8(source is not :outside))
+  message.put_be64(lsn)
+  message.extend("{prefix}\0")
+  message.put_be32(u32(content.size))
+  concat([message, content, "\n"])
 }
 
 const readme: [u8] = embed "../README.md"

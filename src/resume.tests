@@ -1,5 +1,6 @@
 // These tests run the real main on scripts with reconnections, which have semicolons between lines.
 import server/scenarios { CommandResult, run_command }
+import ./helpers { application_message, messages_of, stream_of }
 import ./main
 import ./model
 import ./protocol { Column, ColumnType, Layout }
@@ -248,4 +249,23 @@ test "the model reaches replays, and cuts off each kind of transaction" {
   for words in ["reconnect\nbegin", "reconnect\nstream", ")\nreconnect", "00\nreconnect"] {
     expect script.count(words) > 5
   }
+}
+
+test "a heartbeat that follows a lost block is read as one, in that capture or the next"
+    with scenarios {
+  long = "y".repeat(266)  // A misread heartbeat would end exactly where transaction 2 does.
+  cut = stream_of(messages_of("stream 10; {docs}"))
+    + application_message(:block(10), 9, "app", "a\nb")
+    + stream_of([:content(10, :row(16384, :insert([:sent(:text(['1'])), :sent(:text(['a']))])))])
+  rest = application_message(:outside, 0x40, "cdc", "x")
+    + stream_of(messages_of("begin 2; {docs}; insert t (2, '{long}'); commit"))
+    + cut
+    + application_message(:outside, 0x2_0000_0040, "heartbeat", "x")
+    + stream_of(messages_of("begin 10 lsn 2/100; {docs}; insert t (1, 'a'); commit"))
+  printed: List<Text> = ["2", "id='2' a='{long}'", "10", "id='1' a='a'"]
+  with_tool(() => {
+    expect summary(run_command("decode --resume", input: cut + rest)) == printed
+    expect summary(run_command("decode --state slot", input: cut)) == [unfinished(10)]
+    expect summary(run_command("decode --state slot", input: rest)) == printed
+  })
 }
