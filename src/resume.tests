@@ -1,6 +1,7 @@
 // These tests run the real main on scripts with reconnections, which have semicolons between lines.
+import random { Rng }
 import server/scenarios { CommandResult, run_command }
-import ./helpers { application_message, messages_of, stream_of }
+import ./helpers { Source, application_message, messages_of, stream_of }
 import ./main
 import ./model
 import ./protocol { Column, ColumnType, Layout }
@@ -267,5 +268,62 @@ test "a heartbeat that follows a lost block is read as one, in that capture or t
     expect summary(run_command("decode --resume", input: cut + rest)) == printed
     expect summary(run_command("decode --state slot", input: cut)) == [unfinished(10)]
     expect summary(run_command("decode --state slot", input: rest)) == printed
+  })
+}
+
+// Mostly a position whose first five bytes look like an id near the block's, and a flag.
+fn any_position(edit rng: Rng, near: Xid) -> Lsn {
+  ids = [0, 1, near -% 1, near, near +% 1, u32(rng.below(1 << 32))]
+  high = (ids[rng.below(ids.size)] <<% 8) | u32([0, 1, 1, 2, 0xff][rng.below(5)])
+  (u64(high) << 32) | u64([0, 0x40, rng.below(1 << 32)][rng.below(3)])
+}
+
+// The limit that README.md gives, for a message that follows a lost block.
+fn is_past_limit(lsn: Lsn, prefix: Str, block: Xid) -> Bool {
+  id = u32(lsn >> 40)
+  prefix.size < 4 and (lsn >> 32) % 256 == 1 and id != 0 and id -% block < 1 << 31
+}
+
+// Returns each message's bytes, with application messages wherever a server could have sent them.
+fn with_application_messages(messages: [Message], edit rng: Rng) -> List<List<u8>> {
+  var pieces = List<List<u8>>(), source = Source.outside, block: Xid? = none
+  for message in messages {
+    // The connection may have dropped before any start.
+    if message is :begin(_, _) | :stream_start(_, true) { source = :outside }
+    for _ in 0..rng.below(3) {
+      lsn = any_position(edit rng, block else 0)
+      prefix = "heartbeat"[..rng.below(6)]
+      if source is :block(0) { continue }  // No server gives out this id.
+      if source is :outside and block is some(xid) and is_past_limit(lsn, prefix, xid) { continue }
+      pieces.push(application_message(source, lsn, prefix, "x\nE\n"[..rng.below(5)]))
+    }
+
+    pieces.push(stream_of([message]))
+    (source, block) = match message {
+      :begin(_, _) => (:whole, none)
+      :stream_start(xid, _) => (:block(xid), xid)
+      :content(some(owner), _) => (:block(owner +% u32(rng.below(2))), block)
+      :content(none, _) => (source, block)
+      else => (:outside, none)
+    }
+  }
+
+  pieces
+}
+
+test "wherever the connection drops, application messages make no difference" (seed: u32)
+    with scenarios {
+  var rng = random.new(seed)
+  messages = messages_of(model.run(seed, steps: 60, reconnects: true).script)
+  pieces = with_application_messages(messages, edit rng)
+  cut = rng.below(pieces.size + 1)
+  with_tool(() => {
+    expected = run_command("decode --resume", input: stream_of(messages))
+    expect expected.exit_code == 0
+    expect run_command("decode --resume", input: pieces.join("")) == expected
+    first = run_command("decode --state slot", input: pieces[..cut].join(""))
+    second = run_command("decode --state slot", input: pieces[cut..].join(""))
+    expect first.exit_code == 0
+    expect CommandResult { ..second, stdout: first.stdout + second.stdout } == expected
   })
 }
