@@ -27,6 +27,8 @@
 11. Choosing tables never changes whether or where a stream is refused, or which transactions are
     named as unfinished.
 12. The values of a change that's passed over aren't remembered after its commit.
+13. Wherever the connection drops between messages, application messages make no difference to what's
+    printed, within the limit that README.md gives.
 
 ## Other rules
 - Two-phase commit and parallel streaming (protocol versions 3 and 4) are refused.

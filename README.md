@@ -109,6 +109,8 @@ Remove slot.state to run that again, since it now says that all three have been 
 - If a whole transaction is cut off before it's printed, another's commit at or past its position is
   refused, and the message names the one that's missing. Only a new state gets past a missing
   transaction that never comes.
+- An application message, such as a heartbeat, makes no difference, even if it comes from outside any
+  transaction after a block was left without its end.
 
 **With `--state FILE`:**
 - FILE has the known values, the layouts, what's been printed and the unfinished transactions, so a
@@ -121,6 +123,11 @@ Remove slot.state to run that again, since it now says that all three have been 
   again loses nothing, and repeats whatever did get printed.
 
 **Their limits:**
+- **A heartbeat that follows a lost block can look like one of that block's messages.** It's taken for
+  one if its first four bytes are the id of the block's transaction or a later id, other than 0, and its
+  fifth is 1. After a block of transaction 0xA, those are the positions `A01/…`, `B01/…` and so on, and
+  no position below `101/0` is ever one. Even then it's misread only if its prefix has fewer than four
+  bytes. The capture is then most likely refused, but a transaction can be lost.
 - **Some replayed layouts can't be told from new ones,** and are taken as changes. That's any layout
   outside a transaction, and an old one in a transaction that hasn't been printed, even if that's
   been started over. Such a layout can make values unknown, and applies to later rows until the table
@@ -256,7 +263,7 @@ written as `panic` calls, and the overflow of plain counters, are checked at run
 
 **Only tested**
 - That the stream's bytes are read as the right messages, and the place and the reason that a refusal
-  gives. [REVIEWS.md](REVIEWS.md) has a case that's misread after a reconnection.
+  gives. Also that application messages make no difference, wherever the connection drops.
 - That `decode` joins the steps rightly: every message is handled, the memory is told of each layout
   and truncate in order, and every line that's made reaches the output.
 - Which layout changes the memory is told of, and which of two layouts is the older. So it's only

@@ -185,7 +185,8 @@ fn decode(options: Decode) -> u8 {
   }
 
   input = io.reader_or_stdin(options.stream?.path())
-  var stream = Reader(input, is_in_block: state.resumer.open_block() is not none)
+  may_reconnect = options.resume or state_file is not none
+  var stream = Reader(input, may_reconnect, state.resumer.open_block())
 
   // A refusal isn't passed through with_stdout, where it would hide that output was lost.
   var refusal: Text? = none

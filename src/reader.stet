@@ -3,7 +3,7 @@
 // A message has no length in front of it, so the only way to find its end is to read every field.
 import io
 import ./protocol { Cell, Column, ColumnType, Commit, Content, Identity, Layout, Message, Name }
-import ./protocol { OldRow, Payload, Row, RowChange, TruncateOptions }
+import ./protocol { OldRow, Payload, Row, RowChange, TruncateOptions, Xid }
 
 pub table Damage | message: Str {
   cut_short      | "the stream ends inside a message"
@@ -19,13 +19,18 @@ pub table Damage | message: Str {
 
 pub unique type Reader {
   input: io.Reader,
-  is_in_block: Bool,             // In a block, content has an extra field for its owner.
+  may_reconnect: Bool,           // If so, a block may be left without its end.
+  block: Xid?,                   // In a block, content has an extra field for its owner.
   pub readonly offset: Int = 0,  // Where the latest message starts.
 }
 
 // A capture starts in a block if the one before it ended there.
-pub fn Reader.new(take input: io.Reader, is_in_block: Bool = false) -> Reader {
-  Reader { input, is_in_block }
+pub fn Reader.new(
+  take input: io.Reader,
+  may_reconnect: Bool = false,
+  block: Xid? = none,
+) -> Reader {
+  Reader { input, may_reconnect, block }
 }
 
 // Returns the next message, or none at the end of the stream.
@@ -44,17 +49,18 @@ pub fn Reader.next(edit self) -> Message? {
 fn Reader.message(edit self) -> Message? {
   match @byte() {
     'B' => {
-      @is_in_block = false  // A lost connection leaves a block without its end.
+      @block = none  // A lost connection leaves a block without its end.
       commit = Commit { lsn: @be64(), time: Int.wrap(@be64()) }
       :begin(@be32(), commit)
     }
     'C' => :commit(@commit())
     'S' => {
-      @is_in_block = true
-      :stream_start(@be32(), @flags(1) == 1)
+      xid = @be32()
+      @block = xid
+      :stream_start(xid, @flags(1) == 1)
     }
     'E' => {
-      @is_in_block = false
+      @block = none
       :stream_stop
     }
     'c' => :stream_commit(@be32(), @commit())
@@ -73,7 +79,8 @@ fn Reader.message(edit self) -> Message? {
       none
     }
     'M' => {  // A message from an application.
-      _ = (@owner(), @flags(1), @be64(), @name(), @payload())
+      if not @is_after_lost_block() { _ = @owner() }
+      _ = (@flags(1), @be64(), @name(), @payload())
       none
     }
     'b' | 'P' | 'K' | 'r' | 'p' => fail Damage.two_phase
@@ -82,7 +89,22 @@ fn Reader.message(edit self) -> Message? {
 }
 
 fn Reader.owner(edit self) -> u32? {
-  if @is_in_block { @be32() } else { none }
+  if @block is none { none } else { @be32() }
+}
+
+// Whether the application message that's ahead is from outside any transaction, though a block is
+// open. A server may send one on a new connection before it starts any transaction.
+//
+// Such a message starts with the flag 0 and its position. One in the block starts with the id of
+// its transaction or a savepoint, which is never 0, and then the flag 1.
+fn Reader.is_after_lost_block(edit self) -> Bool {
+  xid = @block else return false
+  if not @may_reconnect { return false }
+  _ = @input.fill(5)
+  ahead = @input.buffered()
+  owner = ahead.be32(0) else return false
+  fits_block = owner != 0 and i32.wrap(owner -% xid) >= 0 and ahead.get(4) == 1
+  ahead[0] == 0 and not fits_block
 }
 
 fn Reader.commit(edit self) -> Commit {

@@ -5,9 +5,9 @@ import system { FakeDisk }
 
 with Fs, Disk, FileInfo, FileControl = FakeDisk.new()
 
-fn read_bytes(stream: [u8]) -> List<Message> {
+fn read_bytes(stream: [u8], may_reconnect: Bool = false) -> List<Message> {
   Fs.files["stream"] = stream
-  var reader = Reader(io.reader("stream")), messages = List<Message>()
+  var reader = Reader(io.reader("stream"), may_reconnect), messages = List<Message>()
   while reader.next() is some(message) { messages.push(message) }
   messages
 }
@@ -89,6 +89,24 @@ test "types, origins and application messages are passed over" {
     "Y 00000009 00004001 7300 6d6f6f6400",
     "M 00000009 01 0000000000000001 7000 00000000",
   ]) == [:stream_start(9, false)]
+}
+
+test "a block's application message needs an owner only if there can be no reconnection" {
+  stream = stream_of(["S 00000009 01", "M 00 0000000000000040 7000 00000000", "E"])
+  expect read_bytes(stream, may_reconnect: true) == [:stream_start(9, true), :stream_stop]
+  expect read_bytes(stream) fails Damage.cut_short
+}
+
+test "an application message that could be a block's is taken for one" {
+  (xid, owner) = each(
+    ("00000009", "00000009"),
+    ("00000009", "0000000c"),
+    ("7f000000", "7f000001"),
+    ("fffffffe", "00000003"),
+  )
+  stream = stream_of(["S {xid} 01", "M {owner} 01 0000000000000040 7000 00000000", "E"])
+  expect read_bytes(stream, may_reconnect: true)[1..] == [:stream_stop]
+  expect read_bytes(stream[..each(8..stream.size - 2)], may_reconnect: true) fails Damage.cut_short
 }
 
 test "each kind of damage is named" {
