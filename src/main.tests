@@ -144,9 +144,13 @@ test "the model reaches rollbacks, layout changes and values that are filled in"
   }
 
   expect server.late_commits > 5
-  for words in ["unchanged('v", "unchanged('')", "unchanged(null)", "unchanged(unknown)"] {
+  for words in ["unchanged('v", "unchanged('')", "unchanged(unknown)"] {
     expect server.output.count(words) > 5
   }
+
+  // No key column has such a value.
+  old_keys = server.output.lines().filter_map(line => line.cut_text(" OLD KEY").1)
+  expect old_keys.count(fields => fields.contains("='v")) > 5
 }
 
 test "a stream that's cut anywhere gives whole transactions from the start of the output"

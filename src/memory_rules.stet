@@ -23,12 +23,11 @@ spec fn is_same_row(layout: Layout, one: [Value?], other: [Value?]) -> Bool {
   }
 }
 
-// What a change's old row says of a column. An old key's other columns are only padding.
+// What a change's old row says of a column. Outside an old key's own columns, null is only padding.
 spec fn old_value(change: RowChange, at: Int, column: Column) -> Value? {
-  match change {
-    :update(some(row), _) | :delete(row) if row.is_whole or column.is_key => sent_at(row.cells, at)
-    else => none
-  }
+  :update(some(row), _) | :delete(row) = change else return none
+  value = try sent_at(row.cells, at)
+  if value is :null and not row.is_whole and not column.is_key { none } else { value }
 }
 
 // The value by which a change names its row. An update with no old row has kept its key.

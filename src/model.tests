@@ -335,9 +335,14 @@ fn Server.new_change(edit self, table: Str, shape: Shape) -> Change {
 
 fn Server.old_row(edit self, table: Str, shape: Shape) -> OldFields {
   fields = @new_fields(shape)
-  if shape.is_keyed() and @rng.below(4) > 0 {
+  if shape.identity is not :full and @rng.below(4) < if shape.is_keyed() { 3 } else { 1 } {
+    // A partition fills an old key by its own identity, which may have other columns.
     key = shape.columns.filter(column => column.is_key).map(column => column.name)
-    return OldFields { is_whole: false, fields: fields.filter(((name, _)) => key.has(name)) }
+    has_more = not shape.is_keyed() or @rng.below(4) == 0
+    return OldFields {
+      is_whole: false,
+      fields: fields.filter(((name, value)) => key.has(name) or (has_more and value[0] == '\'')),
+    }
   }
 
   // A whole row is mostly one that was seen, or a table with no key would never find it.

@@ -174,7 +174,9 @@ fn shown(fields: Fields, before: Row) -> Text {
   var text = ""
   for (name, value) in fields {
     text.add(" {name}={value}")
-    if value == "unchanged" { text.add("({before.get(name) else "unknown"})") }
+    if value != "unchanged" { continue }
+    known = before.get(name) else "unknown"
+    text.add("({if known == "null" { "unknown" } else { known }})")
   }
 
   text

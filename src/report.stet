@@ -37,6 +37,14 @@ pub fn put_row_change(edit out: List<u8>, layout: Layout, change: RowChange, bef
     }
   }
 
+  // No text or binary value is left out, whichever row it's in and however that's marked.
+  claim every at, column in layout.columns {
+    (if change.new_row() is some(row) { put_field(name: column.name, cell: row[at]) called })
+      and if change.old_row() is some(row) and row.cells[at] is :sent(:text(_) | :binary(_)) {
+        put_field(name: column.name, cell: row.cells[at]) called
+      }
+  }
+
   out.extend(verb(change))
   put_table(edit out, layout)
   if change.new_row() is some(row) {
@@ -103,6 +111,9 @@ fn put_cell(edit out: List<u8>, cell: Cell, before: Value?) {
   claim (out[printed_at..] == "''".bytes) == (cell is :sent(:text(text)) and text.is_empty())
   claim out[printed_at..].starts_with("unchanged(") == (cell is :unchanged)
   claim (out[printed_at..] == "unchanged(unknown)".bytes) == (cell is :unchanged and before is none)
+
+  // The server never leaves out a null.
+  claim out[printed_at..] != "unchanged(null)".bytes
 
   // What's printed reads back as the value that was sent, or as the one that was filled in.
   claim (old out).is_prefix_of(out) and shows(out[printed_at..], cell, before)
