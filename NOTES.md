@@ -29,6 +29,8 @@
 12. The values of a change that's passed over aren't remembered after its commit.
 13. Wherever the connection drops between messages, application messages make no difference to what's
     printed, within the limit that README.md gives.
+14. A printed change shows all of its text and binary values.
+15. A value that's filled in is never null.
 
 ## Other rules
 - Two-phase commit and parallel streaming (protocol versions 3 and 4) are refused.
@@ -80,7 +82,9 @@
 - When a table's key changes, a row is kept if its new key is known and no other remembered row
   shares it. A table with no key knows a row by all its values, so forgetting one column forgets its
   rows.
-- An update or a delete whose row can't be identified makes the table's values unknown.
+- An update or a delete whose row can't be identified makes the table's values unknown. On a table with
+  no key, an old key identifies its row only if it has a value in every column.
+- A null in a whole old row makes that column's unchanged value unknown, even if another is remembered.
 - A commit time outside the years 0 to 9999 is printed as microseconds since 2000.
 - In a script, a table's schema defaults to `public`, and table ids count up from 16384. A commit's
   position defaults to 0x100 after the last one, and its time to the last one's, or the start of 2000.

@@ -37,10 +37,14 @@ publication. It can be a live pipe, since each transaction is printed as it comm
 | `'text'`, `''` | text, with the escapes `\\`, `\'`, `\n`, `\r`, `\t` and `\xff` |
 | `x'00ff'` | a value that was sent in binary |
 | `unchanged('text')` | left out by the server, and filled in from an earlier row or the old row |
-| `unchanged(unknown)` | left out by the server, and not known |
+| `unchanged(unknown)` | left out by the server, and not known. The server never leaves out a null, so null is never filled in |
 
-`OLD KEY` or `OLD ROW` comes before what the server sent of the row as it was. A transaction that's
+`OLD KEY` or `OLD ROW` comes before what the server sent of the row as it was. An old key shows its key
+columns and every other column that was sent with a value, as a partition's may be. A transaction that's
 unfinished when the stream ends is named on standard error, and isn't printed.
+
+**The stream doesn't say which partition a row is in.** So where a partition's identity differs from
+its table's, a value that's filled in may be out of date, and a state may keep a deleted one.
 
 Unfinished transactions, each table's layouts and the latest version of every row are kept in memory.
 A stream of 160 MB, with two million changes to a million rows, takes about 1.5 seconds and 350 MB.
@@ -137,7 +141,8 @@ Remove slot.state to run that again, since it now says that all three have been 
   is then filled in out of date. If a replay later brings one of its transactions, that's refused.
 - Blocks under an id that's been printed count as unfinished until their commit shows that they're a
   replay. FILE has their rows until then, or until they're cut off, started over or aborted. It keeps
-  no other committed value that has since been overwritten or deleted.
+  no other committed value that has since been overwritten or deleted, except from a
+  [partition with its own identity](#decoding).
 - The id and position of every printed transaction are kept, at about 50 bytes of memory and 10 of
   FILE each. A million rows of 100 bytes make a FILE of 100 MB, and add under a second to each run.
 - Runs that share a FILE have to take turns. Nothing locks it, and the last to finish replaces it.
@@ -166,6 +171,7 @@ other reasons for which a value is forgotten.
 - a replacement that leaves the names and types looking as before, or only added to
 - a change that the publication leaves out, since the stream is taken to have every change
 - a capture that was skipped, with `--state`
+- a change in a partition whose identity differs from its table's
 
 ## Scripts
 A script has one statement on each line, and `#` starts a comment.
@@ -179,7 +185,7 @@ A script has one statement on each line, and `#` starts a comment.
 | `abort XID savepoint XID` | Rolls back and closes an open savepoint, with those inside it |
 | `abort XID`, `commit XID [lsn …] [time …]` | Ends a transaction that was sent in blocks |
 | `insert T (1, 'a')` | |
-| `update T (2, unchanged) [old key (1, null)]` | An old key has every column, with null for those outside the key |
+| `update T (2, unchanged) [old key (1, null)]` | An old key has every column, with null for those that it lacks |
 | `delete T old key (1, null)` | Here and in an update, `old row (1, 'a')` sends a whole old row |
 | `truncate T, U [restart identity] [cascade]` | |
 | `reconnect` | Writes nothing. It leaves any whole transaction or block without its end, closes all savepoints, and makes each transaction's next block its first. Tables keep their ids |
@@ -240,9 +246,10 @@ stream is only tested, as are the other things in the last list below.
 - Such a value comes from the change's old row, or from the same column of the remembered row with the
   same key. If neither has it, it's unknown. Keys are compared as they were sent, so a key in text
   and the same key in binary count as two rows.
-- A new row is remembered as it's shown, if its key is known. A deleted or truncated row is forgotten,
-  and a row whose key changes isn't found by its old one. After an update or a delete that doesn't say
-  which row it's about, the table's earlier rows are all forgotten.
+- A new row is remembered, with what was known of the values that it left out, if its key is known.
+  A deleted or truncated row is forgotten, and a row whose key changes isn't found by its old one.
+  After an update or a delete that doesn't say which row it's about, the table's earlier rows are all
+  forgotten.
 - A change leaves other tables alone, and its own table's other rows, unless its new row takes one's key.
 - Across a layout change, a value never moves to another row, or to a column with another name, type or
   modifier. It's forgotten exactly when its column has gone, the
@@ -254,9 +261,11 @@ stream is only tested, as are the other things in the last list below.
   also be told that those are unchanged.
 
 **Printing**
+- A printed change shows every column of its new row, and every text or binary value of its old row,
+  each under its own column's name.
 - A printed value reads back as the one that was sent. What's inside `unchanged(…)` reads back as the
-  one that was filled in, from that same column, or is `unknown` if there was none. No two of these
-  look alike, so null, empty, unchanged and unknown stay distinct.
+  one that was known of that same column, or is `unknown` if that was null or there was none. No two
+  of these look alike, so null, empty, unchanged and unknown stay distinct.
 
 No input can make an index or a conversion in this program's code fail. Five assumptions that are
 written as `panic` calls, and the overflow of plain counters, are checked at run time instead.
@@ -278,7 +287,8 @@ written as `panic` calls, and the overflow of plain counters, are checked at run
   Also that damage to it is noticed, that it's replaced whole, and that it drops old values.
 - With `--table`, how NAME is read, that the same streams are refused and the same transactions are
   unfinished, and that a table's other rows stay known when a change is passed over.
-- The rest of a printed line: which fields it has and their order, names, positions and times.
+- The rest of a printed line: which of an old row's nulls it has, the order of its fields, and how
+  names, positions and times are written.
 - `build` and its scripts.
 
 Two tests compare the whole output with that of a plain model of a server. It interleaves

@@ -233,7 +233,7 @@ fn Table.apply(edit self, change: RowChange) -> KnownRow {
   claim every at, column in @layout.columns {
     result[at]
       == if change.old_row() is some(row)
-          and row.covers(column)
+          and row.covers(at, column)
           and row.cells.get(at) is some(:sent(value)) {
             some(value)
           } else if change is not :insert(_) and (old self).old_key(change) is some(key) {
@@ -263,7 +263,7 @@ fn Table.apply(edit self, change: RowChange) -> KnownRow {
   before.grow_to(@layout.columns.size, none)
   if change.old_row() is some(row) {
     for at, column in @layout.columns {
-      if row.covers(column) and row.cells[at] is :sent(value) { before[at] = value }
+      if row.covers(at, column) and row.cells[at] is :sent(value) { before[at] = value }
     }
   }
 
@@ -294,7 +294,7 @@ fn Table.old_key(self, change: RowChange) -> Key? {
   }
 
   cells = match change.old_row() {
-    some(row) if @key_columns.all(at => row.covers(@layout.columns[at])) => row.cells[..]
+    some(row) if @key_columns.all(at => row.covers(at, @layout.columns[at])) => row.cells[..]
     none if has_key(@layout.value) => try change.new_row()
     else => return none
   }

@@ -57,11 +57,13 @@ pub fn Layout.schema_name(self) -> [u8] {
   if @schema.is_empty() { "pg_catalog".bytes } else { @schema }
 }
 
-// The row before a change. If it isn't whole, only its key columns mean anything, and the others
-// are sent as null.
+// The row before a change. If it isn't whole, the columns that it lacks are sent as null. Those are
+// the ones outside the key, unless the row is from a partition with an identity of its own.
 pub data OldRow { is_whole: Bool, cells: Row }
 
-pub fn OldRow.covers(self, column: Column) -> Bool { @is_whole or column.is_key }
+pub fn OldRow.covers(self, at: Int, column: Column) -> Bool {
+  @is_whole or column.is_key or @cells.get(at) is some(:sent(:text(_) | :binary(_)))
+}
 
 // An update can leave out the old row if its key didn't change.
 pub type RowChange = insert(Row) | update(OldRow?, Row) | delete(OldRow)

@@ -22,7 +22,7 @@ table verb(change: RowChange) -> Str {
 spec fn is_shown(change: RowChange, at: Int, column: Column, cell: Cell) -> Bool {
   (change.new_row() is some(row) and row.get(at) == cell)
     or (change.old_row() is some(earlier)
-      and earlier.covers(column)
+      and earlier.covers(at, column)
       and earlier.cells.get(at) == cell)
 }
 
@@ -38,11 +38,16 @@ pub fn put_row_change(edit out: List<u8>, layout: Layout, change: RowChange, bef
   }
 
   // No text or binary value is left out, whichever row it's in and however that's marked.
-  claim every at, column in layout.columns {
-    (if change.new_row() is some(row) { put_field(name: column.name, cell: row[at]) called })
-      and if change.old_row() is some(row) and row.cells[at] is :sent(:text(_) | :binary(_)) {
-        put_field(name: column.name, cell: row.cells[at]) called
+  claim if change.new_row() is some(row) {
+    every at, cell in row { put_field(name: layout.columns[at].name, cell: cell) called }
+  }
+
+  claim if change.old_row() is some(row) {
+    every at, cell in row.cells {
+      if cell is :sent(:text(_) | :binary(_)) {
+        put_field(name: layout.columns[at].name, cell: cell) called
       }
+    }
   }
 
   out.extend(verb(change))
@@ -56,7 +61,7 @@ pub fn put_row_change(edit out: List<u8>, layout: Layout, change: RowChange, bef
   if change.old_row() is some(row) {
     out.extend(if row.is_whole { " OLD ROW" } else { " OLD KEY" })
     for at, column in layout.columns {
-      if row.covers(column) { put_field(edit out, column.name, row.cells[at], before[at]) }
+      if row.covers(at, column) { put_field(edit out, column.name, row.cells[at], before[at]) }
     }
   }
 
@@ -90,16 +95,25 @@ fn put_field(edit out: List<u8>, name: [u8], cell: Cell, before: Value?) {
   put_cell(edit out, cell, before)
 }
 
+// The server never leaves out a null, so a null that's known of such a column isn't its value.
+spec fn filling_from(before: Value?) -> Value? {
+  if before is some(:null) { none } else { before }
+}
+
 spec fn shows(text: [u8], cell: Cell, before: Value?) -> Bool {
   if cell is :sent(value) { return literals.spells(text, value) }
   filling = literals.inside(text, "unchanged(".bytes, ')') else return false
-  if before is some(known) { literals.spells(filling, known) } else { filling == "unknown".bytes }
+  if filling_from(before) is some(known) {
+    literals.spells(filling, known)
+  } else {
+    filling == "unknown".bytes
+  }
 }
 
-// Null, empty and unknown stay distinct inside `unchanged(…)` too, as do any two values.
+// Empty and unknown stay distinct inside `unchanged(…)` too, as do any two values.
 pub proof fn cells_never_look_alike(text: [u8], one: (Cell, Value?), other: (Cell, Value?)) {
   claim if shows(text, one.0, one.1) and shows(text, other.0, other.1) {
-    one.0 == other.0 and if one.0 is :unchanged { one.1 == other.1 }
+    one.0 == other.0 and if one.0 is :unchanged { filling_from(one.1) == filling_from(other.1) }
   }
 }
 
@@ -110,9 +124,10 @@ fn put_cell(edit out: List<u8>, cell: Cell, before: Value?) {
   claim (out[printed_at..] == "null".bytes) == (cell is :sent(:null))
   claim (out[printed_at..] == "''".bytes) == (cell is :sent(:text(text)) and text.is_empty())
   claim out[printed_at..].starts_with("unchanged(") == (cell is :unchanged)
-  claim (out[printed_at..] == "unchanged(unknown)".bytes) == (cell is :unchanged and before is none)
+  claim (out[printed_at..] == "unchanged(unknown)".bytes)
+    == (cell is :unchanged and filling_from(before) is none)
 
-  // The server never leaves out a null.
+  // Null is never filled in.
   claim out[printed_at..] != "unchanged(null)".bytes
 
   // What's printed reads back as the value that was sent, or as the one that was filled in.
@@ -122,7 +137,11 @@ fn put_cell(edit out: List<u8>, cell: Cell, before: Value?) {
     :sent(value) => put_value(edit out, value)
     :unchanged => {
       out.extend("unchanged(")
-      if before is some(value) { put_value(edit out, value) } else { out.extend("unknown") }
+      match before {
+        none | some(:null) => out.extend("unknown")
+        some(value) => put_value(edit out, value)
+      }
+
       out.push(')')
     }
   }
