@@ -32,6 +32,8 @@ fn resumed(lines: Str, exit_code: Int = 0) -> List<Text> {
 
 fn unfinished(xid: Xid) -> Text { "transaction {xid} is unfinished, and isn't shown" }
 
+const out_of_order = "the commit's position isn't after that of the commit before it"
+
 // A transaction from its start to its commit, sent whole or in two blocks.
 fn either_way(xid: Xid, lsn: Str, content: Str) -> Text {
   each(
@@ -119,8 +121,7 @@ test "a commit that isn't after the last is refused, unless its id and position 
   start = "begin 1; commit; begin 2; commit; reconnect"
   (xid, lsn): (Xid, Str) = each((1, "0/200"), (2, "0/100"), (3, "0/200"), (1, "0/150"), (3, "0/50"))
   with_tool(() => {
-    expect resumed("{start}; {either_way(xid, lsn, "")}", exit_code: 1)
-      == ["1", "2", "the commit's position isn't after that of the commit before it"]
+    expect resumed("{start}; {either_way(xid, lsn, "")}", exit_code: 1) == ["1", "2", out_of_order]
   })
 }
 
@@ -325,5 +326,22 @@ test "wherever the connection drops, application messages make no difference" (s
     second = run_command("decode --state slot", input: pieces[cut..].join(""))
     expect first.exit_code == 0
     expect CommandResult { ..second, stdout: first.stdout + second.stdout } == expected
+  })
+}
+
+test "a replay may bring a transaction with no changes, which was left out the first time"
+    with scenarios {
+  first = "begin 2 lsn 0/200; {docs}; insert t (1, 'a'); commit"
+  script = "{first}; reconnect; stream 1; stop; commit 1 lsn 0/100;"
+    + "stream 5; savepoint 6; {docs}; insert t (9, 'undone'); stop; abort 5 savepoint 6;"
+    + "commit 5 lsn 0/180; {first}; begin 3 lsn 0/300; update t (1, unchanged); commit;"
+    + "stream 7; stop; commit 7 lsn 0/400"
+  late = "{script}; stream 8; insert t (2, 'late'); stop; commit 8 lsn 0/380"
+  printed: List<Text> = ["2", "id='1' a='a'", "3", "id='1' a=unchanged('a')", "7"]
+  with_tool(() => {
+    expect resumed(script) == printed
+    expect resumed(late, exit_code: 1) == printed + [out_of_order]
+    expect summary(run_command("decode --state slot stream"))
+      == printed + [out_of_order, unfinished(8)]
   })
 }
