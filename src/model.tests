@@ -16,6 +16,7 @@ type Session {
   savepoints: List<(Int, List<Action>)> = [],
   described: Set<Text> = Set(),  // The tables that it has described since its last rollback.
   is_late: Bool = false,         // Whether another has altered a table that it had used.
+  is_left_out: Bool = false,     // Whether it had no changes, and wasn't sent the first time.
 }
 
 pub type Server {
@@ -105,6 +106,12 @@ fn Server.new_xid(edit self) -> Int {
 
 fn Server.run_small_transaction(edit self) {
   var session = Session { xid: @new_xid() }
+  if @reconnects and @rng.below(4) == 0 {
+    // If it's replayed, it describes a table as that once was.
+    actions: List<Action> = [:describe("t", first_shape())]
+    return @committed.push(Session { ..session, actions, is_left_out: true })
+  }
+
   @script.add("begin {session.xid}{@next_position()}\n")
   for _ in 0..@rng.below(4) { @act(edit session) }
   if @loses_connection() {
@@ -131,7 +138,8 @@ fn Server.reconnect(edit self) {
   if @script.ends_with("stop\n") and @rng.below(2) == 0 { @script.truncate(@script.size - 5) }
   for _ in 0..=@rng.below(2) {
     var lines = List<Text>()
-    for at in max(@committed.size - @rng.below(8), 0)..@committed.size {
+    last_sent = @committed.find_last_where(session => not session.is_left_out) else -1
+    for at in max(@committed.size - @rng.below(8), 0)..=last_sent {
       lines.append(@sent_again(@committed[at], at))
     }
 
@@ -154,7 +162,7 @@ fn Server.reconnect(edit self) {
 // The lines of a transaction from its start to its commit, whole or in blocks.
 fn Server.sent_again(edit self, session: Session, commits_before: Int) -> List<Text> {
   (xid, lsn) = (session.xid, position(commits_before))
-  is_whole = @rng.below(2) == 0
+  is_whole = not session.is_left_out and @rng.below(2) == 0
   var lines: List<Text> = [if is_whole { "begin {xid}{lsn}\n" } else { "stream {xid}\n" }]
   for action in session.actions {
     if not is_whole and @rng.below(4) == 0 { lines.append(["stop\n", "stream {xid}\n"]) }

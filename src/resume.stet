@@ -72,6 +72,14 @@ spec fn Resumer.commit_in(self, message: Message) -> (Xid, Lsn)? {
   }
 }
 
+// Whether a commit isn't after the last one, and ends a transaction that has no changes left.
+spec fn Resumer.is_early_and_empty(self, xid: Xid, lsn: Lsn) -> Bool {
+  @assembler.last_commit is some(last)
+    and lsn <= last
+    and @assembler.is_open(xid)
+    and every entry in @assembler.held(xid) { entry.item is :layout(_) }
+}
+
 fn Resumer.resume(edit self, take message: Message) -> Outcome {
   proved require @mode is :on
   spec before = old self
@@ -99,6 +107,14 @@ fn Resumer.resume(edit self, take message: Message) -> Outcome {
   claim if before.commit_in(old message) is some((xid, lsn))
       and before.ledger.has_printed(xid, lsn) {
     succeeds and result is :nothing
+  }
+
+  // Nor does its position ever block a capture, if a transaction has nothing to print.
+  claim if before.commit_in(old message) is some((xid, lsn))
+      and before.is_early_and_empty(xid, lsn)
+      and not before.misfits.has(xid)
+      and (every other, announced in before.ledger.missing { other == xid or lsn < announced }) {
+    succeeds and result is :nothing and not @assembler.is_open(xid)
   }
 
   claim if succeeds and result is :nothing {

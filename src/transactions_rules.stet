@@ -6,6 +6,8 @@ pub spec fn Assembler.held(self, xid: Xid) -> [Entry<Step>] {
   if @pending.get(xid) is some(pending) { pending.steps.entries } else { [] }
 }
 
+pub spec fn Assembler.is_open(self, xid: Xid) -> Bool { @pending.has(xid) }
+
 // Whether a transaction is open, and has no changes, layouts or savepoints.
 pub spec fn Assembler.is_fresh(self, xid: Xid) -> Bool {
   @pending.get(xid) is some(pending)
