@@ -39,8 +39,10 @@
 - A change from a savepoint that's been rolled back, by itself or with an outer one, is refused.
   Another rollback of it is passed over.
 - An abort of a transaction that was never sent is passed over. Any other use of one is refused.
-- A commit whose position isn't after the last one is refused. Without `--resume`, so is a replay
+- Without `--resume`, a commit whose position isn't after the last one is refused. So is a replay
   after a reconnection, at its first repeated commit or start.
+- With `--resume`, an early commit with no changes left is passed over only if its transaction has
+  started, and nothing but its position is wrong. A layout isn't a change for this.
 - With `--resume`, a commit with the id and position of a printed one is a replay even if no blocks
   came before it, unless that transaction was cut off.
 - A replay's row has to fit the replay's own layout, if it has one for that table. Otherwise any
@@ -49,8 +51,8 @@
 - A transaction that was cut off is named as unfinished, unless it was a whole one that announced
   the position at which it had been printed. An abort ends one that was cut off in a block.
 - A whole transaction that was cut off is awaited at the lowest position that it announced, until a
-  commit with its id is printed, at any position. It's awaited even if it's aborted, or lies before
-  the last commit and so never can be printed.
+  commit with its id is printed, at any position, or is passed over at that one for having no changes.
+  It's awaited even if it's aborted, or lies before the last commit and so never can be printed.
 - With `--state`, unfinished transactions are named after a refusal too. If the stream's file can't
   be read, the state stays as it was.
 - Without `--table`, a transaction that commits with no changes left is still printed, as `BEGIN` and

@@ -106,7 +106,10 @@ Remove slot.state to run that again, since it now says that all three have been 
 
 **With `--resume`:**
 - A commit with the id and position of one that's been printed is a replay. It prints nothing, and
-  changes no value or layout. Any other commit that isn't after the last one printed is refused.
+  changes no value or layout.
+- Any other commit that isn't after the last one printed is refused, unless its transaction has no
+  changes left, to any table. That one is passed over like a replay, since the server may have left
+  it out the first time.
 - A begin or a first block starts its transaction over, whole or in blocks, however it came before.
 - If that interrupts a whole transaction or a block, the interrupted one is cut off. Its later blocks
   and its commit are refused until it starts over.
@@ -224,14 +227,17 @@ stream is only tested, as are the other things in the last list below.
 **Reconnections,** with `--resume` or `--state`
 - A transaction that's released comes after the one before, has exactly the changes that were held for
   it, and goes on the list of those printed. Any other commit is refused, unless its id and position
-  are on that list.
+  are on that list, or it isn't after the last one and no change is held for it.
 - A commit that's on the list is accepted, unless it's out of place or its transaction is cut off. It
   releases nothing, and changes no committed layout.
+- So is a commit that isn't after the last one, if its transaction is open and holds no change. That
+  ends the transaction. The exceptions are one that would overtake a missing transaction, and one that
+  had a row which only a replay's layout could fit.
 - A begin or a first block is never refused, and leaves its transaction with no changes, layouts or
   savepoints. The transaction that it interrupts is cut off. While a transaction is cut off, its later
   blocks and a commit that names it are refused.
 - If a whole transaction is cut off before it's printed, no other is released at or past its position
-  until it has been.
+  until it has been, or has been passed over at that position for having no changes.
 - A message that's refused changes nothing, and the state is saved only after the output was written.
 
 **Chosen tables**

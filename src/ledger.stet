@@ -53,7 +53,7 @@ pub fn Ledger.overtaken_by(self, xid: Xid, lsn: Lsn) -> Xid? {
   none
 }
 
-fn Ledger.stop_awaiting(edit self, xid: Xid) {
+pub fn Ledger.stop_awaiting(edit self, xid: Xid) {
   if @missing.swap_remove(xid) is some(lsn) { _ = @missing_in_order.remove((lsn, xid)) }
 }
 

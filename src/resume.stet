@@ -109,7 +109,7 @@ fn Resumer.resume(edit self, take message: Message) -> Outcome {
     succeeds and result is :nothing
   }
 
-  // Nor does its position ever block a capture, if a transaction has nothing to print.
+  // So is an early commit with nothing to print, unless there's another reason to refuse it.
   claim if before.commit_in(old message) is some((xid, lsn))
       and before.is_early_and_empty(xid, lsn)
       and not before.misfits.has(xid)
@@ -124,7 +124,9 @@ fn Resumer.resume(edit self, take message: Message) -> Outcome {
   // Any other commit is passed on or refused, and never dropped in silence.
   claim if succeeds and old message is :commit(_) | :stream_commit(_, _) {
     before.commit_in(old message) is some((xid, lsn))
-      and (before.ledger.has_printed(xid, lsn) or result is :committed(_))
+      and (before.ledger.has_printed(xid, lsn)
+        or before.is_early_and_empty(xid, lsn)
+        or result is :committed(_))
   }
 
   // A begin or a first block is never refused. It starts afresh, and cuts off what it interrupts.
@@ -140,7 +142,8 @@ fn Resumer.resume(edit self, take message: Message) -> Outcome {
     fails
   }
 
-  // A whole transaction that's cut off is missing, and stays so until it's passed on.
+  // A whole transaction that's cut off is missing, and stays so until it's passed on, or comes
+  // back at its position with nothing to print.
   claim if old message is :begin(_, _) | :stream_start(_, true)
       and before.assembler.place is :whole(xid, announced)
       and not before.ledger.has_printed(xid, announced.lsn) {
@@ -150,6 +153,8 @@ fn Resumer.resume(edit self, take message: Message) -> Outcome {
   claim every xid, announced in before.ledger.missing {
     (@ledger.missing.get(xid) is some(lsn) and lsn <= announced)
       or (succeeds and result is :committed(transaction) and transaction.xid == xid)
+      or (before.commit_in(old message) == (xid, announced)
+        and before.is_early_and_empty(xid, announced))
   }
 
   match (@assembler.place, message) {
@@ -234,6 +239,17 @@ fn Resumer.commit(edit self, xid: Xid, commit: Commit, take message: Message) ->
 
   if @misfits.get(xid) is some(row) { fail Refusal.wrong_width(row.table, row.columns, row.values) }
   if @ledger.overtaken_by(xid, commit.lsn) is some(other) { fail Refusal.missing(other) }
+
+  // The server leaves out a transaction with no changes unless it sends it in blocks, so a replay
+  // can be the first to bring one.
+  if @assembler.last_commit is some(last)
+      and commit.lsn <= last
+      and @assembler.has_no_changes(xid) {
+    if @ledger.missing.get(xid) == commit.lsn { @ledger.stop_awaiting(xid) }
+    @discard(xid)
+    return :nothing
+  }
+
   @pass_on(message)
 }
 

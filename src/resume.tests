@@ -116,12 +116,52 @@ test "a replay prints nothing, and brings back no old value or layout" with scen
   })
 }
 
-test "a commit that isn't after the last is refused, unless its id and position were printed"
+test "a change that commits early is refused, unless its id and position were printed"
     with scenarios {
-  start = "begin 1; commit; begin 2; commit; reconnect"
+  start = "{docs}; begin 1; commit; begin 2; commit; reconnect"
+  change = each("insert t (1, 'x')", "truncate t")
   (xid, lsn): (Xid, Str) = each((1, "0/200"), (2, "0/100"), (3, "0/200"), (1, "0/150"), (3, "0/50"))
   with_tool(() => {
-    expect resumed("{start}; {either_way(xid, lsn, "")}", exit_code: 1) == ["1", "2", out_of_order]
+    expect resumed("{start}; {either_way(xid, lsn, change)}", exit_code: 1)
+      == ["1", "2", out_of_order]
+  })
+}
+
+test "an early commit with no changes is passed over, but only with the option" with scenarios {
+  start = "{docs}; begin 1; commit; begin 2; insert t (1, 'x'); commit; reconnect"
+  (xid, lsn): (Xid, Str) = each((1, "0/200"), (2, "0/100"), (3, "0/200"), (1, "0/150"), (3, "0/50"))
+  early = either_way(xid, lsn, "table t (id int4 key, b text)")
+  with_tool(() => {
+    expect resumed("{start}; {early}; {early}; begin 4 lsn 0/300; update t (1, unchanged); commit")
+      == ["1", "2", "id='1' a='x'", "4", "id='1' a=unchanged('x')"]
+    expect summary(run_command("decode stream")) == ["1", "2", "id='1' a='x'", out_of_order]
+  })
+}
+
+test "an early commit is still refused for any other reason" with scenarios {
+  start = "{docs}; table u (); begin 2 lsn 0/200; commit; reconnect"
+  missing = "transaction 3 is missing, and should commit before this one"
+  (early, reason): (Str, Str) = each(
+    ("", out_of_order),
+    ("stream 1; stop; commit 1 lsn 0/100", out_of_order),
+    ("stream 1; insert u (); stop", out_of_order),
+    ("stream 1; stream 3; stop", "transaction 1 was cut off, and hasn't started over"),
+    ("begin 3 lsn 0/50; stream 1; stop", missing),
+  )
+  with_tool(() => {
+    expect resumed("{start}; {early}; commit 1 lsn 0/100", exit_code: 1) == ["2", reason]
+    expect summary(run_command("decode --resume --table t stream")) == [reason]
+  })
+}
+
+test "an early commit with no changes ends the wait for that transaction, and for no other"
+    with scenarios {
+  start = "begin 2 lsn 0/200; commit; reconnect"
+  rest = "{either_way(1, "0/100", "")}; begin 8 lsn 0/800; commit"
+  with_tool(() => {
+    expect resumed("{start}; begin 1 lsn 0/100; {rest}") == ["2", "8"]
+    expect resumed("{start}; begin 1 lsn 0/700; {rest}", exit_code: 1)
+      == ["2", "transaction 1 is missing, and should commit before this one"]
   })
 }
 

@@ -14,6 +14,8 @@ pub data RowStep { layout: Frozen<Layout>, change: RowChange, arrival: Int }
 // One thing that a transaction did. A change keeps the layout that applied when it arrived.
 pub type Step = layout(Description) | row(RowStep) | truncate(List<Frozen<Layout>>, TruncateOptions)
 
+fn Step.is_change(self) -> Bool { self is not :layout(_) }
+
 pub data Transaction {
   xid: Xid,
   commit: Commit,
@@ -346,6 +348,12 @@ pub fn Assembler.accept(edit self, take message: Message) -> Outcome {
 
 // Lists the transactions that have started and not ended.
 pub fn Assembler.unfinished(self) -> List<Xid> { @pending.keys().sorted() }
+
+// Whether a transaction is open, and has no row or truncate left.
+pub fn Assembler.has_no_changes(self, xid: Xid) -> Bool {
+  @pending.get(xid) is some(pending)
+    and not pending.steps.entries.any(entry => entry.item.is_change())
+}
 
 // Drops all that's held for a transaction, even if the stream is in the middle of it.
 pub fn Assembler.discard(edit self, xid: Xid) {
