@@ -385,3 +385,25 @@ test "a replay may bring a transaction with no changes, which was left out the f
       == printed + [out_of_order, unfinished(8)]
   })
 }
+
+test "a value that was overwritten under its key's other form doesn't come back" with scenarios {
+  script = """
+    table t (id int4 key, n int4, body text); table u (id int4 key, body text)
+    begin 1; insert t (1, 0, 'old'); insert u (1, 'kept'); commit; reconnect
+    begin 2; update t (x'00000001', x'00000001', x'6e6577')
+    update t (x'00000001', x'00000002', unchanged); commit; reconnect
+    begin 3; update t (1, 3, unchanged); update u (1, unchanged); commit
+    """
+  with_tool(() => {
+    expect resumed(script) == [
+      "1",
+      "id='1' n='0' body='old'",
+      "2",
+      "id=x'00000001' n=x'00000001' body=x'6e6577'",
+      "id=x'00000001' n=x'00000002' body=unchanged(x'6e6577')",
+      "3",
+      "id='1' n='3' body=unchanged(unknown)",
+    ]
+    expect run_command("decode stream").stdout.contains("public.u id='1' body=unchanged('kept')")
+  })
+}
