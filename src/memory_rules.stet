@@ -50,11 +50,28 @@ spec fn is_about(layout: Layout, change: RowChange, row: [Value?]) -> Bool {
   }
 }
 
+spec fn differ_in_form(one: Value?, other: Value?) -> Bool {
+  (one, other) is (some(:text(_)), some(:binary(_))) | (some(:binary(_)), some(:text(_)))
+}
+
+// Whether a change sends a key column in text where a remembered row has it in binary, or the other
+// way round. The change could then be about that row, though their keys don't match.
+spec fn Table.meets_other_form(self, change: RowChange) -> Bool {
+  any _, row in @rows {
+    any at, column in @layout.columns {
+      identifies(@layout.value, column)
+        and (differ_in_form(value_at(row, at), old_value(change, at, column))
+          or (change.new_row() is some(cells)
+            and differ_in_form(value_at(row, at), sent_at(cells, at))))
+    }
+  }
+}
+
 // What's known of a row before a change comes from the change's old row, or else from the same
 // column of the remembered row that the change is about. There's no other source.
 spec fn Table.tells(self, change: RowChange, known: [Value?]) -> Bool {
   layout = @layout.value
-  if not any _, row in @rows { is_about(layout, change, row) } {
+  if @meets_other_form(change) or not any _, row in @rows { is_about(layout, change, row) } {
     return is_known_from(layout, change, [], known)
   }
 
@@ -70,8 +87,11 @@ spec fn is_known_from(layout: Layout, change: RowChange, row: [Value?], known: [
 }
 
 // Whether a change certainly leaves a row where it is, unless the new row lands on it.
-spec fn spares(layout: Layout, change: RowChange, row: [Value?]) -> Bool {
-  change is :insert(_) or (names_a_row(layout, change) and not is_about(layout, change, row))
+spec fn Table.spares(self, change: RowChange, row: [Value?]) -> Bool {
+  layout = @layout.value
+  not @meets_other_form(change)
+    and (change is :insert(_)
+      or (names_a_row(layout, change) and not is_about(layout, change, row)))
 }
 
 // The change's new row, with what it left out taken from `known`.
@@ -81,10 +101,11 @@ spec fn new_row(change: RowChange, known: [Value?]) -> [Value?]? {
 }
 
 // Besides the new row, only rows that the change spared are left. So a deleted row is forgotten, a
-// moved one isn't found by its old key, and a change to an unknown row leaves none.
+// moved one isn't found by its old key, and a change to an unknown row or in another form leaves
+// none.
 spec fn Table.forgets(self, change: RowChange, known: [Value?], after: Table) -> Bool {
   every key, row in after.rows {
-    new_row(change, known) == row or (@rows.get(key) == row and spares(@layout.value, change, row))
+    new_row(change, known) == row or (@rows.get(key) == row and @spares(change, row))
   }
 }
 
@@ -97,7 +118,7 @@ spec fn Table.has_new_row(self, change: RowChange, known: [Value?]) -> Bool {
 // Every row that the change spared is still remembered, unless the new row took its place.
 spec fn Table.keeps(self, change: RowChange, known: [Value?], after: Table) -> Bool {
   every key, row in @rows {
-    if spares(@layout.value, change, row) {
+    if @spares(change, row) {
       after.rows.get(key) == row
         or (new_row(change, known) is some(added) and is_same_row(@layout.value, added, row))
     }
@@ -112,9 +133,7 @@ spec fn lands_on(layout: Layout, change: RowChange, row: [Value?]) -> Bool {
 // A change that's passed over adds no row and no value, and leaves no row that it may have altered.
 spec fn Table.only_loses_rows_to(self, change: RowChange, after: Table) -> Bool {
   every key, row in after.rows {
-    @rows.get(key) == row
-      and spares(@layout.value, change, row)
-      and not lands_on(@layout.value, change, row)
+    @rows.get(key) == row and @spares(change, row) and not lands_on(@layout.value, change, row)
   }
 }
 

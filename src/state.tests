@@ -5,6 +5,7 @@ import ./helpers { expect_in_readme, messages_of, stream_of }
 import ./main
 import ./model
 import ./model_columns
+import ./model_forms
 import ./protocol { Message }
 
 fn with_tool(scene: fn()) { scenarios.run(main.main, autostart: false, scene) }
@@ -40,6 +41,29 @@ test "the pieces of a stream print what the whole does, however it's cut" (
   }
 
   with_tool(() => expect_same_in_pieces(messages_of(script), sizes))
+}
+
+test "however runs switch between text and binary, a value that's filled in is the true one" (
+  seed: u32,
+) with scenarios {
+  captures = model_forms.run(seed)
+  with_tool(() => {
+    var printed = ""
+    for capture in captures {
+      output = carry_on(stream_of(messages_of(capture.script))).stdout
+      shown = output.words().filter_map(word => word.strip_prefix("body=unchanged"))
+      expect shown.size == capture.fillings.size
+      for at, filling in capture.fillings {
+        if filling.may_be_unknown and shown[at] == "(unknown)" { continue }
+        expect shown[at] == "({filling.value})"
+      }
+
+      printed.add(output)
+    }
+
+    whole = stream_of(captures.flat_map(capture => messages_of(capture.script)))
+    expect run_command("decode", input: whole) == CommandResult { stdout: printed }
+  })
 }
 
 const opening = "table t (id int4 key, a text); begin 1; insert t (1, 'kept'); commit"
