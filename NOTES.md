@@ -30,7 +30,8 @@
 13. Wherever the connection drops between messages, application messages make no difference to what's
     printed, within the limit that README.md gives.
 14. A printed change shows all of its text and binary values.
-15. A value that's filled in is never null.
+15. A value that's filled in is never null, and never one that was overwritten under its key's other
+    form.
 
 ## Other rules
 - Two-phase commit and parallel streaming (protocol versions 3 and 4) are refused.
@@ -86,6 +87,8 @@
   rows.
 - An update or a delete whose row can't be identified makes the table's values unknown. On a table with
   no key, an old key identifies its row only if it has a value in every column.
+- Each key column has its own form, text or binary, and null has none. In a table with no key, every
+  column counts. One remembered row in the other form is enough for all of the table's to be forgotten.
 - A null in a whole old row makes that column's unchanged value unknown, even if another is remembered.
 - A commit time outside the years 0 to 9999 is printed as microseconds since 2000.
 - In a script, a table's schema defaults to `public`, and table ids count up from 16384. A commit's

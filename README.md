@@ -46,6 +46,10 @@ unfinished when the stream ends is named on standard error, and isn't printed.
 **The stream doesn't say which partition a row is in.** So where a partition's identity differs from
 its table's, a value that's filled in may be out of date, and a state may keep a deleted one.
 
+Each connection sends its values in text or in binary, and a key can't be matched with its other form.
+So when a change sends a key column in the other form than its table's remembered rows have, those rows
+are forgotten, even if they're from an earlier run. Other tables keep their rows.
+
 Unfinished transactions, each table's layouts and the latest version of every row are kept in memory.
 A stream of 160 MB, with two million changes to a million rows, takes about 1.5 seconds and 350 MB.
 A layout change that does more than add columns goes through all of that table's rows.
@@ -174,6 +178,7 @@ other reasons for which a value is forgotten.
 - a replacement that leaves the names and types looking as before, or only added to
 - a change that the publication leaves out, since the stream is taken to have every change
 - a capture that was skipped, with `--state`
+- a key that's spelled in two ways in one form, as a `timestamptz` is in two time zones
 - a change in a partition whose identity differs from its table's
 
 ## Scripts
@@ -250,13 +255,15 @@ stream is only tested, as are the other things in the last list below.
 
 **Values that are filled in**
 - Such a value comes from the change's old row, or from the same column of the remembered row with the
-  same key. If neither has it, it's unknown. Keys are compared as they were sent, so a key in text
-  and the same key in binary count as two rows.
+  same key. If neither has it, it's unknown.
+- If a change sends a key column in text and a remembered row of its table has that in binary, or the
+  other way round, nothing is filled in from the table's earlier rows, and they're all forgotten.
 - A new row is remembered, with what was known of the values that it left out, if its key is known.
   A deleted or truncated row is forgotten, and a row whose key changes isn't found by its old one.
   After an update or a delete that doesn't say which row it's about, the table's earlier rows are all
   forgotten.
-- A change leaves other tables alone, and its own table's other rows, unless its new row takes one's key.
+- A change leaves other tables alone. Apart from those two cases, it also leaves its own table's other
+  rows, unless its new row takes one's key.
 - Across a layout change, a value never moves to another row, or to a column with another name, type or
   modifier. It's forgotten exactly when its column has gone, the
   [rule above](#values-after-a-layout-change) says so, the order of the columns casts doubt on it
@@ -304,5 +311,6 @@ program's rules for matching columns, so two more tests know each column by an i
 rename and replace columns, and check the values that are filled in against the true ones. Another
 test has the model lose its connection and replay, and one cuts such streams into pieces at random.
 The model chooses tables too, and a smaller one swaps their names and changes the choice between runs.
+Another switches between text and binary from run to run, and checks the values against the true ones.
 
 **The format hasn't been tried against a real server.** Its tests use messages written by hand.

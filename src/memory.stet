@@ -5,6 +5,7 @@
 part memory_rules, memory_saving, proofs/memory
 
 import ./columns { Direction, column_sources, is_same_column, source_of }
+import ./forms { Tally }
 import ./protocol { Cell, Column, Layout, Oid, RowChange, Value, have_distinct_names }
 import ./saved
 
@@ -17,6 +18,7 @@ type Table {
   layout: Frozen<Layout>,
   key_columns: List<Size>,
   rows: Map<Key, KnownRow>,  // A row is short if columns were added after it was stored.
+  tallies: List<Tally>,      // One for each column, so that a change needn't go through the rows.
 }
   claim every at in @key_columns { at < @layout.columns.size }
   claim every at, column in @layout.columns {
@@ -24,6 +26,11 @@ type Table {
   }
   claim every _, row in @rows { row.size <= @layout.columns.size }
   claim every key, row in @rows { is_key_of(key, @key_columns, row) }
+  claim @tallies.size == @layout.columns.size
+  claim every at, tally in @tallies {
+    tally.text == @rows.count((_, row) => forms.is_text(row, at))
+      and tally.binary == @rows.count((_, row) => forms.is_binary(row, at))
+  }
 
 pub type Memory { tables: Map<Oid, Table> = Map() }
   claim every oid, table in @tables { table.layout.table == oid }
@@ -106,7 +113,7 @@ fn Table.new(layout: Frozen<Layout>) -> Table {
     if column.is_key or not is_keyed { key_columns.push(at) }
   }
 
-  Table { layout, key_columns, rows: Map() }
+  Table { layout, key_columns, rows: Map(), tallies: List.filled(layout.columns.size, Tally {}) }
 }
 
 pub fn has_key(layout: Layout) -> Bool {
@@ -132,6 +139,8 @@ fn Table.change_layout(edit self, layout: Frozen<Layout>, direction: Direction) 
       and only_adds_columns(previous.layout.value, layout.value)
       and (direction is :forward or previous.layout.columns.size == layout.columns.size) {
     @rows = take previous.rows
+    @tallies = take previous.tallies
+    @tallies.grow_to(layout.columns.size, Tally {})
     proof if are_distinct { carries_over_added_columns(old self, self, direction) }
     return
   }
@@ -192,7 +201,7 @@ fn Table.change_layout(edit self, layout: Frozen<Layout>, direction: Direction) 
     prove if are_distinct { row == previous.carried(stored, layout.value, direction) }
     key = @key_of(row) else continue
     prove every other: Key { is_key_of(other, empty.key_columns, row) == (other == key) }
-    if @rows.put(key, row) is not none { shared_keys.add(key) }
+    if @put(key, row) { shared_keys.add(key) }
   }
 
   spec gathered = self
@@ -207,7 +216,7 @@ fn Table.change_layout(edit self, layout: Frozen<Layout>, direction: Direction) 
         }
     }
 
-    @rows.swap_remove(key)
+    _ = @remove(key)
   }
 
   proof if are_distinct {
@@ -236,11 +245,13 @@ fn Table.apply(edit self, change: RowChange) -> KnownRow {
           and row.covers(at, column)
           and row.cells.get(at) is some(:sent(value)) {
             some(value)
-          } else if change is not :insert(_) and (old self).old_key(change) is some(key) {
-            (old self).remembered(key, at)
-          } else {
-            none
-          }
+          } else if change is not :insert(_)
+              and not (old self).meets_other_form(change)
+              and (old self).old_key(change) is some(key) {
+                (old self).remembered(key, at)
+              } else {
+                none
+              }
   }
 
   claim (old self).tells(change, result)
@@ -259,7 +270,15 @@ fn Table.apply(edit self, change: RowChange) -> KnownRow {
       or (change.new_row() is some(cells) and @key_of(filled(cells, result)) == key)
   }
 
-  var before = if change is :insert(_) { KnownRow() } else { @remove(@old_key(change)) }
+  // A key can't be matched with its other form, so this change could be about any of the rows.
+  if @has_other_form_than(change) { @forget_rows() }
+
+  var before = KnownRow()
+  if change is not :insert(_) {
+    // Without a key, some row has changed, and it could be any of them.
+    if @old_key(change) is some(key) { before = @remove(key) } else { @forget_rows() }
+  }
+
   before.grow_to(@layout.columns.size, none)
   if change.old_row() is some(row) {
     for at, column in @layout.columns {
@@ -269,7 +288,7 @@ fn Table.apply(edit self, change: RowChange) -> KnownRow {
 
   if change.new_row() is some(cells) {
     after = filled(cells, before)
-    if @key_of(after) is some(key) { @rows[key] = after }
+    if @key_of(after) is some(key) { _ = @put(key, after) }
   }
 
   before
@@ -280,9 +299,27 @@ fn Table.pass_over(edit self, change: RowChange) {
   claim (old self).only_loses_rows_to(change, self)
 
   before = @apply(change)
-  if change.new_row() is some(cells) and @key_of(filled(cells, before)) is some(key) {
-    @rows.swap_remove(key)
+  prove every _, row in @rows {
+    if change.new_row() is some(cells) and lands_on(@layout.value, change, row) {
+      is_same_row(@layout.value, filled(cells, before), row)
+    }
   }
+
+  if change.new_row() is some(cells) and @key_of(filled(cells, before)) is some(key) {
+    prove new_row(change, before) == filled(cells, before)
+    _ = @remove(key)
+  }
+}
+
+fn Table.has_other_form_than(self, change: RowChange) -> Bool {
+  require change.fits(@layout.value)
+  claim result == @meets_other_form(change)
+
+  @key_columns.any(at => {
+    tally = @tallies[at]
+    (change.old_row() is some(row) and tally.has_other_form_than(row.cells[at]))
+      or (change.new_row() is some(cells) and tally.has_other_form_than(cells[at]))
+  })
 }
 
 // Returns the key of the row that an update or a delete is about, if the change tells it.
@@ -317,10 +354,26 @@ fn Table.key_of(self, row: KnownRow) -> Key? {
   key
 }
 
-fn Table.remove(edit self, key: Key?) -> KnownRow {
-  if key is some(known) { return @rows.swap_remove(known) else [] }
-  @rows = Map()  // Some row has changed, and it could be any of them.
-  []
+// Returns whether the row took another's place.
+fn Table.put(edit self, key: Key, take row: KnownRow) -> Bool {
+  proved require row.size <= @layout.columns.size, is_key_of(key, @key_columns, row)
+
+  forms.add(edit @tallies, row)
+  replaced = @rows.put(key, row) else return false
+  forms.subtract(edit @tallies, replaced)
+  true
+}
+
+// Returns what was known of the row.
+fn Table.remove(edit self, key: Key) -> KnownRow {
+  row = @rows.swap_remove(key) else return []
+  forms.subtract(edit @tallies, row)
+  row
+}
+
+fn Table.forget_rows(edit self) {
+  @rows = Map()
+  @tallies = List.filled(@tallies.size, Tally {})
 }
 
 fn filled(cells: [Cell], before: [Value?]) -> KnownRow {

@@ -11,11 +11,12 @@ fn layout_of(names: Str, identity: Identity = :default, table: Oid = 1) -> Froze
   Frozen.of(Layout { table, schema: [], name: [], identity, columns })
 }
 
-// Takes the values, with - for null and ~ for unchanged.
+// Takes the values, with - for null and ~ for unchanged. A binary one starts with %.
 fn cells(values: Str) -> List<Cell> {
   values.words().map(word => match word {
     "-" => Cell.sent(:null)
     "~" => :unchanged
+    _ if word.starts_with("%") => :sent(:binary(word.bytes))
     else => :sent(:text(word.bytes))
   })
 }
@@ -103,6 +104,49 @@ test "without a key, one row's values aren't given to another" {
   memory.insert(log, "- -")
   memory.insert(log, "1 x")
   expect memory.update(log, "1 ~", each(none, key("- -"))) == "? ?"
+}
+
+test "a key column in the other form makes the table's rows unknown, and no other column does" {
+  docs = layout_of("*id# *code a")
+  (change, known): (RowChange, Str) = each(
+    (:insert(cells("%2 c y")), "? ? ?"),
+    (:insert(cells("2 %c y")), "? ? ?"),
+    (:update(none, cells("%2 c y")), "? ? ?"),
+    (:update(key("2 c -"), cells("%3 c y")), "? ? ?"),
+    (:delete(key("%2 c -")), "? ? ?"),
+    (:insert(cells("2 c %y")), "1 c x"),
+    (:insert(cells("- ~ y")), "1 c x"),
+  )
+  var memory = Memory()
+  memory.insert(docs, "1 c x")
+  if each(true, false) { _ = memory.apply(docs, change) } else { memory.pass_over(docs, change) }
+  expect memory.update(docs, "1 c ~") == known
+}
+
+test "each key column has a form of its own" {
+  var memory = Memory()
+  docs = layout_of("*id# *code a")
+  memory.insert(docs, "%1 c x")
+  memory.insert(docs, "%2 c y")
+  expect memory.update(docs, "%1 c ~") == "%1 c x"
+}
+
+test "without a key, the form of every column counts, in the rows that are still there" {
+  (is_deleted, known) = each((false, "? ?"), (true, "1 -"))
+  var memory = Memory()
+  log = layout_of("*id# *a", :full)
+  memory.insert(log, "1 -")
+  memory.insert(log, "2 x")
+  if is_deleted { _ = memory.apply(log, :delete(whole("2 x"))) }
+  memory.insert(log, "3 %y")
+  expect memory.update(layout_of("*id# a"), "1 ~") == known
+}
+
+test "if a new key column has both forms, a change in either makes all the rows unknown" {
+  var memory = Memory()
+  memory.insert(layout_of("*id# a b"), "1 p x")
+  memory.insert(layout_of("*id# a b"), "2 %q y")
+  expect memory.update(layout_of("id# *a b"), each("1 p ~", "2 %q ~")) == "? ? ?"
 }
 
 // Inserts "1 x y" under "*id# a b", goes through the layouts, and returns what's known of the row.

@@ -21,7 +21,7 @@ pub fn Memory.restore(take tables: List<saved.Table>, layouts: [Frozen<Layout>])
     for row in take stored.rows {
       if row.size > table.layout.columns.size { return none }
       key = try table.key_of(row)
-      table.rows[key] = row
+      _ = table.put(key, row)
     }
 
     memory.tables[table.layout.table] = table
