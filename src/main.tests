@@ -1,6 +1,6 @@
 // These tests run the real main on a simulated machine.
 import server/scenarios { CommandResult, read_file, run_command, write_file }
-import ./helpers { stream_of }
+import ./helpers { messages_of, stream_of }
 import ./model
 import ./model_columns
 import ./protocol { Cell, Column, ColumnType, Commit, Content, Layout, Message, OldRow }
@@ -832,4 +832,26 @@ test "an old key shows all the values that it was sent with, and null is never f
 
     """
   with_tool(() => expect_output(script, stdout))
+}
+
+test "a rollback that names another transaction's savepoint is refused" with scenarios {
+  script = """
+    begin 2; table t (id int4 key, a text); insert t (0, 'first'); commit
+    stream 10; insert t (1, 'a'); stop
+    stream 11; savepoint 12; insert t (2, 'b'); stop
+    stream 10; savepoint 13; insert t (3, 'c'); stop
+    """
+  good = stream_of(messages_of(script))
+  input = good + stream_of([:stream_abort(10, 12)] + messages_of("commit 10 lsn 0/200; commit 11"))
+  stdout = """
+    BEGIN 2
+      INSERT public.t id='0' a='first'
+    COMMIT 2 lsn 0/100 time 2000-01-01T00:00:00.000000Z
+
+    """
+  reason = "savepoint 12 belongs to another transaction"
+  with_tool(() => {
+    expect run_command("decode {each("", "--resume")}", input: input)
+      == CommandResult { ..refused("byte {good.size}: {reason}"), stdout }
+  })
 }
