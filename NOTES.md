@@ -38,8 +38,12 @@
 - Savepoints nest in the order of their ids, which wrap around. Rolling one back also discards those
   with later ids in its transaction, up to the highest that the stream has had so far.
 - A change from a savepoint that's been rolled back, by itself or with an outer one, is refused.
-  Another rollback of it is passed over.
-- An abort of a transaction that was never sent is passed over. Any other use of one is refused.
+  Another rollback of it is passed over, unless it's a stray.
+- An abort of a transaction that was never sent is passed over, unless it's a stray rollback. Any other
+  use of one is refused.
+- For a stray rollback, a transaction that was cut off is unfinished, unless it's a known replay, and
+  holds nothing. A layout counts as sent under an id, but not as a change that's held. A type or an
+  application message counts as neither.
 - Without `--resume`, a commit whose position isn't after the last one is refused. So is a replay
   after a reconnection, at its first repeated commit or start.
 - With `--resume`, an early commit with no changes left is passed over only if its transaction has

@@ -46,6 +46,10 @@ unfinished when the stream ends is named on standard error, and isn't printed.
 **The stream doesn't say which partition a row is in.** So where a partition's identity differs from
 its table's, a value that's filled in may be out of date, and a state may keep a deleted one.
 
+A savepoint's rollback is refused as a *stray* if its transaction has sent no change or layout under
+that id, and another unfinished transaction has that id or holds a change under it. Any other rollback
+of an unseen savepoint is taken to be of an outer one, and discards the later ones in its transaction.
+
 Each connection sends its values in text or in binary, and a key can't be matched with its other form.
 So when a change sends a key column in the other form than its table's remembered rows have, those rows
 are forgotten, even if they're from an earlier run. Other tables keep their rows.
@@ -216,8 +220,8 @@ stream is only tested, as are the other things in the last list below.
 
 **Transactions,** without `--resume`
 - A message that can be read is refused exactly when it's out of place, has no layout to fit, repeats
-  a column's name, comes from a savepoint that was rolled back, or commits at the wrong position. It
-  then changes nothing.
+  a column's name, comes from a savepoint that was rolled back, is a stray rollback, or commits at the
+  wrong position. It then changes nothing.
 - A transaction is released at its commit and at no other time, with exactly the changes that were
   held for it, in order. Each commit's position is after the one before.
 - An abort discards its transaction. A savepoint's rollback discards just the changes and layouts
@@ -294,8 +298,9 @@ written as `panic` calls, and the overflow of plain counters, are checked at run
 - With `--resume`, that the list of printed transactions has all of those and no others. So it's only
   tested that a new transaction is never dropped as a replay, and that a replay is always recognized.
 - With `--resume`, that the right changes are held, and so that aborted and rolled-back ones stay out.
-  Also that a transaction stays cut off until it starts over, that nothing else is refused, which
-  layouts a replay may use, and that a replay leaves later output as it would have been.
+  Also that a transaction stays cut off until it starts over, that a stray rollback is refused and
+  nothing else is, which layouts a replay may use, and that a replay leaves later output as it would
+  have been.
 - That a state is read back as it was saved, so that a stream's pieces print what the whole does.
   Also that damage to it is noticed, that it's replaced whole, and that it drops old values.
 - With `--table`, how NAME is read, that the same streams are refused and the same transactions are

@@ -165,6 +165,10 @@ fn Resumer.resume(edit self, take message: Message) -> Outcome {
     (:between, :stream_start(xid, _) | :stream_commit(xid, _)) if @cut_off.has(xid) =>
       fail Refusal.cut_off(xid)
     (:between, :stream_abort(xid, savepoint)) if savepoint == xid => @discard(xid)
+    // The assembler doesn't know of the unfinished transactions that were cut off.
+    (:between, :stream_abort(xid, savepoint))
+      if @awaits(savepoint) and not @assembler.has_used(xid, savepoint) =>
+        fail Refusal.stray_rollback(savepoint)
     (:between, :stream_commit(xid, commit)) => return @commit(xid, commit, message)
     (:whole(xid, announced), :commit(commit)) if commit.lsn == announced.lsn =>
       return @commit(xid, commit, message)
@@ -198,6 +202,9 @@ fn Resumer.pass_on(edit self, take message: Message) -> Outcome {
 
   outcome
 }
+
+// Whether a transaction was cut off, and is unfinished.
+fn Resumer.awaits(self, xid: Xid) -> Bool { @cut_off.get(xid) == false or @ledger.missing.has(xid) }
 
 // Only a whole transaction shows that it's a replay before its commit.
 fn Resumer.is_in_replay(self) -> Bool {

@@ -217,6 +217,17 @@ test "a whole transaction that was cut off is unfinished until it comes back" wi
 const widened = "{docs}; begin 1; insert t (1, 'first'); commit;"
   + "begin 2; table t (id int4 key, a text, b text); update t (1, 'second', 'b'); commit; reconnect"
 
+test "a rollback can't name a transaction that was cut off, unless that's a known replay"
+    with scenarios {
+  rollback = "stream 1; savepoint 7; stop; abort 1 savepoint 7; commit 1 lsn 0/200"
+  cut = each("stream 7", "begin 7 lsn 0/700", "begin 7 lsn 0/700; stream 2; stop; abort 7")
+  with_tool(() => {
+    expect resumed("reconnect; {cut}; {rollback}", exit_code: 1)
+      == ["savepoint 7 belongs to another transaction"]
+    expect resumed("begin 7; commit; reconnect; begin 7 lsn 0/100; {rollback}") == ["7", "1"]
+  })
+}
+
 test "a replay can use an older layout without describing it" with scenarios {
   replay = either_way(1, "0/100", "insert t (1, 'first')")
   again = either_way(1, "0/300", "update t (1, unchanged, unchanged)")

@@ -31,6 +31,8 @@ pub data Pending {
   layouts: List<Entry<Description>>,
   rolled_back: List<Span>,
   highest: Rank,
+  // An older state lacks this, and knows only of those that it still holds.
+  used: Set<Rank> = Set(),
 }
 
 pub data Assembler {

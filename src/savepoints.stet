@@ -1,4 +1,4 @@
-// Keeps track of which of a transaction's savepoints have been rolled back.
+// Keeps track of which of a transaction's savepoints have been used, and which rolled back.
 import ./undo_log { Rank }
 
 pub data Span { first: Rank, last: Rank }
@@ -6,6 +6,7 @@ pub data Span { first: Rank, last: Rank }
 pub type Savepoints {
   pub readonly highest: Rank = 0,  // No savepoint above this one has been heard of.
   pub readonly rolled_back: List<Span> = [],
+  pub readonly used: Set<Rank> = Set(),  // Something was sent under these, even if it's gone since.
 }
   claim every at, span in @rolled_back {
     span.first <= span.last <= @highest
@@ -25,7 +26,13 @@ pub fn Savepoints.is_rolled_back(self, savepoint: Rank) -> Bool {
   @rolled_back.get(at) is some(span) and span.first <= savepoint
 }
 
-pub fn Savepoints.hear_of(edit self, savepoint: Rank) { @highest = max(@highest, savepoint) }
+fn Savepoints.hear_of(edit self, savepoint: Rank) { @highest = max(@highest, savepoint) }
+
+// Takes note that something was sent under a savepoint, or under the transaction's own id.
+pub fn Savepoints.use(edit self, savepoint: Rank) {
+  @hear_of(savepoint)
+  if savepoint != 0 { @used.add(savepoint) }
+}
 
 // The savepoints that have begun since this one were nested in it, and go with it.
 pub fn Savepoints.roll_back(edit self, savepoint: Rank) {
@@ -41,8 +48,8 @@ pub fn Savepoints.roll_back(edit self, savepoint: Rank) {
 }
 
 // Returns none if the spans overlap, or are out of order.
-pub fn Savepoints.restore(rolled_back: [Span], highest: Rank) -> Savepoints? {
-  var savepoints = Savepoints()
+pub fn Savepoints.restore(rolled_back: [Span], highest: Rank, take used: Set<Rank>) -> Savepoints? {
+  var savepoints = Savepoints { used }
   for span in rolled_back {
     if savepoints.is_rolled_back(span.first) or span.last < savepoints.highest { return none }
     savepoints.hear_of(span.last)

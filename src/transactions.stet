@@ -2,6 +2,7 @@
 part transactions_rules, transactions_saving
 
 import ./descriptions { Description }
+import ./holders { Holders }
 import ./protocol { Commit, Content, Layout, Lsn, Message, Oid, RowChange, TruncateOptions, Xid }
 import ./saved
 import ./savepoints { Savepoints }
@@ -38,6 +39,7 @@ pub type Refusal =
   | not_started(Xid)
   | cut_off(Xid)
   | already_rolled_back(Xid)
+  | stray_rollback(Xid)
   | commit_differs_from_begin
   | commit_out_of_order
   | missing(Xid)
@@ -54,6 +56,7 @@ pub fn Refusal.message(self) -> Text {
     :not_started(xid) => "transaction {xid} hasn't started, or has already ended"
     :cut_off(xid) => "transaction {xid} was cut off, and hasn't started over"
     :already_rolled_back(xid) => "savepoint {xid} is used after it was rolled back"
+    :stray_rollback(xid) => "savepoint {xid} belongs to another transaction"
     :commit_differs_from_begin => "the commit isn't at the position that its begin announced"
     :commit_out_of_order => "the commit's position isn't after that of the commit before it"
     :missing(xid) => "transaction {xid} is missing, and should commit before this one"
@@ -87,14 +90,16 @@ pub type Place = between | whole(Xid, Commit) | block(Xid)
 pub type Assembler {
   pub readonly place: Place = :between,
   pending: Map<Xid, Pending> = Map(),
+  holders: Holders,
   pub readonly committed_layouts: Map<Oid, Description> = Map(),
   messages_seen: Size = 0,
   pub readonly last_commit: Lsn? = none,
 }
   claim every table, committed in @committed_layouts { committed.layout.table == table }
   claim if @place is :whole(xid, _) | :block(xid) { @pending.has(xid) }
+  claim is_index_of(@holders, @pending)
 
-pub fn Assembler.new() -> Assembler { Assembler {} }
+pub fn Assembler.new() -> Assembler { Assembler { holders: Holders() } }
 
 pub fn Assembler.accept(edit self, take message: Message) -> Outcome {
   spec subject = (old self).subject(old message)
@@ -131,6 +136,15 @@ pub fn Assembler.accept(edit self, take message: Message) -> Outcome {
       :content(some(savepoint), _) | :stream_abort(_, savepoint) => savepoint -% xid
       else => 0
     })
+  }
+
+  // A savepoint counts as its transaction's once that has sent anything under it.
+  claim if succeeds and subject is some(xid) and @pending.has(xid) {
+    every savepoint: Xid {
+      @has_used(xid, savepoint)
+        == ((old self).has_used(xid, savepoint)
+          or (savepoint != xid and old message is :content(owner, _) and owner == savepoint))
+    }
   }
 
   // A transaction comes out at its commit and at no other time, with exactly what was held for it.
@@ -335,8 +349,7 @@ pub fn Assembler.accept(edit self, take message: Message) -> Outcome {
       @abort(xid, savepoint)
     }
     :content(owner, content) => if @current() is some(xid) {
-      edit pending = @pending.get(xid) else panic("the current transaction is pending")
-      pending.add(pending.rank_of(xid, owner), content, arrival, @committed_layouts)
+      @add(xid, owner, content, arrival)
     } else {
       outcome = :described(@describe_for_all(content), arrival)
     }
@@ -356,16 +369,18 @@ pub fn Assembler.has_no_changes(self, xid: Xid) -> Bool {
 }
 
 // Drops all that's held for a transaction, even if the stream is in the middle of it.
-pub fn Assembler.discard(edit self, xid: Xid) {
-  if @current() == xid { @place = :between }
-  @pending.swap_remove(xid)
+pub fn Assembler.discard(edit self, xid: Xid) { _ = @end(xid) }
+
+// Whether a transaction has sent anything under a savepoint's id.
+pub fn Assembler.has_used(self, xid: Xid, savepoint: Xid) -> Bool {
+  @pending.get(xid) is some(pending) and pending.savepoints.used.has(undo_log.rank(xid, savepoint))
 }
 
 // Takes note of a row in the current transaction, without reading it or holding it.
 pub fn Assembler.pass_over(edit self, owner: Xid?) {
   xid = @current() else fail Refusal.outside_transaction
   edit pending = @pending.get(xid) else panic("the current transaction is pending")
-  pending.savepoints.hear_of(pending.rank_of(xid, owner))
+  pending.savepoints.use(pending.rank_of(xid, owner))
 }
 
 // Returns the layout that a transaction's next row would be read under, and whether it's its own.
@@ -395,8 +410,7 @@ fn Assembler.commit(edit self, xid: Xid, commit: Commit, arrival: Int) -> Transa
 
   // A replayed transaction would be printed twice, and filled in from rows that came after it.
   if @last_commit is some(last) and commit.lsn <= last { fail Refusal.commit_out_of_order }
-  pending = @pending.swap_remove(xid) else fail Refusal.not_started(xid)
-  @place = :between
+  pending = @end(xid) else fail Refusal.not_started(xid)
   @last_commit = commit.lsn
   pending.publish_layouts(edit @committed_layouts)
   Transaction { xid, commit, arrival, steps: (take pending.steps).into_items() }
@@ -406,11 +420,49 @@ fn Assembler.commit(edit self, xid: Xid, commit: Commit, arrival: Int) -> Transa
 fn Assembler.abort(edit self, xid: Xid, savepoint: Xid) {
   proved require @place is :between
 
-  if savepoint == xid {
-    @pending.swap_remove(xid)
-  } else if edit @pending.get(xid) is some(pending) {
-    pending.roll_back(undo_log.rank(xid, savepoint))
+  if savepoint == xid { return @discard(xid) }
+
+  // An unseen savepoint takes the later ones with it, so another's id would lose good changes.
+  if not @has_used(xid, savepoint) and (@pending.has(savepoint) or @holders.has_any(savepoint)) {
+    fail Refusal.stray_rollback(savepoint)
   }
+
+  edit pending = @pending.get(xid) else return
+  rank = undo_log.rank(xid, savepoint)
+  if pending.savepoints.is_rolled_back(rank) { return }
+  release(edit @holders, xid, pending.steps, rank)
+  pending.roll_back(rank)
+}
+
+fn Assembler.end(edit self, xid: Xid) -> Pending? {
+  if @current() == xid { @place = :between }
+  pending = try @pending.swap_remove(xid)
+  release(edit @holders, xid, pending.steps, 1)
+  pending
+}
+
+// Takes a transaction off the holders of a savepoint, and of those after it.
+fn release(edit holders: Holders, xid: Xid, steps: UndoLog<Step>, savepoint: Rank) {
+  claim every id: Xid {
+    every holder: Xid {
+      holders.has(id, holder)
+        == ((old holders).has(id, holder)
+          and not (holder == xid
+            and savepoint <= id -% xid
+            and steps.entries.any(entry => entry.rank == id -% xid)))
+    }
+  }
+
+  for entry in steps.entries[steps.start_of(savepoint)..] {
+    if entry.rank >= savepoint { holders.remove(xid +% entry.rank, xid) }
+  }
+}
+
+fn Assembler.add(edit self, xid: Xid, owner: Xid?, take content: Content, arrival: Int) {
+  edit pending = @pending.get(xid) else panic("the current transaction is pending")
+  is_change = content is not :layout(_)
+  pending.add(pending.rank_of(xid, owner), content, arrival, @committed_layouts)
+  if is_change and owner is some(savepoint) and savepoint != xid { @holders.add(savepoint, xid) }
 }
 
 fn Assembler.describe_for_all(edit self, take content: Content) -> Description {
@@ -450,7 +502,8 @@ fn Pending.publish_layouts(self, edit committed: Map<Oid, Description>) {
 }
 
 fn Pending.roll_back(edit self, savepoint: Rank) {
-  if @savepoints.is_rolled_back(savepoint) { return }
+  proved require not @savepoints.is_gone(savepoint)
+
   @savepoints.roll_back(savepoint)
   @steps.roll_back(savepoint)
   roll_back_layouts(edit @layouts, @described, savepoint)
@@ -529,13 +582,13 @@ fn Pending.add(
 
 fn Pending.describe(edit self, rank: Rank, description: Description) {
   table = description.layout.table
-  @savepoints.hear_of(rank)
+  @savepoints.use(rank)
   @described.push(Entry { rank, item: table })
   @layouts.get_or_insert(table, UndoLog()).push(Entry { rank, item: description })
 }
 
 fn Pending.hold(edit self, rank: Rank, take step: Step) {
-  @savepoints.hear_of(rank)
+  @savepoints.use(rank)
   @steps.push(Entry { rank, item: step })
 }
 

@@ -14,6 +14,7 @@ pub spec fn Assembler.is_fresh(self, xid: Xid) -> Bool {
     and pending.steps.entries.is_empty()
     and pending.layouts.is_empty()
     and pending.savepoints.rolled_back.is_empty()
+    and pending.savepoints.used.is_empty()
     and pending.savepoints.highest == 0
 }
 
@@ -80,6 +81,34 @@ spec fn Assembler.rolled_back_by(self, message: Message) -> Rank? {
   if @has_rolled_back(xid, savepoint) { none } else { savepoint -% xid }
 }
 
+// Whether a transaction holds a row or a truncate under a savepoint's id.
+spec fn holds_change(open: Map<Xid, Pending>, xid: Xid, savepoint: Xid) -> Bool {
+  savepoint != xid
+    and open.get(xid) is some(pending)
+    and has_change_at(pending.steps.entries, savepoint -% xid)
+}
+
+spec fn has_change_at(steps: [Entry<Step>], rank: Rank) -> Bool {
+  any entry in steps {
+    entry.rank == rank and entry.item is :row(_) | :truncate(_, _)
+  }
+}
+
+spec fn is_index_of(holders: Holders, open: Map<Xid, Pending>) -> Bool {
+  every savepoint: Xid {
+    every xid: Xid {
+      holders.has(savepoint, xid) == holds_change(open, xid, savepoint)
+    }
+  }
+}
+
+// Whether a rollback names an id that its transaction hasn't used, and that's another's.
+spec fn Assembler.is_stray(self, xid: Xid, savepoint: Xid) -> Bool {
+  savepoint != xid
+    and not @has_used(xid, savepoint)
+    and (@pending.has(savepoint) or any holder: Xid { holds_change(@pending, holder, savepoint) })
+}
+
 spec fn Assembler.can_commit(self, xid: Xid, commit: Commit) -> Bool {
   @pending.has(xid) and if @last_commit is some(last) { last < commit.lsn }
 }
@@ -90,7 +119,8 @@ pub spec fn Assembler.expects(self, message: Message) -> Bool {
     (:between, :begin(xid, _)) => not @pending.has(xid)
     (:between, :stream_start(xid, is_first)) => is_first != @pending.has(xid)
     (:between, :stream_commit(xid, commit)) => @can_commit(xid, commit)
-    (:between, :stream_abort(_, _)) | (:block(_), :stream_stop) => true
+    (:between, :stream_abort(xid, savepoint)) => not @is_stray(xid, savepoint)
+    (:block(_), :stream_stop) => true
     (:between, :content(_, :layout(layout))) => protocol.have_distinct_names(layout.columns)
     (:whole(xid, announced), :commit(commit)) =>
       commit.lsn == announced.lsn and @can_commit(xid, commit)

@@ -16,6 +16,7 @@ pub fn Assembler.into_saved(take self, edit numbering: saved.Numbering) -> saved
 // Returns none if no assembler could have been saved as this.
 pub fn Assembler.restore(take stored: saved.Assembler, layouts: [Frozen<Layout>]) -> Assembler? {
   var assembler = Assembler {
+    holders: Holders(),
     messages_seen: try Size.of(stored.messages_seen),
     last_commit: stored.last_commit,
   }
@@ -26,13 +27,33 @@ pub fn Assembler.restore(take stored: saved.Assembler, layouts: [Frozen<Layout>]
   }
 
   for pending in take stored.pending {
+    invariant is_index_of(assembler.holders, assembler.pending)
+
     xid = pending.xid
-    assembler.pending[xid] = try Pending.restore(pending, layouts)
+    if assembler.pending.has(xid) { return none }
+    restored = try Pending.restore(pending, layouts)
+    register(edit assembler.holders, xid, restored.steps.entries)
+    assembler.pending[xid] = restored
   }
 
   if stored.place is :whole(xid, _) | :block(xid) and not assembler.pending.has(xid) { return none }
   assembler.place = stored.place
   assembler
+}
+
+// Adds a transaction to the holders of each savepoint under which it has a change.
+fn register(edit holders: Holders, xid: Xid, steps: [Entry<Step>]) {
+  claim every id: Xid {
+    every holder: Xid {
+      holders.has(id, holder)
+        == ((old holders).has(id, holder)
+          or (holder == xid and id != xid and has_change_at(steps, id -% xid)))
+    }
+  }
+
+  for entry in steps {
+    if entry.rank != 0 and entry.item.is_change() { holders.add(xid +% entry.rank, xid) }
+  }
 }
 
 fn Pending.into_saved(take self, xid: Xid, edit numbering: saved.Numbering) -> saved.Pending {
@@ -56,11 +77,12 @@ fn Pending.into_saved(take self, xid: Xid, edit numbering: saved.Numbering) -> s
     layouts,
     rolled_back: @savepoints.rolled_back,
     highest: @savepoints.highest,
+    used: @savepoints.used,
   }
 }
 
 fn Pending.restore(take stored: saved.Pending, layouts: [Frozen<Layout>]) -> Pending? {
-  var pending = Pending(try Savepoints.restore(stored.rolled_back, stored.highest))
+  var pending = Pending(try Savepoints.restore(stored.rolled_back, stored.highest, stored.used))
   for entry in stored.layouts {
     pending.describe(entry.rank, try entry.item.restored(layouts))
   }

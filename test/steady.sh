@@ -37,4 +37,6 @@ repeat "begin X; $content; commit"
 repeat "stream X; $content; stop; commit X"
 repeat "stream X; $content; stop; abort X"
 repeat "stream 1; savepoint X; $content; release X; stop"
+repeat "stream 1; savepoint X; stop; abort 1 savepoint X"
+repeat "stream X; savepoint 9000000; insert t (0, 7); stop"
 repeat "stream 1; savepoint X; $content; stop; abort 1 savepoint X"
