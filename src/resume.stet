@@ -239,6 +239,15 @@ fn Resumer.skips_replayed_row(
 }
 
 fn Resumer.commit(edit self, xid: Xid, commit: Commit, take message: Message) -> Outcome {
+  proved require @commit_in(message) == (xid, commit.lsn)
+  claim every other, announced in old @ledger.missing {
+    @ledger.missing.get(other) == announced
+      or (succeeds and result is :committed(transaction) and transaction.xid == other)
+      or (other == xid
+        and announced == commit.lsn
+        and (old self).is_early_and_empty(xid, announced))
+  }
+
   if @ledger.has_printed(xid, commit.lsn) {
     @discard(xid)
     return :nothing

@@ -349,7 +349,12 @@ pub fn Assembler.accept(edit self, take message: Message) -> Outcome {
       @abort(xid, savepoint)
     }
     :content(owner, content) => if @current() is some(xid) {
-      @add(xid, owner, content, arrival)
+      is_change = content is not :layout(_)
+      edit pending = @pending.get(xid) else panic("the current transaction is pending")
+      pending.add(pending.rank_of(xid, owner), content, arrival, @committed_layouts)
+      if is_change and owner is some(savepoint) and savepoint != xid {
+        @holders.add(savepoint, xid)
+      }
     } else {
       outcome = :described(@describe_for_all(content), arrival)
     }
@@ -430,19 +435,19 @@ fn Assembler.abort(edit self, xid: Xid, savepoint: Xid) {
   edit pending = @pending.get(xid) else return
   rank = undo_log.rank(xid, savepoint)
   if pending.savepoints.is_rolled_back(rank) { return }
-  release(edit @holders, xid, pending.steps, rank)
+  unregister(edit @holders, xid, pending.steps, rank)
   pending.roll_back(rank)
 }
 
 fn Assembler.end(edit self, xid: Xid) -> Pending? {
   if @current() == xid { @place = :between }
   pending = try @pending.swap_remove(xid)
-  release(edit @holders, xid, pending.steps, 1)
+  unregister(edit @holders, xid, pending.steps, 1)
   pending
 }
 
 // Takes a transaction off the holders of a savepoint, and of those after it.
-fn release(edit holders: Holders, xid: Xid, steps: UndoLog<Step>, savepoint: Rank) {
+fn unregister(edit holders: Holders, xid: Xid, steps: UndoLog<Step>, savepoint: Rank) {
   claim every id: Xid {
     every holder: Xid {
       holders.has(id, holder)
@@ -456,13 +461,6 @@ fn release(edit holders: Holders, xid: Xid, steps: UndoLog<Step>, savepoint: Ran
   for entry in steps.entries[steps.start_of(savepoint)..] {
     if entry.rank >= savepoint { holders.remove(xid +% entry.rank, xid) }
   }
-}
-
-fn Assembler.add(edit self, xid: Xid, owner: Xid?, take content: Content, arrival: Int) {
-  edit pending = @pending.get(xid) else panic("the current transaction is pending")
-  is_change = content is not :layout(_)
-  pending.add(pending.rank_of(xid, owner), content, arrival, @committed_layouts)
-  if is_change and owner is some(savepoint) and savepoint != xid { @holders.add(savepoint, xid) }
 }
 
 fn Assembler.describe_for_all(edit self, take content: Content) -> Description {

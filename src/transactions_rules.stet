@@ -95,6 +95,8 @@ spec fn has_change_at(steps: [Entry<Step>], rank: Rank) -> Bool {
 }
 
 spec fn is_index_of(holders: Holders, open: Map<Xid, Pending>) -> Bool {
+  opaque
+
   every savepoint: Xid {
     every xid: Xid {
       holders.has(savepoint, xid) == holds_change(open, xid, savepoint)
