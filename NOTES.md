@@ -1,10 +1,7 @@
 # Notes
 
 ## Open questions
-1. The ticket for `--table` doesn't say what becomes of a value that's already known when a change to
-   its row is passed over. Keeping it would break rule 4, so that row is forgotten. The table's other
-   rows stay, in memory and in a state. Should a run drop all that it knows of the other tables, to
-   save that memory? A later run that chose them would then show more values as unknown.
+None.
 
 ## Rules that must always hold
 1. Nothing from an aborted or unfinished transaction, or a rolled-back savepoint, appears in the
@@ -62,6 +59,8 @@
   be read, the state stays as it was.
 - Without `--table`, a transaction that commits with no changes left is still printed, as `BEGIN` and
   `COMMIT`.
+- A run with `--table` keeps what it knows of the other tables, in memory and in a state, apart from
+  the rows whose changes it passes over.
 - A `--table` NAME may have spaces around its parts, as in a script, but no comment.
 - A table whose schema is sent empty is printed under `pg_catalog`, and only that name chooses it.
 - A stream that ends between messages exits with 0. One that ends inside a message exits with 1.

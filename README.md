@@ -317,5 +317,6 @@ rename and replace columns, and check the values that are filled in against the 
 test has the model lose its connection and replay, and one cuts such streams into pieces at random.
 The model chooses tables too, and a smaller one swaps their names and changes the choice between runs.
 Another switches between text and binary from run to run, and checks the values against the true ones.
+One more reuses a few ids at random, as a damaged capture might, and checks which rollbacks are refused.
 
 **The format hasn't been tried against a real server.** Its tests use messages written by hand.

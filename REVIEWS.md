@@ -1,4 +1,6 @@
 # Reviews
+Each review is of the commit that it names. Bugs 1 to 4 and gap 9 have since been fixed, within the
+limits that README.md gives.
 
 ## 2027-01-07, of a4ea8cc
 Two bugs were found, both after a reconnection. None was found in `--table`.
