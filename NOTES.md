@@ -4,31 +4,28 @@
 None.
 
 ## Rules that must always hold
-1. Nothing from an aborted or unfinished transaction, or a rolled-back savepoint, appears in the
-   output: not as a row, not as a layout, and not as a value that's filled in.
-2. Every other change is printed once. With `--table`, that's each change to a chosen table, and no
-   other is printed. Transactions come in commit order, and a transaction's changes come in the order
-   that they were made.
-3. Null, empty and unchanged values never look alike.
-4. An unchanged value is the latest value of that column in that row, and never that of a column
-   whose name it took, or else it's shown as unknown. That's within the limits that README.md gives.
+1. Nothing from an aborted or unfinished transaction, or a rolled-back savepoint, reaches the output:
+   not as a row, not as a layout, and not as a value that's filled in. Nor does such a layout make any
+   value unknown.
+2. Every other change is printed once, however the server replays. With `--table`, that's each change
+   to a chosen table, and no other is printed. Transactions come in commit order, and a transaction's
+   changes come in the order that they were made.
+3. A printed change shows all of its text and binary values, and null, empty and unchanged values never
+   look alike.
+4. An unchanged value is the latest value of that column in that row, or else it's shown as unknown. So
+   it's never null, never that of a column whose name it took, and never an earlier one that was
+   replayed, or overwritten under its key's other form. That's within the limits that README.md gives.
 5. A row is read under the layout that applied when it arrived, whatever layouts come later.
 6. A stream that can't be read is refused, with the place and the reason. No transaction is printed
    in part because of it.
-7. A layout change that was rolled back or never committed makes no value unknown.
-8. However the server replays, no change is printed twice, and no filled-in value goes back to an
-   earlier one.
-9. However a stream is cut between messages, decoding its pieces in turn with one `--state` prints
+7. However a stream is cut between messages, decoding its pieces in turn with one `--state` prints
    exactly what one run with `--resume` prints, if all the runs choose the same tables.
-10. The state is replaced whole or not at all, and only after the output has been written.
-11. Choosing tables never changes whether or where a stream is refused, or which transactions are
-    named as unfinished.
-12. The values of a change that's passed over aren't remembered after its commit.
-13. Wherever the connection drops between messages, application messages make no difference to what's
+8. The state is replaced whole or not at all, and only after the output has been written.
+9. Choosing tables never changes whether or where a stream is refused, or which transactions are
+   named as unfinished.
+10. The values of a change that `--table` passes over aren't remembered after its commit.
+11. Wherever the connection drops between messages, application messages make no difference to what's
     printed, within the limit that README.md gives.
-14. A printed change shows all of its text and binary values.
-15. A value that's filled in is never null, and never one that was overwritten under its key's other
-    form.
 
 ## Other rules
 - Two-phase commit and parallel streaming (protocol versions 3 and 4) are refused.
@@ -100,4 +97,5 @@ None.
   needs an `oid` of its own.
 - After a `reconnect` that leaves a block open, `build` refuses a layout or a change before the next
   `begin` or `stream`, since `decode` would misread it as part of that block.
-- `build` refuses to write over its own script, even one that's on standard input.
+- `build` refuses to write over its own script, whether that's named or redirected with `<`. It can't
+  spare one that reaches it through a pipe.
