@@ -1,13 +1,10 @@
 // These tests run the real main on scripts that may have semicolons between their lines.
 import random
 import server/scenarios { CommandResult, read_file_bytes, run_command, write_file }
-import ./helpers { expect_in_readme, messages_of, stream_of }
-import ./main
+import ./helpers { changes, expect_in_readme, messages_of, stream_of, with_tool }
 import ./model
 import ./model_names
 import ./protocol { TruncateOptions }
-
-fn with_tool(scene: fn()) { scenarios.run(main.main, autostart: false, scene) }
 
 const shop = """
   table docs (id int4 key, stars int4, body text)
@@ -123,13 +120,6 @@ test "a transaction that isn't shown still counts for replays and commit order" 
   })
 }
 
-// Decodes a stream, and lists the changes that are printed.
-fn changes(options: Str, input: [u8]) -> List<Text> {
-  decoded = run_command("decode {options}", input: input)
-  expect decoded.exit_code == 0
-  decoded.stdout.lines().filter_map(line => copy try line.strip_prefix("  "))
-}
-
 fn stream(script: Str) -> List<u8> { stream_of(messages_of(script)) }
 
 test "a table is chosen by the name that it's printed under, and by no other" with scenarios {
@@ -234,7 +224,8 @@ test "an unfinished transaction goes by the choice of the run in which it commit
     )
   )
   with_tool(() => {
-    expect changes("--state slot --table t", stream_of(messages[..5])).is_empty()
+    expect run_command("decode --state slot --table t", input: stream_of(messages[..5]))
+      == CommandResult { stderr: "txstream: transaction 1 is unfinished, and isn't shown\n" }
     expect changes("--state slot --table u", stream_of(messages[5..]))
       == ["INSERT public.u id='1' a='y'"]
   })

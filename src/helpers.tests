@@ -1,8 +1,27 @@
-import server/scenarios { run_command }
+import server/scenarios { CommandResult, read_file_bytes, run_command }
 import ./builder { Builder }
+import ./main
 import ./protocol { Lsn, Message, Xid }
 import ./script
 import ./writer
+
+// Runs a scene on a simulated machine, where `run_command` starts the real main.
+pub fn with_tool(scene: fn()) { scenarios.run(main.main, autostart: false, scene) }
+
+// Decodes a stream that needs no message, and lists the changes that are printed.
+pub fn changes(options: Str, input: [u8]) -> List<Text> {
+  decoded = run_command("decode {options}", input: input)
+  expect decoded.exit_code == 0 and decoded.stderr == ""
+  decoded.stdout.lines().filter_map(line => copy try line.strip_prefix("  "))
+}
+
+// Runs `build` on a script that it has to accept, and returns the stream.
+pub fn built(text: Str) -> List<u8> {
+  expect run_command("build -o stream", input: text) == CommandResult {}
+  read_file_bytes("stream") else panic("build saved the stream")
+}
+
+pub fn changes_in(text: Str) -> List<Text> { changes("", built(text)) }
 
 // Takes a script that may have semicolons between its lines.
 pub fn messages_of(text: Str) -> List<Message> {

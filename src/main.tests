@@ -1,12 +1,10 @@
 // These tests run the real main on a simulated machine.
 import server/scenarios { CommandResult, read_file, run_command, write_file }
-import ./helpers { messages_of, stream_of }
+import ./helpers { built, changes_in, messages_of, stream_of, with_tool }
 import ./model
 import ./model_columns
 import ./protocol { Cell, Column, ColumnType, Commit, Content, Layout, Message, OldRow }
 import ./protocol { TruncateOptions }
-
-fn with_tool(scene: fn()) { scenarios.run(main, autostart: false, scene) }
 
 test "a stream that can't be read is refused" with scenarios {
   with_tool(() => {
@@ -156,22 +154,13 @@ test "the model reaches rollbacks, layout changes and values that are filled in"
 test "a stream that's cut anywhere gives whole transactions from the start of the output"
     with scenarios {
   with_tool(() => {
-    expect run_command("build -o stream", input: demo_script) == CommandResult {}
-    stream = scenarios.read_file_bytes("stream") else panic("build saved the stream")
+    stream = built(demo_script.utf8_lossy())
     for size in 0..stream.size {
       output = run_command("decode", input: stream[..size]).stdout
       rest = demo_output.strip_prefix(output)
       expect rest is some(later) and later.starts_with("BEGIN ")
     }
   })
-}
-
-// Builds and decodes a script, and returns the lines of its changes.
-fn changes_in(script: Str) -> List<Text> {
-  expect run_command("build -o stream", input: script) == CommandResult {}
-  decoded = run_command("decode stream")
-  expect decoded.exit_code == 0 and decoded.stderr == ""
-  decoded.stdout.lines().filter_map(line => copy try line.strip_prefix("  "))
 }
 
 test "a column that's dropped and added outside any transaction starts unknown" with scenarios {
@@ -282,8 +271,7 @@ test "a message that makes no sense is refused by its place and its reason" with
     ("stream 2", "insert t ()", "table 16384 has 1 column, but the row has 0"),
   )
   with_tool(() => {
-    expect run_command("build -o stream", input: start + accepted) == CommandResult {}
-    offset = scenarios.read_file_bytes("stream")?.size else panic("build saved the stream")
+    offset = built(start + accepted).size
     expect run_command("build -o stream --unchecked", input: "{start}{accepted}\n{wrong}")
       == CommandResult {}
     expect run_command("decode stream") == refused("byte {offset}: {reason}")

@@ -13,14 +13,14 @@ fn read_bytes(stream: [u8], may_reconnect: Bool = false) -> List<Message> {
 }
 
 // Takes each message as a letter followed by hex, with spaces between its fields.
-fn stream_of(messages: [Str]) -> List<u8> {
+fn hex_stream(messages: [Str]) -> List<u8> {
   messages.flat_map(message => {
     fields = codec.from_hex(message[1..].replace(" ", "")) else panic("the test's hex is wrong")
     concat([message[..1], fields, "\n"])
   })
 }
 
-fn read_hex(messages: [Str]) -> List<Message> { read_bytes(stream_of(messages)) }
+fn read_hex(messages: [Str]) -> List<Message> { read_bytes(hex_stream(messages)) }
 
 fn text(value: Str) -> Cell { :sent(:text(value.bytes)) }
 
@@ -92,7 +92,7 @@ test "types, origins and application messages are passed over" {
 }
 
 test "a block's application message needs an owner only if there can be no reconnection" {
-  stream = stream_of(["S 00000009 01", "M 00 0000000000000040 7000 00000000", "E"])
+  stream = hex_stream(["S 00000009 01", "M 00 0000000000000040 7000 00000000", "E"])
   expect read_bytes(stream, may_reconnect: true) == [:stream_start(9, true), :stream_stop]
   expect read_bytes(stream) fails Damage.cut_short
 }
@@ -104,7 +104,7 @@ test "an application message that could be a block's is taken for one" {
     ("7f000000", "7f000001"),
     ("fffffffe", "00000003"),
   )
-  stream = stream_of(["S {xid} 01", "M {owner} 01 0000000000000040 7000 00000000", "E"])
+  stream = hex_stream(["S {xid} 01", "M {owner} 01 0000000000000040 7000 00000000", "E"])
   expect read_bytes(stream, may_reconnect: true)[1..] == [:stream_stop]
   expect read_bytes(stream[..each(8..stream.size - 2)], may_reconnect: true) fails Damage.cut_short
 }
@@ -123,7 +123,7 @@ test "each kind of damage is named" {
 }
 
 test "a message that's cut anywhere is refused" {
-  stream = stream_of(["U 00000007 4b 0001 740000000131 4e 0001 75"])
+  stream = hex_stream(["U 00000007 4b 0001 740000000131 4e 0001 75"])
   expect read_bytes(stream[..each(1..stream.size)]) fails Damage.cut_short
 }
 

@@ -1,12 +1,9 @@
 // These tests run the real main on scripts with reconnections, which have semicolons between lines.
 import random { Rng }
 import server/scenarios { CommandResult, run_command }
-import ./helpers { Source, application_message, messages_of, stream_of }
-import ./main
+import ./helpers { Source, application_message, messages_of, stream_of, with_tool }
 import ./model
 import ./protocol { Column, ColumnType, Layout }
-
-fn with_tool(scene: fn()) { scenarios.run(main.main, autostart: false, scene) }
 
 const docs = "table t (id int4 key, a text)"
 

@@ -1,14 +1,11 @@
 // These tests run the real main, with its state in the file "slot".
 import codec
 import server/scenarios { CommandResult, read_file_bytes, run_command, write_file }
-import ./helpers { expect_in_readme, messages_of, stream_of }
-import ./main
+import ./helpers { expect_in_readme, messages_of, stream_of, with_tool }
 import ./model
 import ./model_columns
 import ./model_forms
 import ./protocol { Message }
-
-fn with_tool(scene: fn()) { scenarios.run(main.main, autostart: false, scene) }
 
 fn carry_on(stream: [u8]) -> CommandResult { run_command("decode --state slot", input: stream) }
 

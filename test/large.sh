@@ -2,17 +2,13 @@
 # Runs large streams through the built program, $PROGRAM. Each takes a second or two, and would take
 # many minutes if the work grew with the square of the input.
 set -e
+. "$(dirname "$0")/helpers.sh"
 
 # Builds and decodes the script that an awk program prints, into the file out.
 run() {
   awk "BEGIN { $1 }" > script
   timeout 60 "$PROGRAM" build script -o stream
   timeout 60 "$PROGRAM" decode stream > out
-}
-
-expect_count() {
-  count=$(grep -cF -- "$2" out || true)
-  [ "$count" = "$1" ] || { echo "expected $1 lines with $2, but got $count"; exit 1; }
 }
 
 table='print "table t (id int4 key, body text)";'

@@ -2,6 +2,7 @@
 # Runs large streams with reconnections through $PROGRAM, in two captures with one state. Each takes
 # a second or two, and would take minutes if the work grew with the square of the input.
 set -e
+. "$(dirname "$0")/helpers.sh"
 
 # Takes two awk programs that print a script's halves, and decodes them in turn into the file out.
 run() {
@@ -14,11 +15,6 @@ run() {
   timeout 60 "$PROGRAM" decode --state slot first > out 2> err
   first_size=$(wc -c < slot)
   timeout 60 "$PROGRAM" decode --state slot second >> out 2> err
-}
-
-expect_count() {
-  count=$(grep -cF -- "$2" out || true)
-  [ "$count" = "$1" ] || { echo "expected $1 lines with $2, but got $count"; exit 1; }
 }
 
 table='print "table t (id int4 key, body text)";'

@@ -2,6 +2,7 @@
 # Runs large streams through $PROGRAM with --table. Each takes a second or two, and would take
 # minutes if the work grew with the square of the input.
 set -e
+. "$(dirname "$0")/helpers.sh"
 
 # Builds the script that an awk program prints, into the file stream.
 build() {
@@ -11,11 +12,6 @@ build() {
 # Decodes it into the file out, with the given options.
 decode() {
   timeout 60 "$PROGRAM" decode --state slot "$@" stream > out
-}
-
-expect_count() {
-  count=$(grep -cF -- "$2" out || true)
-  [ "$count" = "$1" ] || { echo "expected $1 lines with $2, but got $count"; exit 1; }
 }
 
 tables='print "table t (id int4 key, body text)\ntable u (id int4 key, body text)";'
