@@ -23,6 +23,10 @@ pub fn built(text: Str) -> List<u8> {
 
 pub fn changes_in(text: Str) -> List<Text> { changes("", built(text)) }
 
+pub fn expect_output(text: Str, stdout: Str) {
+  expect run_command("decode", input: built(text)) == CommandResult { stdout }
+}
+
 // Takes a script that may have semicolons between its lines.
 pub fn messages_of(text: Str) -> List<Message> {
   var builder = Builder()
