@@ -27,6 +27,10 @@ pub fn expect_output(text: Str, stdout: Str) {
   expect run_command("decode", input: built(text)) == CommandResult { stdout }
 }
 
+pub fn refused(message: Str) -> CommandResult {
+  CommandResult { exit_code: 1, stderr: "txstream: {message}\n" }
+}
+
 // Takes a script that may have semicolons between its lines.
 pub fn messages_of(text: Str) -> List<Message> {
   var builder = Builder()

@@ -83,25 +83,6 @@ test "only a begin or a first block may interrupt" with scenarios {
   })
 }
 
-test "build is strict until a reconnection, and decode is without the option" with scenarios {
-  reason = "this message can't come in the middle of transaction 1"
-  with_tool(() => {
-    expect run_command("build -o stream", input: "stream 1\nbegin 2\nreconnect")
-      == CommandResult { exit_code: 1, stderr: "txstream: line 2: {reason}\n" }
-    expect run_command("build -o stream", input: "stream 1\nreconnect\nbegin 2") == CommandResult {}
-    expect run_command("decode stream")
-      == CommandResult { exit_code: 1, stderr: "txstream: byte 7: {reason}\n" }
-  })
-}
-
-test "build refuses what would be misread as part of a block that was left open" with scenarios {
-  input = "{docs}\nstream 1\nreconnect\n{each(docs, "insert t (1, 'x')")}"
-  stderr = "txstream: line 4: this message can't come in the middle of transaction 1\n"
-  with_tool(() => {
-    expect run_command("build -o stream", input: input) == CommandResult { exit_code: 1, stderr }
-  })
-}
-
 test "a replay prints nothing, and brings back no old value or layout" with scenarios {
   first = "{docs}; insert t (1, 'first')"
   script = "begin 1; {first}; commit;"

@@ -1,7 +1,7 @@
-// Sends messages under a few ids at random, as a damaged capture might have them, so that
-// transactions and savepoints keep meeting. A plain record of what was sent says which rollbacks
-// have to be refused.
+// Which rollbacks are refused as strays.
 import random
+import server/scenarios { CommandResult, run_command }
+import ./helpers { messages_of, refused, stream_of, with_tool }
 import ./protocol { Commit, Content, Layout, Message, TruncateOptions, Xid }
 import ./resume { Resumer }
 import ./saved
@@ -48,6 +48,9 @@ fn Open.roll_back(edit self, savepoint: u32) {
   @changes.retain(each => each < savepoint)
 }
 
+// Sends messages under a few ids at random, as a damaged capture might have them, so that
+// transactions and savepoints keep meeting. A plain record of what was sent says which rollbacks
+// have to be refused.
 test "a rollback is refused exactly when its savepoint is only another transaction's" (
   seed: u32,
   is_resuming: Bool,
@@ -110,4 +113,26 @@ test "a rollback is refused exactly when its savepoint is only another transacti
       }
     }
   }
+}
+
+test "a rollback that names another transaction's savepoint is refused" with scenarios {
+  script = """
+    begin 2; table t (id int4 key, a text); insert t (0, 'first'); commit
+    stream 10; insert t (1, 'a'); stop
+    stream 11; savepoint 12; insert t (2, 'b'); stop
+    stream 10; savepoint 13; insert t (3, 'c'); stop
+    """
+  good = stream_of(messages_of(script))
+  input = good + stream_of([:stream_abort(10, 12)] + messages_of("commit 10 lsn 0/200; commit 11"))
+  stdout = """
+    BEGIN 2
+      INSERT public.t id='0' a='first'
+    COMMIT 2 lsn 0/100 time 2000-01-01T00:00:00.000000Z
+
+    """
+  reason = "savepoint 12 belongs to another transaction"
+  with_tool(() => {
+    expect run_command("decode {each("", "--resume")}", input: input)
+      == CommandResult { ..refused("byte {good.size}: {reason}"), stdout }
+  })
 }
