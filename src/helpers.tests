@@ -1,7 +1,7 @@
 import server/scenarios { CommandResult, read_file_bytes, run_command }
 import ./builder { Builder }
 import ./main
-import ./protocol { Lsn, Message, Xid }
+import ./protocol { Message, Xid }
 import ./script
 import ./writer
 
@@ -31,6 +31,28 @@ pub fn refused(message: Str) -> CommandResult {
   CommandResult { exit_code: 1, stderr: "txstream: {message}\n" }
 }
 
+// Lists the ids and changes that are printed, and then the messages, without their byte numbers.
+pub fn summary(decoded: CommandResult) -> List<Text> {
+  printed = decoded.stdout.lines().filter_map(line => {
+    if line.starts_with("COMMIT ") { return none }
+    copy (line.strip_prefix("BEGIN ") else try line.cut_text("public.t ").1)
+  })
+
+  printed + decoded.stderr.lines().map(line => copy (line.cut_last(':').1 else line).trim())
+}
+
+// Decodes a script with --resume, and checks that build agrees on whether it's refused.
+pub fn resumed(lines: Str, exit_code: Int = 0) -> List<Text> {
+  input = lines.replace(";", "\n")
+  expect run_command("build -o stream", input: input).exit_code == exit_code
+  expect run_command("build -o stream --unchecked", input: input) == CommandResult {}
+  decoded = run_command("decode --resume stream")
+  expect decoded.exit_code == exit_code
+  summary(decoded)
+}
+
+pub fn unfinished(xid: Xid) -> Text { "transaction {xid} is unfinished, and isn't shown" }
+
 // Takes a script that may have semicolons between its lines.
 pub fn messages_of(text: Str) -> List<Message> {
   var builder = Builder()
@@ -42,20 +64,6 @@ pub fn stream_of(messages: [Message]) -> List<u8> {
   var stream = List<u8>()
   for message in messages { writer.put_message(edit stream, message) }
   stream
-}
-
-// Where a server sends an application's message.
-pub type Source = outside | whole | block(owner: Xid)
-
-// Scripts have no statement for these.
-pub fn application_message(source: Source, lsn: Lsn, prefix: Str, content: [u8]) -> List<u8> {
-  var message: List<u8> = ['M']
-  if source is :block(owner) { message.put_be32(owner) }
-  message.push(u8(source is not :outside))
-  message.put_be64(lsn)
-  message.extend("{prefix}\0")
-  message.put_be32(u32(content.size))
-  concat([message, content, "\n"])
 }
 
 const readme: [u8] = embed "../README.md"

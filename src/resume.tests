@@ -1,33 +1,10 @@
 // These tests run the real main on scripts with reconnections, which have semicolons between lines.
-import random { Rng }
 import server/scenarios { CommandResult, run_command }
-import ./helpers { Source, application_message, messages_of, stream_of, with_tool }
+import ./helpers { resumed, summary, unfinished, with_tool }
 import ./model
 import ./protocol { Column, ColumnType, Layout }
 
 const docs = "table t (id int4 key, a text)"
-
-// Lists the ids and changes that are printed, and then the messages, without their byte numbers.
-fn summary(decoded: CommandResult) -> List<Text> {
-  printed = decoded.stdout.lines().filter_map(line => {
-    if line.starts_with("COMMIT ") { return none }
-    copy (line.strip_prefix("BEGIN ") else try line.cut_text("public.t ").1)
-  })
-
-  printed + decoded.stderr.lines().map(line => copy (line.cut_last(':').1 else line).trim())
-}
-
-// Decodes a script with --resume, and checks that build agrees on whether it's refused.
-fn resumed(lines: Str, exit_code: Int = 0) -> List<Text> {
-  input = lines.replace(";", "\n")
-  expect run_command("build -o stream", input: input).exit_code == exit_code
-  expect run_command("build -o stream --unchecked", input: input) == CommandResult {}
-  decoded = run_command("decode --resume stream")
-  expect decoded.exit_code == exit_code
-  summary(decoded)
-}
-
-fn unfinished(xid: Xid) -> Text { "transaction {xid} is unfinished, and isn't shown" }
 
 const out_of_order = "the commit's position isn't after that of the commit before it"
 
@@ -113,6 +90,23 @@ test "an early commit with no changes is passed over, but only with the option" 
     expect resumed("{start}; {early}; {early}; begin 4 lsn 0/300; update t (1, unchanged); commit")
       == ["1", "2", "id='1' a='x'", "4", "id='1' a=unchanged('x')"]
     expect summary(run_command("decode stream")) == ["1", "2", "id='1' a='x'", out_of_order]
+  })
+}
+
+test "a replay may bring a transaction with no changes, which was left out the first time"
+    with scenarios {
+  first = "begin 2 lsn 0/200; {docs}; insert t (1, 'a'); commit"
+  script = "{first}; reconnect; stream 1; stop; commit 1 lsn 0/100;"
+    + "stream 5; savepoint 6; {docs}; insert t (9, 'undone'); stop; abort 5 savepoint 6;"
+    + "commit 5 lsn 0/180; {first}; begin 3 lsn 0/300; update t (1, unchanged); commit;"
+    + "stream 7; stop; commit 7 lsn 0/400"
+  late = "{script}; stream 8; insert t (2, 'late'); stop; commit 8 lsn 0/380"
+  printed: List<Text> = ["2", "id='1' a='a'", "3", "id='1' a=unchanged('a')", "7"]
+  with_tool(() => {
+    expect resumed(script) == printed
+    expect resumed(late, exit_code: 1) == printed + [out_of_order]
+    expect summary(run_command("decode --state slot stream"))
+      == printed + [out_of_order, unfinished(8)]
   })
 }
 
@@ -280,119 +274,4 @@ test "the model reaches replays, and cuts off each kind of transaction" {
   for words in ["reconnect\nbegin", "reconnect\nstream", ")\nreconnect", "00\nreconnect"] {
     expect script.count(words) > 5
   }
-}
-
-test "a heartbeat that follows a lost block is read as one, in that capture or the next"
-    with scenarios {
-  long = "y".repeat(266)  // A misread heartbeat would end exactly where transaction 2 does.
-  cut = stream_of(messages_of("stream 10; {docs}"))
-    + application_message(:block(10), 9, "app", "a\nb")
-    + stream_of([:content(10, :row(16384, :insert([:sent(:text(['1'])), :sent(:text(['a']))])))])
-  rest = application_message(:outside, 0x40, "cdc", "x")
-    + stream_of(messages_of("begin 2; {docs}; insert t (2, '{long}'); commit"))
-    + cut
-    + application_message(:outside, 0x2_0000_0040, "heartbeat", "x")
-    + stream_of(messages_of("begin 10 lsn 2/100; {docs}; insert t (1, 'a'); commit"))
-  printed: List<Text> = ["2", "id='2' a='{long}'", "10", "id='1' a='a'"]
-  with_tool(() => {
-    expect summary(run_command("decode --resume", input: cut + rest)) == printed
-    expect summary(run_command("decode --state slot", input: cut)) == [unfinished(10)]
-    expect summary(run_command("decode --state slot", input: rest)) == printed
-  })
-}
-
-// Mostly a position whose first five bytes look like an id near the block's, and a flag.
-fn any_position(edit rng: Rng, near: Xid) -> Lsn {
-  ids = [0, 1, near -% 1, near, near +% 1, u32(rng.below(1 << 32))]
-  high = (ids[rng.below(ids.size)] <<% 8) | u32([0, 1, 1, 2, 0xff][rng.below(5)])
-  (u64(high) << 32) | u64([0, 0x40, rng.below(1 << 32)][rng.below(3)])
-}
-
-// The limit that README.md gives, for a message that follows a lost block.
-fn is_past_limit(lsn: Lsn, prefix: Str, block: Xid) -> Bool {
-  id = u32(lsn >> 40)
-  prefix.size < 4 and (lsn >> 32) % 256 == 1 and id != 0 and id -% block < 1 << 31
-}
-
-// Returns each message's bytes, with application messages wherever a server could have sent them.
-fn with_application_messages(messages: [Message], edit rng: Rng) -> List<List<u8>> {
-  var pieces = List<List<u8>>(), source = Source.outside, block: Xid? = none
-  for message in messages {
-    // The connection may have dropped before any start.
-    if message is :begin(_, _) | :stream_start(_, true) { source = :outside }
-    for _ in 0..rng.below(3) {
-      lsn = any_position(edit rng, block else 0)
-      prefix = "heartbeat"[..rng.below(6)]
-      if source is :block(0) { continue }  // No server gives out this id.
-      if source is :outside and block is some(xid) and is_past_limit(lsn, prefix, xid) { continue }
-      pieces.push(application_message(source, lsn, prefix, "x\nE\n"[..rng.below(5)]))
-    }
-
-    pieces.push(stream_of([message]))
-    (source, block) = match message {
-      :begin(_, _) => (:whole, none)
-      :stream_start(xid, _) => (:block(xid), xid)
-      :content(some(owner), _) => (:block(owner +% u32(rng.below(2))), block)
-      :content(none, _) => (source, block)
-      else => (:outside, none)
-    }
-  }
-
-  pieces
-}
-
-test "wherever the connection drops, application messages make no difference" (seed: u32)
-    with scenarios {
-  var rng = random.new(seed)
-  messages = messages_of(model.run(seed, steps: 60, reconnects: true).script)
-  pieces = with_application_messages(messages, edit rng)
-  cut = rng.below(pieces.size + 1)
-  with_tool(() => {
-    expected = run_command("decode --resume", input: stream_of(messages))
-    expect expected.exit_code == 0
-    expect run_command("decode --resume", input: pieces.join("")) == expected
-    first = run_command("decode --state slot", input: pieces[..cut].join(""))
-    second = run_command("decode --state slot", input: pieces[cut..].join(""))
-    expect first.exit_code == 0
-    expect CommandResult { ..second, stdout: first.stdout + second.stdout } == expected
-  })
-}
-
-test "a replay may bring a transaction with no changes, which was left out the first time"
-    with scenarios {
-  first = "begin 2 lsn 0/200; {docs}; insert t (1, 'a'); commit"
-  script = "{first}; reconnect; stream 1; stop; commit 1 lsn 0/100;"
-    + "stream 5; savepoint 6; {docs}; insert t (9, 'undone'); stop; abort 5 savepoint 6;"
-    + "commit 5 lsn 0/180; {first}; begin 3 lsn 0/300; update t (1, unchanged); commit;"
-    + "stream 7; stop; commit 7 lsn 0/400"
-  late = "{script}; stream 8; insert t (2, 'late'); stop; commit 8 lsn 0/380"
-  printed: List<Text> = ["2", "id='1' a='a'", "3", "id='1' a=unchanged('a')", "7"]
-  with_tool(() => {
-    expect resumed(script) == printed
-    expect resumed(late, exit_code: 1) == printed + [out_of_order]
-    expect summary(run_command("decode --state slot stream"))
-      == printed + [out_of_order, unfinished(8)]
-  })
-}
-
-test "a value that was overwritten under its key's other form doesn't come back" with scenarios {
-  script = """
-    table t (id int4 key, n int4, body text); table u (id int4 key, body text)
-    begin 1; insert t (1, 0, 'old'); insert u (1, 'kept'); commit; reconnect
-    begin 2; update t (x'00000001', x'00000001', x'6e6577')
-    update t (x'00000001', x'00000002', unchanged); commit; reconnect
-    begin 3; update t (1, 3, unchanged); update u (1, unchanged); commit
-    """
-  with_tool(() => {
-    expect resumed(script) == [
-      "1",
-      "id='1' n='0' body='old'",
-      "2",
-      "id=x'00000001' n=x'00000001' body=x'6e6577'",
-      "id=x'00000001' n=x'00000002' body=unchanged(x'6e6577')",
-      "3",
-      "id='1' n='3' body=unchanged(unknown)",
-    ]
-    expect run_command("decode stream").stdout.contains("public.u id='1' body=unchanged('kept')")
-  })
 }

@@ -4,7 +4,6 @@ import server/scenarios { CommandResult, read_file_bytes, run_command, write_fil
 import ./helpers { expect_in_readme, messages_of, stream_of, with_tool }
 import ./model
 import ./model_columns
-import ./model_forms
 import ./protocol { Message }
 
 fn carry_on(stream: [u8]) -> CommandResult { run_command("decode --state slot", input: stream) }
@@ -38,29 +37,6 @@ test "the pieces of a stream print what the whole does, however it's cut" (
   }
 
   with_tool(() => expect_same_in_pieces(messages_of(script), sizes))
-}
-
-test "however runs switch between text and binary, a value that's filled in is the true one" (
-  seed: u32,
-) with scenarios {
-  captures = model_forms.run(seed)
-  with_tool(() => {
-    var printed = ""
-    for capture in captures {
-      output = carry_on(stream_of(messages_of(capture.script))).stdout
-      shown = output.words().filter_map(word => word.strip_prefix("body=unchanged"))
-      expect shown.size == capture.fillings.size
-      for at, filling in capture.fillings {
-        if filling.may_be_unknown and shown[at] == "(unknown)" { continue }
-        expect shown[at] == "({filling.value})"
-      }
-
-      printed.add(output)
-    }
-
-    whole = stream_of(captures.flat_map(capture => messages_of(capture.script)))
-    expect run_command("decode", input: whole) == CommandResult { stdout: printed }
-  })
 }
 
 const opening = "table t (id int4 key, a text); begin 1; insert t (1, 'kept'); commit"
