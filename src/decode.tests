@@ -46,6 +46,68 @@ test "each kind of change is printed" with scenarios {
   })
 }
 
+test "odd names, values and ids are printed, and later rows follow their layouts" with scenarios {
+  script = """
+    table "my app"."Doc.s" (id int4 key, "the body" text, raw bytea)
+    table "".pg_things (n int4)
+    stream 4294967294
+      insert "my app"."Doc.s" (1, 'it\\'s\\n\\\\ é\\xff', x'00ff')
+      savepoint 4294967295
+        insert "my app"."Doc.s" (2, 'ab' * 3, x'')
+      release 4294967295
+      savepoint 3  # The ids wrap around.
+        savepoint 4
+          update "my app"."Doc.s" (1, 'undone', null)
+    stop
+    abort 4294967294 savepoint 3
+    stream 4294967294
+      savepoint 5
+        update "my app"."Doc.s" (1, unchanged, unchanged)
+        insert "".pg_things ('null')
+    stop
+    commit 4294967294 lsn 1A/6B3748 time 2027-01-07T09:00:00.000001Z
+
+    table t (id int4 key, data jsonb, b text)
+    table ev (id int4, body text)
+    stream 10  # It commits after b was dropped and added again.
+      insert t (1, '\{}', 'dropped')
+    stop
+    table t (id int4 key, data jsonb)
+    table t (id int4 key, data jsonb, b text)
+    commit 10
+    begin 20
+      update t (1, unchanged, unchanged)
+      insert ev (1, 'one')
+      insert ev (2, 'two')
+      delete ev old key (1, 'one')  # With no key, this names just one row.
+      table ev (id int4 key, body text)
+      update ev (1, unchanged)
+      update ev (2, unchanged)
+    commit
+    """
+  stdout = """
+    BEGIN 4294967294
+      INSERT "my app"."Doc.s" id='1' "the body"='it\\'s\\n\\\\ é\\xff' raw=x'00ff'
+      INSERT "my app"."Doc.s" id='2' "the body"='ababab' raw=x''
+      UPDATE "my app"."Doc.s" id='1' "the body"=unchanged('it\\'s\\n\\\\ é\\xff') raw=unchanged(x'00ff')
+      INSERT pg_catalog.pg_things n='null'
+    COMMIT 4294967294 lsn 1A/6B3748 time 2027-01-07T09:00:00.000001Z
+    BEGIN 10
+      INSERT public.t id='1' data='\{}' b='dropped'
+    COMMIT 10 lsn 1A/6B3848 time 2027-01-07T09:00:00.000001Z
+    BEGIN 20
+      UPDATE public.t id='1' data=unchanged('\{}') b=unchanged(unknown)
+      INSERT public.ev id='1' body='one'
+      INSERT public.ev id='2' body='two'
+      DELETE public.ev OLD KEY id='1' body='one'
+      UPDATE public.ev id='1' body=unchanged(unknown)
+      UPDATE public.ev id='2' body=unchanged('two')
+    COMMIT 20 lsn 1A/6B3948 time 2027-01-07T09:00:00.000001Z
+
+    """
+  with_tool(() => expect_output(script, stdout))
+}
+
 test "an unfinished transaction is named, and not printed" with scenarios {
   with_tool(() => {
     expect run_command("decode -", input: stream_of(opening()))

@@ -1,6 +1,6 @@
 // These tests run the real main on scripts with reconnections, which have semicolons between lines.
 import server/scenarios { CommandResult, run_command }
-import ./helpers { resumed, summary, unfinished, with_tool }
+import ./helpers { built, resumed, summary, unfinished, with_tool }
 import ./model
 import ./protocol { Column, ColumnType, Layout }
 
@@ -256,6 +256,54 @@ test "a replay's row is refused if its savepoint was rolled back, whatever its l
   ]
   for message in messages { _ = resumer.accept(message) }
   expect resumer.accept(row) fails Refusal.already_rolled_back(12)
+}
+
+test "one stream can have a replay's old row, two cuts and a printed id that comes again"
+    with scenarios {
+  script = """
+    table t (id int4 key, a text)
+    begin 1
+      insert t (1, 'first')
+    commit
+    begin 2
+      table t (id int4 key, a text, b text)
+      update t (1, 'second', 'b')
+    commit
+    reconnect
+    stream 1  # This row fits only the older layout.
+      insert t (1, 'first')
+    stop
+    commit 1 lsn 0/100
+    begin 2 lsn 0/200  # A known replay, which is cut off.
+    reconnect
+    stream 7  # This is cut off too, and never comes back.
+      insert t (7, 'lost', null)
+    reconnect
+    stream 1  # A printed id comes again as a new transaction.
+      savepoint 2
+    stop
+    abort 1 savepoint 2
+    stream 1
+      update t (1, unchanged, unchanged)
+    stop
+    commit 1 lsn 0/300
+    """
+  stdout = """
+    BEGIN 1
+      INSERT public.t id='1' a='first'
+    COMMIT 1 lsn 0/100 time 2000-01-01T00:00:00.000000Z
+    BEGIN 2
+      UPDATE public.t id='1' a='second' b='b'
+    COMMIT 2 lsn 0/200 time 2000-01-01T00:00:00.000000Z
+    BEGIN 1
+      UPDATE public.t id='1' a=unchanged('second') b=unchanged('b')
+    COMMIT 1 lsn 0/300 time 2000-01-01T00:00:00.000000Z
+
+    """
+  with_tool(() => {
+    expect run_command("decode --resume", input: built(script))
+      == CommandResult { stdout, stderr: "txstream: {unfinished(7)}\n" }
+  })
 }
 
 test "however a random server replays, each change is printed once, with the latest values" (

@@ -1,7 +1,7 @@
 // These tests run the real main, with its state in the file "slot".
 import codec
 import server/scenarios { CommandResult, read_file_bytes, run_command, write_file }
-import ./helpers { expect_in_readme, messages_of, stream_of, with_tool }
+import ./helpers { expect_in_readme, messages_of, stream_of, summary, unfinished, with_tool }
 import ./model
 import ./model_columns
 import ./protocol { Message }
@@ -116,8 +116,27 @@ test "a state that can't be written, or a stream that can't be read, exits with 
   stream = stream_of(messages_of(opening) + each([], [Message.stream_stop]))
   with_tool(() => {
     expect run_command("decode --state missing/slot", input: stream).exit_code == 2
-    expect run_command("decode --state slot missing").exit_code == 2
+    expect run_command("decode --state slot missing")
+      == CommandResult { exit_code: 2, stderr: "txstream: \"missing\": no such file or folder\n" }
     expect read_file_bytes("slot") is none
+  })
+}
+
+// A round trip can't show that a saved field has kept its meaning.
+test "a state that an earlier release saved still opens" with scenarios {
+  // Transaction 1 was printed, and then cut off in a replay. 7 was cut off, and 2 is open.
+  hex = "747873747265616d2073746174650a837361af99f3aa8536046b7ce0bb12caf0f26162190040026401010700"
+    + "85a518c057b56883e62afaa1024f353eb6c020730019000109a106c8043014a685019df3aa7fea61010201a1"
+    + "02bc32deac01c3755900c18b5062c11ecdc1d8f34132c11ecdc1d8f34468656c64086060c081a36082de4af3"
+    + "b4621900010160822b0b4d2fa1043043b48f1a9843d1e001a102060fab1c824f353eb6c020730001190040a1"
+    + "02af993eb66162c1d8f34131c1d8f3446b657074006185df304b518f90de9d43d14174467075626c6963a203"
+    + "1b00df306aa001426964829bdfb5f41720004161829bdfb5f4181920c0e5c81900404eba2c98586abffb"
+  rest =
+    "table t (id int4 key, a text); begin 4 lsn 0/200; update t (1, unchanged); commit; commit 2"
+  with_tool(() => {
+    write_file("slot", codec.from_hex(hex) else panic("the test's hex is wrong"))
+    expect summary(carry_on(stream_of(messages_of(rest))))
+      == ["4", "id='1' a=unchanged('kept')", "2", "id='2' a='held'", unfinished(7)]
   })
 }
 

@@ -50,7 +50,15 @@ head -c 60 stream > cut
 expect_exit 1 "$PROGRAM" decode cut
 expect_text err 'the stream ends inside a message'
 
-# A script is never replaced by its own stream, however either is named.
+# Lost output is reported, unless there's a refusal to report and no state to protect.
+{ cat stream; echo Z; } > refused
+decode_to_full_disk() { "$PROGRAM" decode "$@" > /dev/full; }
+expect_exit 2 decode_to_full_disk stream
+expect_exit 2 decode_to_full_disk --state slot refused
+expect_exit 1 decode_to_full_disk refused
+expect_text err 'unknown kind of message'
+
+# A script that's named or redirected is never replaced by its own stream.
 cp script saved
 ln -s script link
 for source in '' - /dev/stdin script ./script link; do
