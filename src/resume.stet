@@ -16,12 +16,18 @@ pub type Mode =
 // A row that fits only an older layout than the committed one, which a replay alone may use.
 pub data Misfit { table: Oid, columns: Int, values: Int }
 
+// What a transaction was when it was cut off. Only a whole one can be known for a replay by then.
+type CutOff = unfinished | known_replay
+
+fn CutOff.of(is_replay: Bool) -> CutOff {
+  if is_replay { :known_replay } else { :unfinished }
+}
+
 pub type Resumer {
   mode: Mode,
   assembler: Assembler,
   ledger: Ledger,
-  // Those that were interrupted and haven't started over, and whether each is known for a replay.
-  cut_off: Map<Xid, Bool> = Map(),
+  cut_off: Map<Xid, CutOff> = Map(),  // Those that were interrupted, and haven't started over.
   widths: Set<(Oid, Int)> = Set(),    // How many columns each table has been described with.
   misfits: Map<Xid, Misfit> = Map(),  // The first in each open transaction that has any.
 }
@@ -52,11 +58,7 @@ pub fn Resumer.open_block(self) -> Xid? {
 pub fn Resumer.unfinished(self) -> List<Xid> {
   var xids = @assembler.unfinished()
   if @is_in_replay() { xids.retain(xid => @assembler.current() != xid) }
-  for xid, is_replay in @cut_off {
-    if not is_replay { xids.push(xid) }
-  }
-
-  xids.append(@ledger.missing.keys())
+  xids.append(@awaited())
   xids.sort()
   xids.dedup()
   xids
@@ -204,7 +206,14 @@ fn Resumer.pass_on(edit self, take message: Message) -> Outcome {
 }
 
 // Whether a transaction was cut off, and is unfinished.
-fn Resumer.awaits(self, xid: Xid) -> Bool { @cut_off.get(xid) == false or @ledger.missing.has(xid) }
+fn Resumer.awaits(self, xid: Xid) -> Bool {
+  @ledger.missing.has(xid) or @cut_off.get(xid) is some(:unfinished)
+}
+
+// An id may be listed twice.
+fn Resumer.awaited(self) -> List<Xid> {
+  @ledger.missing.keys() + @cut_off.keys().filter(xid => @awaits(xid))
+}
 
 // Only a whole transaction shows that it's a replay before its commit.
 fn Resumer.is_in_replay(self) -> Bool {
@@ -274,7 +283,7 @@ fn Resumer.cut_off_current(edit self) {
   is_replay = @is_in_replay()
   if @assembler.place is :whole(_, announced) and not is_replay { @ledger.miss(xid, announced.lsn) }
   @discard(xid)
-  @cut_off[xid] = is_replay
+  @cut_off[xid] = CutOff.of(is_replay)
 }
 
 fn Resumer.discard(edit self, xid: Xid) {
@@ -287,7 +296,7 @@ pub fn Resumer.into_saved(take self, edit numbering: saved.Numbering) -> saved.R
   saved.Resumer {
     assembler: (take @assembler).into_saved(edit numbering),
     ledger: (take @ledger).into_saved(),
-    cut_off: take @cut_off,
+    cut_off: Map.of_pairs(@cut_off.map((xid, cut) => (xid, cut is :known_replay))),
     widths: take @widths,
     misfits: take @misfits,
   }
@@ -299,7 +308,7 @@ pub fn Resumer.restore(take stored: saved.Resumer, layouts: [Frozen<Layout>]) ->
     mode: :on,
     assembler: try Assembler.restore(take stored.assembler, layouts),
     ledger: Ledger.restore(stored.ledger),
-    cut_off: take stored.cut_off,
+    cut_off: Map.of_pairs(stored.cut_off.map((xid, is_replay) => (xid, CutOff.of(is_replay)))),
     widths: take stored.widths,
     misfits: take stored.misfits,
   }

@@ -48,7 +48,7 @@ pub data Ledger { printed: Map<Lsn, Xid>, missing: Map<Xid, Lsn> }
 pub data Resumer {
   assembler: Assembler,
   ledger: Ledger,
-  cut_off: Map<Xid, Bool>,
+  cut_off: Map<Xid, Bool>,  // True for a known replay.
   widths: Set<(Oid, Int)>,
   misfits: Map<Xid, Misfit>,
 }
