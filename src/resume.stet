@@ -16,6 +16,11 @@ pub type Mode =
 // A row that fits only an older layout than the committed one, which a replay alone may use.
 pub data Misfit { table: Oid, columns: Int, values: Int }
 
+type RowFate =
+  | pass_on         // The assembler holds it, or refuses it.
+  | skip            // It's a known replay's, so it will never be printed.
+  | misfit(Misfit)  // It's skipped too, and its commit is refused unless that's a replay.
+
 // What a transaction was when it was cut off. Only a whole one can be known for a replay by then.
 type CutOff = unfinished | known_replay
 
@@ -174,10 +179,13 @@ fn Resumer.resume(edit self, take message: Message) -> Outcome {
     (:between, :stream_commit(xid, commit)) => return @commit(xid, commit, message)
     (:whole(xid, announced), :commit(commit)) if commit.lsn == announced.lsn =>
       return @commit(xid, commit, message)
-    (:whole(xid, _) | :block(xid), :content(owner, :row(table, change))) => if @skips_replayed_row(
-      xid, owner, table, change,
-    ) {
-      return :nothing
+    (:whole(xid, _) | :block(xid), :content(owner, :row(table, change))) => {
+      fate = @fate_of_row(xid, table, change)
+      if fate is not :pass_on {
+        @assembler.skip_row(owner)
+        if fate is :misfit(row) and not @misfits.has(xid) { @misfits[xid] = row }
+        return :nothing
+      }
     }
     else => {}
   }
@@ -220,31 +228,21 @@ fn Resumer.is_in_replay(self) -> Bool {
   @assembler.place is :whole(xid, announced) and @ledger.has_printed(xid, announced.lsn)
 }
 
-// Blocks under a printed id may yet be a new transaction, so they keep the rows that one could
-// have.
-fn Resumer.skips_replayed_row(
-  edit self,
-  xid: Xid,
-  owner: Xid?,
-  table: Oid,
-  change: RowChange,
-) -> Bool {
+fn Resumer.fate_of_row(self, xid: Xid, table: Oid, change: RowChange) -> RowFate {
+  // Blocks under a printed id may be a replay, or may yet turn out to be a new transaction.
   is_replay = @is_in_replay()
-  if not is_replay and not (@open_block() == xid and @ledger.has_printed_id(xid)) { return false }
-  (layout, is_own) = @assembler.layout_for(xid, table) else return false
-  values = change.width() else return false
-  columns = layout.columns.size
-  is_skipped = if values == columns {
-    is_replay
-  } else {
-    not is_own and @widths.has((table, values))
+  may_be_replay = is_replay or (@open_block() == xid and @ledger.has_printed_id(xid))
+  if not may_be_replay { return :pass_on }
+
+  columns = @assembler.layout_for(xid, table)?.columns.size else return :pass_on
+  values = change.width() else return :pass_on
+  if values == columns {
+    return if is_replay { :skip } else { :pass_on }
   }
 
-  if not is_skipped { return false }
-
-  @assembler.pass_over(owner)
-  if not is_replay and not @misfits.has(xid) { @misfits[xid] = Misfit { table, columns, values } }
-  true
+  // A replay that hasn't described the table may be using any layout that it ever had.
+  if @assembler.has_own_layout(xid, table) or not @widths.has((table, values)) { return :pass_on }
+  if is_replay { :skip } else { :misfit(Misfit { table, columns, values }) }
 }
 
 fn Resumer.commit(edit self, xid: Xid, commit: Commit, take message: Message) -> Outcome {

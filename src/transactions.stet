@@ -381,17 +381,20 @@ pub fn Assembler.has_used(self, xid: Xid, savepoint: Xid) -> Bool {
   @pending.get(xid) is some(pending) and pending.savepoints.used.has(undo_log.rank(xid, savepoint))
 }
 
-// Takes note of a row in the current transaction, without reading it or holding it.
-pub fn Assembler.pass_over(edit self, owner: Xid?) {
+// Takes note that the current transaction has used a savepoint, for a replay's row that isn't held.
+pub fn Assembler.skip_row(edit self, owner: Xid?) {
   xid = @current() else fail Refusal.outside_transaction
   edit pending = @pending.get(xid) else panic("the current transaction is pending")
   pending.savepoints.use(pending.rank_of(xid, owner))
 }
 
-// Returns the layout that a transaction's next row would be read under, and whether it's its own.
-pub fn Assembler.layout_for(self, xid: Xid, table: Oid) -> (Frozen<Layout>, Bool)? {
-  if (try @pending.get(xid)).own_latest(table) is some(own) { return (own.layout, true) }
-  ((try @committed_layouts.get(table)).layout, false)
+// The layout that a transaction's next row would be read under.
+pub fn Assembler.layout_for(self, xid: Xid, table: Oid) -> Frozen<Layout>? {
+  ((try @pending.get(xid)).own_latest(table) else try @committed_layouts.get(table)).layout
+}
+
+pub fn Assembler.has_own_layout(self, xid: Xid, table: Oid) -> Bool {
+  @pending.get(xid) is some(pending) and pending.own_latest(table) is not none
 }
 
 pub fn Assembler.current(self) -> Xid? {
