@@ -6,11 +6,10 @@ import io
 import scan
 import system
 import ./builder { Builder }
+import ./checker { Checker }
 import ./choice { Choice }
-import ./protocol { Message }
 import ./reader { Reader }
 import ./report
-import ./resume { Resumer }
 import ./script
 import ./state { State }
 import ./timeline { Timeline }
@@ -221,15 +220,6 @@ fn script_reader(named: Path?, redirected: io.File?) -> io.Reader {
   if redirected is some(file) { file.reader() } else { io.reader_or_stdin(named) }
 }
 
-fn check(edit checker: Resumer, take message: Message) {
-  // A reconnection can leave a block open. A reader would take this message's bytes for an owner.
-  if message is :content(none, _) and checker.open_block() is some(xid) {
-    fail transactions.Refusal.inside_transaction(xid)
-  }
-
-  _ = checker.accept(message)
-}
-
 fn build(options: Build) -> u8 {
   source = options.script?.path()
   out = options.out?.path()
@@ -238,15 +228,15 @@ fn build(options: Build) -> u8 {
     return cli.report(cli.invalid("txstream", "--out is the script itself"))
   }
 
-  var stream = Builder(), checker = Resumer(:ready([])), line_number = 0, bytes = List<u8>()
+  var stream = Builder(), checker = Checker(), line_number = 0, bytes = List<u8>()
   io.save_or_print(out, write => script_reader(source, redirected).each_line(line => {
     line_number += 1
     statement = script.parse_line(line.utf8() else fail NotUtf8 {}) else return
-    if statement is :reconnect { checker.turn_on() }
+    if statement is :reconnect { checker.reconnect() }
     for message in take stream.messages_for(statement) {
       bytes.clear()
       writer.put_message(edit bytes, message)
-      if not options.unchecked { check(edit checker, message) }
+      if not options.unchecked { checker.refuse_unless_decodable(message) }
       write(bytes)
     }
   })) catch e {

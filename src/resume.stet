@@ -7,11 +7,16 @@ import ./protocol { Commit, Layout, Lsn, Message, Oid, RowChange, Xid }
 import ./saved
 import ./transactions { Assembler, Outcome, Refusal, Transaction }
 
-pub type Mode =
-  | off
-  // It refuses what `off` does, but may be turned on. A list is much cheaper to keep than a ledger.
-  | ready(printed: List<(Xid, Lsn)>)
-  | on
+// A resumer that's off gives every message to the assembler as it is.
+pub type Mode = off | on
+
+// How many columns a table has been described with.
+pub type Width = (Oid, Int)
+
+pub fn width_in(message: Message) -> Width? {
+  :content(_, :layout(layout)) = message else return none
+  (layout.table, layout.columns.size)
+}
 
 // A row that fits only an older layout than the committed one, which a replay alone may use.
 pub data Misfit { table: Oid, columns: Int, values: Int }
@@ -33,7 +38,7 @@ pub type Resumer {
   assembler: Assembler,
   ledger: Ledger,
   cut_off: Map<Xid, CutOff> = Map(),  // Those that were interrupted, and haven't started over.
-  widths: Set<(Oid, Int)> = Set(),    // How many columns each table has been described with.
+  widths: Set<Width> = Set(),
   misfits: Map<Xid, Misfit> = Map(),  // The first in each open transaction that has any.
 }
 
@@ -41,15 +46,16 @@ pub fn Resumer.new(mode: Mode) -> Resumer {
   Resumer { mode, assembler: Assembler(), ledger: Ledger() }
 }
 
-pub fn Resumer.turn_on(edit self) {
-  :ready(printed) = replace(edit @mode, :on) else return
+// Goes on as if it had been on from the start, given what it didn't keep while it was off.
+pub fn Resumer.turn_on(edit self, printed: [(Xid, Lsn)], take widths: Set<Width>) {
+  @mode = :on
+  @widths = widths
   for (xid, lsn) in printed { @ledger.record(xid, lsn) }
 }
 
 pub fn Resumer.accept(edit self, take message: Message) -> Outcome {
   match @mode {
     :off => @assembler.accept(message)
-    :ready(_) => @pass_on(message)
     :on => @resume(message)
   }
 }
@@ -194,22 +200,10 @@ fn Resumer.resume(edit self, take message: Message) -> Outcome {
 }
 
 fn Resumer.pass_on(edit self, take message: Message) -> Outcome {
-  described: (Oid, Int)? = if message is :content(_, :layout(layout)) {
-    (layout.table, layout.columns.size)
-  } else {
-    none
-  }
-
+  described = width_in(message)
   outcome = @assembler.accept(message)
   if described is some(width) { @widths.add(width) }
-  if outcome is :committed(Transaction { xid, commit, .. }) {
-    if edit @mode is :ready(printed) {
-      printed.push((xid, commit.lsn))
-    } else {
-      @ledger.record(xid, commit.lsn)
-    }
-  }
-
+  if outcome is :committed(Transaction { xid, commit, .. }) { @ledger.record(xid, commit.lsn) }
   outcome
 }
 
