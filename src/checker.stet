@@ -1,8 +1,9 @@
 // Refuses the messages that `decode` would, as `build` makes them. From a script's first
 // reconnection on, it reads them as `decode --resume` would.
 import ./protocol { Lsn, Message, Xid }
+import ./refusals { Refusal }
 import ./resume { Resumer, Width }
-import ./transactions { Refusal, Transaction }
+import ./transactions { Transaction }
 
 // What the resumer will need if it's turned on. Most scripts never reconnect, and a list is much
 // cheaper to keep than its ledger.

@@ -9,6 +9,7 @@ import ./builder { Builder }
 import ./checker { Checker }
 import ./choice { Choice }
 import ./reader { Reader }
+import ./refusals
 import ./report
 import ./script
 import ./state { State }
@@ -148,7 +149,7 @@ fn print_stream(
   } catch e {
     return match e {
       reader.Damage(damage) => "byte {stream.offset}: {damage.message}"
-      transactions.Refusal(refusal) => "byte {stream.offset}: {refusal.message()}"
+      refusals.Refusal(refusal) => "byte {stream.offset}: {refusal.message()}"
       io.Error(failure) => fail failure
     }
   }
@@ -244,7 +245,7 @@ fn build(options: Build) -> u8 {
       NotUtf8(_) => ": the line isn't UTF-8"
       scan.ParseError(error) => ", column {error.column}: {error.message}"
       builder.Mistake(mistake) => ": {mistake.message()}"
-      transactions.Refusal(refusal) => ": {refusal.message()}"
+      refusals.Refusal(refusal) => ": {refusal.message()}"
       io.Error(failure) => fail failure
     }
 

@@ -4,8 +4,9 @@
 // recent transactions again from their starts.
 import ./ledger { Ledger }
 import ./protocol { Commit, Layout, Lsn, Message, Oid, RowChange, Xid }
+import ./refusals { Refusal }
 import ./saved
-import ./transactions { Assembler, Outcome, Refusal, Transaction }
+import ./transactions { Assembler, Outcome, Transaction }
 
 // A resumer that's off gives every message to the assembler as it is.
 pub type Mode = off | on
