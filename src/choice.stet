@@ -2,7 +2,8 @@
 // say in what's refused, or in what a state keeps of the unfinished ones.
 import ./protocol { Layout, Name }
 import ./script { TableName }
-import ./transactions { Step, Transaction }
+import ./steps { Step }
+import ./transactions { Transaction }
 
 pub type Choice { names_by_schema: Map<Name, Set<Name>> }
 

@@ -11,7 +11,7 @@ import ./descriptions { Description }
 import ./memory { KnownRow, Memory }
 import ./protocol { Cell, Layout, Oid, OldRow, Row, RowChange }
 import ./saved
-import ./transactions { RowStep }
+import ./steps { RowStep }
 
 // A layout, with the arrival of the message that committed it.
 data Version { description: Description, since: Int }

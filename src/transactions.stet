@@ -3,20 +3,12 @@ part transactions_rules, transactions_saving
 
 import ./descriptions { Description }
 import ./holders { Holders }
-import ./protocol { Commit, Content, Layout, Lsn, Message, Oid, RowChange, TruncateOptions, Xid }
+import ./pending { Pending, checked_layout }
+import ./protocol { Commit, Content, Layout, Lsn, Message, Oid, Xid }
 import ./refusals { Refusal }
 import ./saved
-import ./savepoints { Savepoints }
+import ./steps { Step }
 import ./undo_log { Entry, Rank, UndoLog }
-
-// Messages are numbered as they arrive.
-pub data RowStep { layout: Frozen<Layout>, change: RowChange, arrival: Int }
-  where change.fits(layout.value)
-
-// One thing that a transaction did. A change keeps the layout that applied when it arrived.
-pub type Step = layout(Description) | row(RowStep) | truncate(List<Frozen<Layout>>, TruncateOptions)
-
-fn Step.is_change(self) -> Bool { self is not :layout(_) }
 
 pub data Transaction {
   xid: Xid,
@@ -30,23 +22,6 @@ pub type Outcome =
   | nothing
   | described(description: Description, arrival: Int)
   | committed(Transaction)
-
-// A transaction that hasn't ended.
-type Pending {
-  steps: UndoLog<Step>,
-  // The layouts that were sent in this transaction, which no other can see.
-  layouts: Map<Oid, UndoLog<Description>>,
-  // The table of each of those, so that a rollback needn't visit every table.
-  described: UndoLog<Oid>,
-  savepoints: Savepoints,
-}
-  claim every entry in @steps.entries { entry.rank <= @savepoints.highest }
-  claim every table, layouts in @layouts {
-    every entry in layouts.entries {
-      entry.item.layout.table == table
-        and @described.entries.has(Entry { rank: entry.rank, item: table })
-    }
-  }
 
 // Whose messages the stream is in the middle of.
 pub type Place = between | whole(Xid, Commit) | block(Xid)
@@ -349,7 +324,7 @@ pub fn Assembler.has_used(self, xid: Xid, savepoint: Xid) -> Bool {
 pub fn Assembler.skip_row(edit self, owner: Xid?) {
   xid = @current() else fail Refusal.outside_transaction
   edit pending = @pending.get(xid) else panic("the current transaction is pending")
-  pending.savepoints.use(pending.rank_of(xid, owner))
+  pending.skip_row(pending.rank_of(xid, owner))
 }
 
 // The layout that a transaction's next row would be read under.
@@ -374,7 +349,7 @@ fn Assembler.check_is_between(self) {
 
 fn Assembler.start(edit self, xid: Xid) {
   if @pending.has(xid) { fail Refusal.already_started(xid) }
-  @pending[xid] = Pending(Savepoints())
+  @pending[xid] = Pending()
 }
 
 fn Assembler.commit(edit self, xid: Xid, commit: Commit, arrival: Int) -> Transaction {
@@ -385,7 +360,7 @@ fn Assembler.commit(edit self, xid: Xid, commit: Commit, arrival: Int) -> Transa
   pending = @end(xid) else fail Refusal.not_started(xid)
   @last_commit = commit.lsn
   pending.publish_layouts(edit @committed_layouts)
-  Transaction { xid, commit, arrival, steps: (take pending.steps).into_items() }
+  Transaction { xid, commit, arrival, steps: pending.into_steps() }
 }
 
 // An abort of a transaction that was never sent has nothing to discard, so it does no harm.
@@ -435,153 +410,4 @@ fn Assembler.describe_for_all(edit self, take content: Content) -> Description {
   description = Description { layout: checked_layout(described), standing: :change }
   @committed_layouts[description.layout.table] = description
   description
-}
-
-fn Pending.new(take savepoints: Savepoints) -> Pending {
-  Pending { steps: UndoLog(), layouts: Map(), described: UndoLog(), savepoints }
-}
-
-fn Pending.publish_layouts(self, edit committed: Map<Oid, Description>) {
-  claim every table: Oid {
-    if @own_latest(table) is some(own) and own.replaces((old committed).get(table)) {
-      committed.get(table) == own
-    } else {
-      committed.get(table) == (old committed).get(table)
-    }
-  }
-
-  for table, own in @layouts {
-    invariant every done: Oid {
-      if not _rest.has(done)
-          and @own_latest(done) is some(sent)
-          and sent.replaces((old committed).get(done)) {
-        committed.get(done) == sent
-      } else {
-        committed.get(done) == (old committed).get(done)
-      }
-    }
-
-    latest = own.entries.last() else continue
-    if latest.item.replaces(committed.get(table)) { committed[table] = latest.item }
-  }
-}
-
-fn Pending.roll_back(edit self, savepoint: Rank) {
-  proved require not @savepoints.is_gone(savepoint)
-
-  @savepoints.roll_back(savepoint)
-  @steps.roll_back(savepoint)
-  roll_back_layouts(edit @layouts, @described, savepoint)
-  @described.roll_back(savepoint)
-}
-
-fn roll_back_layouts(
-  edit layouts: Map<Oid, UndoLog<Description>>,
-  described: UndoLog<Oid>,
-  savepoint: Rank,
-) {
-  proved require every table, own in layouts {
-    every entry in own.entries {
-      described.entries.has(Entry { rank: entry.rank, item: table })
-    }
-  }
-
-  claim every table: Oid {
-    layouts.get(table)?.entries
-      == (old layouts).get(table)?.entries.filter(entry => entry.rank < savepoint)
-  }
-
-  start = described.start_of(savepoint)
-  for at in start..described.entries.size {
-    invariant every table: Oid {
-      if any done in start..at { described.entries[done].item == table } {
-        layouts.get(table)?.entries
-          == (old layouts).get(table)?.entries.filter(entry => entry.rank < savepoint)
-      } else {
-        identical(layouts.get(table), (old layouts).get(table))
-      }
-    }
-
-    edit own = layouts.get(described.entries[at].item) else panic("a described table has layouts")
-    own.roll_back(savepoint)
-  }
-}
-
-fn Pending.rank_of(self, xid: Xid, owner: Xid?) -> Rank {
-  savepoint = owner else xid
-  rank = undo_log.rank(xid, savepoint)
-  if @savepoints.is_rolled_back(rank) { fail Refusal.already_rolled_back(savepoint) }
-  rank
-}
-
-fn Pending.add(
-  edit self,
-  rank: Rank,
-  take content: Content,
-  arrival: Int,
-  committed: Map<Oid, Description>,
-) {
-  step: Step = match take content {
-    :layout(described) => {
-      layout = checked_layout(described)
-      own = @own_latest(layout.table)
-      current = committed.get(layout.table)
-      standing = descriptions.standing_of(layout, arrival, own, current)
-      is_repeat = if own is some(latest) { latest.layout == layout } else { standing is :repeat }
-      description = Description { layout, standing }
-      @describe(rank, description)
-      if is_repeat { return }
-      :layout(description)
-    }
-    :row(table, change) => {
-      layout = @layout_of(table, committed)
-      check_widths(layout, change)
-      :row(RowStep { layout, change, arrival })
-    }
-    :truncate(tables, options) =>
-      :truncate(tables.map(table => @layout_of(table, committed)), options)
-  }
-
-  @hold(rank, step)
-}
-
-fn Pending.describe(edit self, rank: Rank, description: Description) {
-  table = description.layout.table
-  @savepoints.use(rank)
-  @described.push(Entry { rank, item: table })
-  @layouts.get_or_insert(table, UndoLog()).push(Entry { rank, item: description })
-}
-
-fn Pending.hold(edit self, rank: Rank, take step: Step) {
-  @savepoints.use(rank)
-  @steps.push(Entry { rank, item: step })
-}
-
-fn Pending.own_latest(self, table: Oid) -> read Description? {
-  (try (try @layouts.get(table)).entries.last()).item
-}
-
-// A transaction's own latest layout applies to it, or else the latest that's committed.
-fn Pending.layout_of(self, table: Oid, committed: Map<Oid, Description>) -> Frozen<Layout> {
-  (@own_latest(table) else committed.get(table) else fail Refusal.no_layout(table)).layout
-}
-
-fn checked_layout(take layout: Layout) -> Frozen<Layout> {
-  claim succeeds == protocol.have_distinct_names((old layout).columns)
-  claim if succeeds { result.value == old layout }
-
-  names = Set.of(layout.columns.map(column => column.name))
-  if names.size < layout.columns.size { fail Refusal.repeated_column(layout.table) }
-  Frozen.of(layout)
-}
-
-fn check_widths(layout: Layout, change: RowChange) {
-  if change.old_row() is some(row) { check_width(layout, row.cells.size) }
-  if change.new_row() is some(row) { check_width(layout, row.size) }
-}
-
-fn check_width(layout: Layout, values: Int) {
-  if values != layout.columns.size {
-    fail Refusal.wrong_width(layout.table, layout.columns.size, values)
-  }
 }

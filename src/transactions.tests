@@ -1,6 +1,7 @@
 import ./helpers
 import ./model
-import ./protocol { Column, ColumnType }
+import ./protocol { Column, ColumnType, RowChange, TruncateOptions }
+import ./steps { RowStep }
 
 // Describes table 1, which has one column.
 fn describe(owner: Xid?, column: Str) -> Message {
@@ -278,12 +279,7 @@ test "an assembler is restored as it was, after any message" (seed: u32) {
     _ = assembler.accept(message)
     var numbering = saved.Numbering(), expected = copy assembler
     stored = assembler.into_saved(edit numbering)
-
-    // A table whose layouts were all rolled back isn't saved, since that's like having none.
-    for _, edit pending in expected.pending {
-      pending.layouts.retain((_, own) => not own.entries.is_empty())
-    }
-
+    for _, edit open in expected.pending { pending.drop_empty_layouts(edit open) }
     expect Assembler.restore(stored, numbering.layouts()) == expected
   }
 }
