@@ -2,13 +2,13 @@
 part transactions_rules, transactions_saving
 
 import ./descriptions { Description }
-import ./holders { Holders }
+import ./open_transactions { OpenTransactions }
 import ./pending { Pending, checked_layout }
 import ./protocol { Commit, Content, Layout, Lsn, Message, Oid, Xid }
 import ./refusals { Refusal }
 import ./saved
 import ./steps { Step }
-import ./undo_log { Entry, Rank, UndoLog }
+import ./undo_log { Entry, Rank }
 
 pub data Transaction {
   xid: Xid,
@@ -28,17 +28,15 @@ pub type Place = between | whole(Xid, Commit) | block(Xid)
 
 pub type Assembler {
   pub readonly place: Place = :between,
-  pending: Map<Xid, Pending> = Map(),
-  holders: Holders,
+  pending: OpenTransactions,
   pub readonly committed_layouts: Map<Oid, Description> = Map(),
   messages_seen: Size = 0,
   pub readonly last_commit: Lsn? = none,
 }
   claim every table, committed in @committed_layouts { committed.layout.table == table }
   claim if @place is :whole(xid, _) | :block(xid) { @pending.has(xid) }
-  claim is_index_of(@holders, @pending)
 
-pub fn Assembler.new() -> Assembler { Assembler { holders: Holders() } }
+pub fn Assembler.new() -> Assembler { Assembler { pending: OpenTransactions() } }
 
 pub fn Assembler.accept(edit self, take message: Message) -> Outcome {
   spec subject = (old self).subject(old message)
@@ -288,12 +286,7 @@ pub fn Assembler.accept(edit self, take message: Message) -> Outcome {
       @abort(xid, savepoint)
     }
     :content(owner, content) => if @current() is some(xid) {
-      is_change = content is not :layout(_)
-      edit pending = @pending.get(xid) else panic("the current transaction is pending")
-      pending.add(pending.rank_of(xid, owner), content, arrival, @committed_layouts)
-      if is_change and owner is some(savepoint) and savepoint != xid {
-        @holders.add(savepoint, xid)
-      }
+      @pending.add_content(xid, owner, content, arrival, @committed_layouts)
     } else {
       outcome = :described(@describe_for_all(content), arrival)
     }
@@ -304,7 +297,7 @@ pub fn Assembler.accept(edit self, take message: Message) -> Outcome {
 }
 
 // Lists the transactions that have started and not ended.
-pub fn Assembler.unfinished(self) -> List<Xid> { @pending.keys().sorted() }
+pub fn Assembler.unfinished(self) -> List<Xid> { @pending.by_id.keys().sorted() }
 
 // Whether a transaction is open, and has no row or truncate left.
 pub fn Assembler.has_no_changes(self, xid: Xid) -> Bool {
@@ -323,8 +316,7 @@ pub fn Assembler.has_used(self, xid: Xid, savepoint: Xid) -> Bool {
 // Takes note that the current transaction has used a savepoint, for a replay's row that isn't held.
 pub fn Assembler.skip_row(edit self, owner: Xid?) {
   xid = @current() else fail Refusal.outside_transaction
-  edit pending = @pending.get(xid) else panic("the current transaction is pending")
-  pending.skip_row(pending.rank_of(xid, owner))
+  @pending.skip_row(xid, owner)
 }
 
 // The layout that a transaction's next row would be read under.
@@ -349,7 +341,7 @@ fn Assembler.check_is_between(self) {
 
 fn Assembler.start(edit self, xid: Xid) {
   if @pending.has(xid) { fail Refusal.already_started(xid) }
-  @pending[xid] = Pending()
+  @pending.insert(xid, Pending())
 }
 
 fn Assembler.commit(edit self, xid: Xid, commit: Commit, arrival: Int) -> Transaction {
@@ -370,39 +362,16 @@ fn Assembler.abort(edit self, xid: Xid, savepoint: Xid) {
   if savepoint == xid { return @discard(xid) }
 
   // An unseen savepoint takes the later ones with it, so another's id would lose good changes.
-  if not @has_used(xid, savepoint) and (@pending.has(savepoint) or @holders.has_any(savepoint)) {
+  if not @has_used(xid, savepoint) and @pending.is_in_use(savepoint) {
     fail Refusal.stray_rollback(savepoint)
   }
 
-  edit pending = @pending.get(xid) else return
-  rank = undo_log.rank(xid, savepoint)
-  if pending.savepoints.is_rolled_back(rank) { return }
-  unregister(edit @holders, xid, pending.steps, rank)
-  pending.roll_back(rank)
+  @pending.roll_back(xid, savepoint)
 }
 
 fn Assembler.end(edit self, xid: Xid) -> Pending? {
   if @current() == xid { @place = :between }
-  pending = try @pending.swap_remove(xid)
-  unregister(edit @holders, xid, pending.steps, 1)
-  pending
-}
-
-// Takes a transaction off the holders of a savepoint, and of those after it.
-fn unregister(edit holders: Holders, xid: Xid, steps: UndoLog<Step>, savepoint: Rank) {
-  claim every id: Xid {
-    every holder: Xid {
-      holders.has(id, holder)
-        == ((old holders).has(id, holder)
-          and not (holder == xid
-            and savepoint <= id -% xid
-            and steps.entries.any(entry => entry.rank == id -% xid)))
-    }
-  }
-
-  for entry in steps.entries[steps.start_of(savepoint)..] {
-    if entry.rank >= savepoint { holders.remove(xid +% entry.rank, xid) }
-  }
+  @pending.remove(xid)
 }
 
 fn Assembler.describe_for_all(edit self, take content: Content) -> Description {

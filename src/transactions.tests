@@ -279,7 +279,7 @@ test "an assembler is restored as it was, after any message" (seed: u32) {
     _ = assembler.accept(message)
     var numbering = saved.Numbering(), expected = copy assembler
     stored = assembler.into_saved(edit numbering)
-    for _, edit open in expected.pending { pending.drop_empty_layouts(edit open) }
+    open_transactions.drop_empty_layouts(edit expected.pending)
     expect Assembler.restore(stored, numbering.layouts()) == expected
   }
 }

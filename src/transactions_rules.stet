@@ -81,34 +81,11 @@ spec fn Assembler.rolled_back_by(self, message: Message) -> Rank? {
   if @has_rolled_back(xid, savepoint) { none } else { savepoint -% xid }
 }
 
-// Whether a transaction holds a row or a truncate under a savepoint's id.
-spec fn holds_change(open: Map<Xid, Pending>, xid: Xid, savepoint: Xid) -> Bool {
-  savepoint != xid
-    and open.get(xid) is some(pending)
-    and has_change_at(pending.steps.entries, savepoint -% xid)
-}
-
-spec fn has_change_at(steps: [Entry<Step>], rank: Rank) -> Bool {
-  any entry in steps {
-    entry.rank == rank and entry.item is :row(_) | :truncate(_, _)
-  }
-}
-
-spec fn is_index_of(holders: Holders, open: Map<Xid, Pending>) -> Bool {
-  opaque
-
-  every savepoint: Xid {
-    every xid: Xid {
-      holders.has(savepoint, xid) == holds_change(open, xid, savepoint)
-    }
-  }
-}
-
 // Whether a rollback names an id that its transaction hasn't used, and that's another's.
 spec fn Assembler.is_stray(self, xid: Xid, savepoint: Xid) -> Bool {
   savepoint != xid
     and not @has_used(xid, savepoint)
-    and (@pending.has(savepoint) or any holder: Xid { holds_change(@pending, holder, savepoint) })
+    and (@pending.has(savepoint) or @pending.has_change_under(savepoint))
 }
 
 spec fn Assembler.can_commit(self, xid: Xid, commit: Commit) -> Bool {

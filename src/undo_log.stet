@@ -8,6 +8,9 @@ import ./protocol { Xid }
 // holds even if the outer savepoint changed nothing itself, or did so only after an inner one.
 pub type Rank = u32
 
+// Every savepoint is at this rank or above.
+pub const first_savepoint: Rank = 1
+
 // Ids wrap around, so they're compared by their distance from the transaction's own.
 pub fn rank(transaction: Xid, savepoint: Xid) -> Rank { savepoint -% transaction }
 
