@@ -179,10 +179,6 @@ fn Resumer.resume(edit self, take message: Message) -> Outcome {
     (:between, :stream_start(xid, _) | :stream_commit(xid, _)) if @cut_off.has(xid) =>
       fail Refusal.cut_off(xid)
     (:between, :stream_abort(xid, savepoint)) if savepoint == xid => @discard(xid)
-    // The assembler doesn't know of the unfinished transactions that were cut off.
-    (:between, :stream_abort(xid, savepoint))
-      if @awaits(savepoint) and not @assembler.has_used(xid, savepoint) =>
-        fail Refusal.stray_rollback(savepoint)
     (:between, :stream_commit(xid, commit)) => return @commit(xid, commit, message)
     (:whole(xid, announced), :commit(commit)) if commit.lsn == announced.lsn =>
       return @commit(xid, commit, message)
@@ -202,7 +198,8 @@ fn Resumer.resume(edit self, take message: Message) -> Outcome {
 
 fn Resumer.pass_on(edit self, take message: Message) -> Outcome {
   described = width_in(message)
-  outcome = @assembler.accept(message)
+  names_cut_off = message is :stream_abort(_, savepoint) and @awaits(savepoint)
+  outcome = @assembler.accept(message, names_cut_off)
   if described is some(width) { @widths.add(width) }
   if outcome is :committed(Transaction { xid, commit, .. }) { @ledger.record(xid, commit.lsn) }
   outcome

@@ -38,11 +38,13 @@ pub type Assembler {
 
 pub fn Assembler.new() -> Assembler { Assembler { pending: OpenTransactions() } }
 
-pub fn Assembler.accept(edit self, take message: Message) -> Outcome {
+// The assembler doesn't keep a transaction that was cut off, so the caller says if the message is a
+// rollback that names one as its savepoint, and that one is unfinished.
+pub fn Assembler.accept(edit self, take message: Message, names_cut_off: Bool = false) -> Outcome {
   spec subject = (old self).subject(old message)
 
   // A message is refused if it makes no sense where it is, and for no other reason.
-  claim succeeds == (old self).expects(old message)
+  claim succeeds == (old self).expects(old message, names_cut_off)
 
   // It's then as if the stream had ended just before it.
   claim if fails { identical(self, old self) }
@@ -283,7 +285,7 @@ pub fn Assembler.accept(edit self, take message: Message) -> Outcome {
     }
     :stream_abort(xid, savepoint) => {
       @check_is_between()
-      @abort(xid, savepoint)
+      if savepoint == xid { @discard(xid) } else { @roll_back(xid, savepoint, names_cut_off) }
     }
     :content(owner, content) => if @current() is some(xid) {
       @pending.add_content(xid, owner, content, arrival, @committed_layouts)
@@ -309,7 +311,7 @@ pub fn Assembler.has_no_changes(self, xid: Xid) -> Bool {
 pub fn Assembler.discard(edit self, xid: Xid) { _ = @end(xid) }
 
 // Whether a transaction has sent anything under a savepoint's id.
-pub fn Assembler.has_used(self, xid: Xid, savepoint: Xid) -> Bool {
+fn Assembler.has_used(self, xid: Xid, savepoint: Xid) -> Bool {
   @pending.get(xid) is some(pending) and pending.savepoints.used.has(undo_log.rank(xid, savepoint))
 }
 
@@ -355,14 +357,11 @@ fn Assembler.commit(edit self, xid: Xid, commit: Commit, arrival: Int) -> Transa
   Transaction { xid, commit, arrival, steps: pending.into_steps() }
 }
 
-// An abort of a transaction that was never sent has nothing to discard, so it does no harm.
-fn Assembler.abort(edit self, xid: Xid, savepoint: Xid) {
-  proved require @place is :between
-
-  if savepoint == xid { return @discard(xid) }
+fn Assembler.roll_back(edit self, xid: Xid, savepoint: Xid, names_cut_off: Bool) {
+  proved require savepoint != xid
 
   // An unseen savepoint takes the later ones with it, so another's id would lose good changes.
-  if not @has_used(xid, savepoint) and @pending.is_in_use(savepoint) {
+  if not @has_used(xid, savepoint) and (names_cut_off or @pending.is_in_use(savepoint)) {
     fail Refusal.stray_rollback(savepoint)
   }
 

@@ -82,10 +82,10 @@ spec fn Assembler.rolled_back_by(self, message: Message) -> Rank? {
 }
 
 // Whether a rollback names an id that its transaction hasn't used, and that's another's.
-spec fn Assembler.is_stray(self, xid: Xid, savepoint: Xid) -> Bool {
+spec fn Assembler.is_stray(self, xid: Xid, savepoint: Xid, names_cut_off: Bool) -> Bool {
   savepoint != xid
     and not @has_used(xid, savepoint)
-    and (@pending.has(savepoint) or @pending.has_change_under(savepoint))
+    and (names_cut_off or @pending.has(savepoint) or @pending.has_change_under(savepoint))
 }
 
 spec fn Assembler.can_commit(self, xid: Xid, commit: Commit) -> Bool {
@@ -93,12 +93,12 @@ spec fn Assembler.can_commit(self, xid: Xid, commit: Commit) -> Bool {
 }
 
 // Whether a message makes sense where it is.
-pub spec fn Assembler.expects(self, message: Message) -> Bool {
+pub spec fn Assembler.expects(self, message: Message, names_cut_off: Bool) -> Bool {
   match (@place, message) {
     (:between, :begin(xid, _)) => not @pending.has(xid)
     (:between, :stream_start(xid, is_first)) => is_first != @pending.has(xid)
     (:between, :stream_commit(xid, commit)) => @can_commit(xid, commit)
-    (:between, :stream_abort(xid, savepoint)) => not @is_stray(xid, savepoint)
+    (:between, :stream_abort(xid, savepoint)) => not @is_stray(xid, savepoint, names_cut_off)
     (:block(_), :stream_stop) => true
     (:between, :content(_, :layout(layout))) => protocol.have_distinct_names(layout.columns)
     (:whole(xid, announced), :commit(commit)) =>
