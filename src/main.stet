@@ -3,11 +3,10 @@ must only panic explicitly
 
 import cli
 import io
-import scan
 import system
-import ./builder { Builder }
-import ./checker { Checker }
+import ./build
 import ./choice { Choice }
+import ./notices { complain, exit_bad_input, exit_io_failure, warn }
 import ./reader { Reader }
 import ./refusals
 import ./report
@@ -15,14 +14,13 @@ import ./script
 import ./state { State }
 import ./timeline { Timeline }
 import ./transactions { Transaction }
-import ./writer
 
 // Decodes and builds PostgreSQL logical replication streams (pgoutput).
 data Options { command: Command }
 
 type Command =
-  | decode(Decode)  // print a stream's committed transactions
-  | build(Build)    // build a stream from a script
+  | decode(Decode)        // print a stream's committed transactions
+  | build(build.Options)  // build a stream from a script
 
 data Decode {
   stream: cli.FileOrDash?,
@@ -31,26 +29,10 @@ data Decode {
   tables: List<Text>,  // show only the tables that are named, each as name or schema.name
 }
 
-data Build {
-  script: cli.FileOrDash?,
-  out: cli.FileOrDash?,  // write the stream here, and not to standard output
-  unchecked: Bool,       // build it even if decode would refuse it
-}
-
 Options is cli.Cli { command as "COMMAND" }
 
 Decode is cli.Cli {
   stream as "STREAM", state as "--state FILE", tables as "--table NAME"
-}
-
-Build is cli.Cli { script as "SCRIPT", out as "-o --out" }
-
-const exit_bad_input: u8 = 1
-const exit_io_failure: u8 = 2
-
-// Prints the message on standard error, and returns the code.
-fn tell(exit_code: u8, message: Str) -> u8 {
-  io.report(exit_code, "txstream: {system.unquoted_line(message)}")
 }
 
 spec fn changes_written() -> Int {
@@ -179,7 +161,7 @@ fn decode(options: Decode) -> u8 {
   choice = Choice(tables)
   state_file = options.state?.path()
   var state = if state_file is some(path) {
-    load_state(path) else return tell(exit_io_failure, "\"{path}\": not a state, or damaged")
+    load_state(path) else return complain(exit_io_failure, "\"{path}\": not a state, or damaged")
   } else {
     State(if options.resume { :on } else { :off })
   }
@@ -196,12 +178,12 @@ fn decode(options: Decode) -> u8 {
     if refusal is none or state_file is not none { fail e }
   }
 
-  exit_code: u8 = if refusal is some(reason) { tell(exit_bad_input, reason) } else { 0 }
+  exit_code: u8 = if refusal is some(reason) { complain(exit_bad_input, reason) } else { 0 }
 
   // A capture has to stop somewhere, so this isn't a failure.
   if refusal is none or state_file is not none {
     for xid in state.resumer.unfinished() {
-      _ = tell(0, "transaction {xid} is unfinished, and isn't shown")
+      warn("transaction {xid} is unfinished, and isn't shown")
     }
   }
 
@@ -209,60 +191,14 @@ fn decode(options: Decode) -> u8 {
   exit_code
 }
 
-type NotUtf8 {}
-
-// The script is either named, or a file that standard input is redirected from, or neither.
-fn is_script(path: Path, named: Path?, redirected: io.File?) -> Bool {
-  if named is some(source) { return io.is_same_file(source, path) }
-  redirected is some(file) and io.stat(path) is some(stat) and stat.is_same_file(file.stat())
-}
-
-fn script_reader(named: Path?, redirected: io.File?) -> io.Reader {
-  if redirected is some(file) { file.reader() } else { io.reader_or_stdin(named) }
-}
-
-fn build(options: Build) -> u8 {
-  source = options.script?.path()
-  out = options.out?.path()
-  redirected = if source is none { io.open_stdin() } else { none }
-  if out is some(path) and is_script(path, source, redirected) {
-    return cli.report(cli.invalid("txstream", "--out is the script itself"))
-  }
-
-  var stream = Builder(), checker = Checker(), line_number = 0, bytes = List<u8>()
-  io.save_or_print(out, write => script_reader(source, redirected).each_line(line => {
-    line_number += 1
-    statement = script.parse_line(line.utf8() else fail NotUtf8 {}) else return
-    if statement is :reconnect { checker.reconnect() }
-    for message in take stream.messages_for(statement) {
-      bytes.clear()
-      writer.put_message(edit bytes, message)
-      if not options.unchecked { checker.refuse_unless_decodable(message) }
-      write(bytes)
-    }
-  })) catch e {
-    reason = match e {
-      NotUtf8(_) => ": the line isn't UTF-8"
-      scan.ParseError(error) => ", column {error.column}: {error.message}"
-      builder.Mistake(mistake) => ": {mistake.message()}"
-      refusals.Refusal(refusal) => ": {refusal.message()}"
-      io.Error(failure) => fail failure
-    }
-
-    return tell(exit_bad_input, "line {line_number}{reason}")
-  }
-
-  0
-}
-
 fn main() -> u8 {
   options = cli.read<Options>("txstream") catch e { return cli.report(e) }
   {
     match options.command {
       :decode(decoding) => decode(decoding)
-      :build(building) => build(building)
+      :build(building) => build.run(building)
     }
   } catch e {
-    tell(exit_io_failure, "{e}")
+    complain(exit_io_failure, "{e}")
   }
 }
