@@ -1,0 +1,100 @@
+// The `decode` command, which prints a stream's committed transactions.
+import cli
+import io
+import system
+import ./choice { Choice }
+import ./notices { complain, exit_bad_input, exit_io_failure, warn }
+import ./printer { print_transaction }
+import ./reader { Reader }
+import ./refusals
+import ./script
+import ./state { State }
+
+pub data Options {
+  stream: cli.FileOrDash?,
+  resume: Bool,        // accept what a reconnection leaves in the stream
+  state: cli.File?,    // resume, and keep what's known in this file from run to run
+  tables: List<Text>,  // show only the tables that are named, each as name or schema.name
+}
+
+pub Options is cli.Cli {
+  stream as "STREAM", state as "--state FILE", tables as "--table NAME"
+}
+
+pub fn run(options: Options) -> u8 {
+  // The state never says that something was printed when it wasn't.
+  claim before io.save(_, _, _) { io.with_stdout returned _ }
+
+  tables = options.tables.map(name => read_table_option(name)) catch e { return cli.report(e) }
+  choice = Choice(tables)
+  state_file = options.state?.path()
+  var state = if state_file is some(path) {
+    load_state(path) else return complain(exit_io_failure, "\"{path}\": not a state, or damaged")
+  } else {
+    State(if options.resume { :on } else { :off })
+  }
+
+  input = io.reader_or_stdin(options.stream?.path())
+  may_reconnect = options.resume or state_file is not none
+  var stream = Reader(input, may_reconnect, state.resumer.open_block())
+
+  // A refusal isn't passed through with_stdout, where it would hide that output was lost.
+  var refusal: Text? = none
+  io.with_stdout(print => {
+    refusal = print_stream(edit stream, choice, edit state, print)
+  }) catch e {
+    if refusal is none or state_file is not none { fail e }
+  }
+
+  exit_code: u8 = if refusal is some(reason) { complain(exit_bad_input, reason) } else { 0 }
+
+  // A capture has to stop somewhere, so this isn't a failure.
+  if refusal is none or state_file is not none {
+    for xid in state.resumer.unfinished() {
+      warn("transaction {xid} is unfinished, and isn't shown")
+    }
+  }
+
+  if state_file is some(path) { io.save(path, state.into_file()) }
+  exit_code
+}
+
+fn read_table_option(name: Str) -> script.TableName {
+  typed = system.raw_name_bytes(name)
+  text = typed.utf8() else fail cli.invalid("txstream", "--table {name}: the name isn't UTF-8")
+  script.parse_table_name(text) catch e {
+    fail cli.invalid("txstream", "--table {name}: {system.unquoted_line(e.message)}")
+  }
+}
+
+// Returns none if the file is there, and isn't a state.
+fn load_state(path: Path) -> State? {
+  file = io.read(path) catch io.Error { reason: :missing, .. } { return State(:on) }
+  State.from_file(file)
+}
+
+// Returns the place and the reason if the stream is refused.
+fn print_stream(
+  edit stream: Reader,
+  choice: Choice,
+  edit state: State,
+  print: fn([u8]) fails io.Error,
+) -> Text? {
+  {
+    while stream.next() is some(message) {
+      match state.resumer.accept(message) {
+        :nothing => {}
+        :described(description, arrival) => state.rows.describe(description, arrival)
+        :committed(transaction) => print_transaction(transaction, choice, edit state.rows, print)
+      }
+    }
+  } catch e {
+    return match e {
+      reader.Damage(damage) => "byte {stream.offset}: {damage.message}"
+      refusals.Refusal(refusal) => "byte {stream.offset}: {refusal.message()}"
+      io.Error(failure) => fail failure
+    }
+  }
+
+  none
+}
