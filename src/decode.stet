@@ -26,37 +26,50 @@ pub fn run(options: Options) -> u8 {
   claim before io.save(_, _, _) { io.with_stdout returned _ }
 
   tables = options.tables.map(name => read_table_option(name)) catch e { return cli.report(e) }
-  choice = Choice(tables)
-  state_file = options.state?.path()
-  var state = if state_file is some(path) {
-    load_state(path) else return complain(exit_io_failure, "\"{path}\": not a state, or damaged")
-  } else {
-    State(if options.resume { :on } else { :off })
+  source = options.stream?.path()
+  match options.state {
+    none => run_without_state(source, Choice(tables), options.resume)
+    some(file) => run_with_state(source, Choice(tables), file.path())
   }
+}
 
-  input = io.reader_or_stdin(options.stream?.path())
-  may_reconnect = options.resume or state_file is not none
-  var stream = Reader(input, may_reconnect, state.resumer.open_block())
-
-  // A refusal isn't passed through with_stdout, where it would hide that output was lost.
-  var refusal: Text? = none
+fn run_without_state(source: Path?, choice: Choice, may_reconnect: Bool) -> u8 {
+  var state = State(if may_reconnect { :on } else { :off }), refusal: Text? = none
+  var stream = Reader(io.reader_or_stdin(source), may_reconnect)
   io.with_stdout(print => {
     refusal = print_stream(edit stream, choice, edit state, print)
   }) catch e {
-    if refusal is none or state_file is not none { fail e }
+    // A refusal is all that's reported, even if output was lost too.
+    if refusal is none { fail e }
   }
 
+  if refusal is some(reason) { return complain(exit_bad_input, reason) }
+  warn_of_unfinished(state)
+  0
+}
+
+fn run_with_state(source: Path?, choice: Choice, path: Path) -> u8 {
+  var state =
+    load_state(path) else return complain(exit_io_failure, "\"{path}\": not a state, or damaged")
+  var stream =
+    Reader(io.reader_or_stdin(source), may_reconnect: true, block: state.resumer.open_block())
+
+  // Lost output ends the run here, even after a refusal, so that the old state stays.
+  var refusal: Text? = none
+  io.with_stdout(print => {
+    refusal = print_stream(edit stream, choice, edit state, print)
+  })
+
+  // After a refusal, the state is saved as if the capture had ended just before it.
   exit_code: u8 = if refusal is some(reason) { complain(exit_bad_input, reason) } else { 0 }
-
-  // A capture has to stop somewhere, so this isn't a failure.
-  if refusal is none or state_file is not none {
-    for xid in state.resumer.unfinished() {
-      warn("transaction {xid} is unfinished, and isn't shown")
-    }
-  }
-
-  if state_file is some(path) { io.save(path, state.into_file()) }
+  warn_of_unfinished(state)
+  io.save(path, state.into_file())
   exit_code
+}
+
+// A capture has to stop somewhere, so this isn't a failure.
+fn warn_of_unfinished(state: State) {
+  for xid in state.resumer.unfinished() { warn("transaction {xid} is unfinished, and isn't shown") }
 }
 
 fn read_table_option(name: Str) -> script.TableName {
@@ -73,7 +86,8 @@ fn load_state(path: Path) -> State? {
   State.from_file(file)
 }
 
-// Returns the place and the reason if the stream is refused.
+// Returns the place and the reason if the stream is refused. That isn't a failure, or with_stdout
+// would pass it on without saying whether the output was written.
 fn print_stream(
   edit stream: Reader,
   choice: Choice,
