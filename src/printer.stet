@@ -56,29 +56,31 @@ pub fn print_transaction(
   }
 
   is_shown = choice.shows(transaction)
-  var line = List<u8>()
-  if is_shown { report.put_begin(edit line, transaction) }
+  var unprinted = List<u8>()
+  if is_shown { report.put_begin(edit unprinted, transaction) }
   for step in transaction.steps {
-    if not line.is_empty() { print(line) }
-    line.clear()
     match step {
       :layout(description) => rows.describe(description, transaction.arrival)
       :row(row) if not choice.shows_step(step) => rows.pass_over(row, transaction.arrival)
       :row(row) => {
         before = rows.apply(row, transaction.arrival)
-        report.put_row_change(edit line, row.layout.value, row.change, before)
+        report.put_row_change(edit unprinted, row.layout.value, row.change, before)
       }
       :truncate(tables, options) => {
         rows.truncate(tables)
         if choice.shows_step(step) {
-          report.put_truncate(edit line, tables.filter(layout => choice.has(layout.value)), options)
+          listed = tables.filter(layout => choice.has(layout.value))
+          report.put_truncate(edit unprinted, listed, options)
         }
       }
     }
+
+    if not unprinted.is_empty() { print(unprinted) }
+    unprinted.clear()
   }
 
   if is_shown {
-    report.put_commit(edit line, transaction)
-    print(line)
+    report.put_commit(edit unprinted, transaction)
+    print(unprinted)
   }
 }
