@@ -4,10 +4,10 @@ import system
 pub const exit_bad_input: u8 = 1
 pub const exit_io_failure: u8 = 2
 
-pub fn warn(message: Str) { Log.line("txstream: {system.unquoted_line(message)}") }
+pub fn warn(message: LogLine) { Log.line("txstream: {message}") }
 
 // Says why the run fails, and returns the code to exit with.
 pub fn complain(exit_code: u8, message: Str) -> u8 {
-  warn(message)
+  warn(system.unquoted_line(message))
   exit_code
 }

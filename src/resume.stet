@@ -207,7 +207,7 @@ fn Resumer.pass_on(edit self, take message: Message) -> Outcome {
 
 // Whether a transaction was cut off, and is unfinished.
 fn Resumer.awaits(self, xid: Xid) -> Bool {
-  @ledger.missing.has(xid) or @cut_off.get(xid) is some(:unfinished)
+  @cut_off.get(xid) is some(:unfinished) or @ledger.missing.has(xid)
 }
 
 // An id may be listed twice.
