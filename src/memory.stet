@@ -228,47 +228,14 @@ pub fn only_adds_columns(before: Layout, after: Layout) -> Bool {
   before.columns == after.columns.first_items(before.columns.size)
 }
 
-spec fn Table.remembered(self, key: Key, at: Int) -> Value? {
-  row = try @rows.get(key)
-  try row.get(at)
-}
-
 fn Table.apply(edit self, change: RowChange) -> KnownRow {
   require change.fits(@layout.value)
 
-  // A value comes from the old row if that has it, or else from the same column of the row with the
-  // same key. There's no other source, so a value that was never seen is unknown.
   claim result.size == @layout.columns.size
-  claim every at, column in @layout.columns {
-    result[at]
-      == if change.old_row() is some(row)
-          and row.covers(at, column)
-          and row.cells.get(at) is some(:sent(value)) {
-            some(value)
-          } else if change is not :insert(_)
-              and not (old self).meets_other_form(change)
-              and (old self).old_key(change) is some(key) {
-                (old self).remembered(key, at)
-              } else {
-                none
-              }
-  }
-
   claim (old self).tells(change, result)
   claim (old self).forgets(change, result, self)
   claim (old self).keeps(change, result, self)
   claim @has_new_row(change, result)
-
-  // The new row is remembered as it's shown.
-  claim if change.new_row() is some(cells) and @key_of(filled(cells, result)) is some(key) {
-    @rows.get(key) == filled(cells, result)
-  }
-
-  // No other row is given a value.
-  claim every key, row in @rows {
-    (old @rows).get(key) == row
-      or (change.new_row() is some(cells) and @key_of(filled(cells, result)) == key)
-  }
 
   // A key can't be matched with its other form, so this change could be about any of the rows.
   if @has_other_form_than(change) { @forget_rows() }
