@@ -17,28 +17,16 @@ pub fn Tally.has_other_form_than(self, cell: Cell) -> Bool {
 pub spec fn is_text(row: [Value?], at: Int) -> Bool { row.get(at) is some(some(:text(_))) }
 pub spec fn is_binary(row: [Value?], at: Int) -> Bool { row.get(at) is some(some(:binary(_))) }
 
-pub fn add(edit tallies: [Tally], row: [Value?]) {
-  require row.size <= tallies.size
+// Counts a row in with 1, or out with -1.
+pub fn count_row(edit tallies: [Tally], row: [Value?], sign: Int) {
+  require row.size <= tallies.size, sign is 1 | -1
   claim every at, tally in tallies {
-    tally.text == (old tallies)[at].text + Int(is_text(row, at))
-      and tally.binary == (old tallies)[at].binary + Int(is_binary(row, at))
+    tally.text == (old tallies)[at].text + (if is_text(row, at) { sign } else { 0 })
+      and tally.binary == (old tallies)[at].binary + (if is_binary(row, at) { sign } else { 0 })
   }
 
   for at, value in row {
-    if value is some(:text(_)) { tallies[at].text += 1 }
-    if value is some(:binary(_)) { tallies[at].binary += 1 }
-  }
-}
-
-pub fn subtract(edit tallies: [Tally], row: [Value?]) {
-  require row.size <= tallies.size
-  claim every at, tally in tallies {
-    tally.text == (old tallies)[at].text - Int(is_text(row, at))
-      and tally.binary == (old tallies)[at].binary - Int(is_binary(row, at))
-  }
-
-  for at, value in row {
-    if value is some(:text(_)) { tallies[at].text -= 1 }
-    if value is some(:binary(_)) { tallies[at].binary -= 1 }
+    if value is some(:text(_)) { tallies[at].text += sign }
+    if value is some(:binary(_)) { tallies[at].binary += sign }
   }
 }

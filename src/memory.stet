@@ -230,7 +230,6 @@ pub fn only_adds_columns(before: Layout, after: Layout) -> Bool {
 
 fn Table.apply(edit self, change: RowChange) -> KnownRow {
   require change.fits(@layout.value)
-
   claim result.size == @layout.columns.size
   claim (old self).tells(change, result)
   claim (old self).forgets(change, result, self)
@@ -325,16 +324,16 @@ fn Table.key_of(self, row: KnownRow) -> Key? {
 fn Table.put(edit self, key: Key, take row: KnownRow) -> Bool {
   proved require row.size <= @layout.columns.size, is_key_of(key, @key_columns, row)
 
-  forms.add(edit @tallies, row)
+  forms.count_row(edit @tallies, row, sign: 1)
   replaced = @rows.put(key, row) else return false
-  forms.subtract(edit @tallies, replaced)
+  forms.count_row(edit @tallies, replaced, sign: -1)
   true
 }
 
 // Returns what was known of the row.
 fn Table.remove(edit self, key: Key) -> KnownRow {
   row = @rows.swap_remove(key) else return []
-  forms.subtract(edit @tallies, row)
+  forms.count_row(edit @tallies, row, sign: -1)
   row
 }
 
