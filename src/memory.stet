@@ -107,17 +107,13 @@ pub fn Memory.truncate(edit self, tables: [Frozen<Layout>]) {
 
 // A table with no key is remembered by whole rows, since it may be given a key later.
 fn Table.new(layout: Frozen<Layout>) -> Table {
-  is_keyed = has_key(layout.value)
+  is_keyed = layout.has_key()
   var key_columns = List<Size>()
   for at, column in layout.columns {
     if column.is_key or not is_keyed { key_columns.push(at) }
   }
 
   Table { layout, key_columns, rows: Map(), tallies: List.filled(layout.columns.size, Tally {}) }
-}
-
-pub fn has_key(layout: Layout) -> Bool {
-  layout.identity != :full and layout.columns.any(column => column.is_key)
 }
 
 fn Table.change_layout(edit self, layout: Frozen<Layout>, direction: Direction) {
@@ -136,7 +132,7 @@ fn Table.change_layout(edit self, layout: Frozen<Layout>, direction: Direction) 
 
   previous = replace(edit self, Table(layout))
   if previous.key_columns == @key_columns
-      and only_adds_columns(previous.layout.value, layout.value)
+      and layout.only_adds_columns_to(previous.layout.value)
       and (direction is :forward or previous.layout.columns.size == layout.columns.size) {
     @rows = take previous.rows
     @tallies = take previous.tallies
@@ -224,10 +220,6 @@ fn Table.change_layout(edit self, layout: Frozen<Layout>, direction: Direction) 
   }
 }
 
-pub fn only_adds_columns(before: Layout, after: Layout) -> Bool {
-  before.columns == after.columns.first_items(before.columns.size)
-}
-
 fn Table.apply(edit self, change: RowChange) -> KnownRow {
   require change.fits(@layout.value)
   claim result.size == @layout.columns.size
@@ -298,7 +290,7 @@ fn Table.old_key(self, change: RowChange) -> Key? {
 
   cells = match change.old_row() {
     some(row) if @key_columns.all(at => row.covers(at, @layout.columns[at])) => row.cells[..]
-    none if has_key(@layout.value) => try change.new_row()
+    none if @layout.has_key() => try change.new_row()
     else => return none
   }
 

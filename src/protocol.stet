@@ -57,6 +57,13 @@ pub fn Layout.schema_name(self) -> [u8] {
   if @schema.is_empty() { "pg_catalog".bytes } else { @schema }
 }
 
+pub fn Layout.has_key(self) -> Bool { @identity != :full and @columns.any(column => column.is_key) }
+
+// Whether a layout starts with all of another's columns, just as they are.
+pub fn Layout.only_adds_columns_to(self, before: Layout) -> Bool {
+  before.columns == @columns.first_items(before.columns.size)
+}
+
 // The row before a change. If it isn't whole, the columns that it lacks are sent as null. Those are
 // the ones outside the key, unless the row is from a partition with an identity of its own.
 pub data OldRow { is_whole: Bool, cells: Row }

@@ -144,9 +144,9 @@ fn History.extension_of(self, layout: Frozen<Layout>, seen: Size) -> Frozen<Layo
 // Whether a layout has the same key and columns as another, and perhaps more columns after those.
 fn is_extension(before: Layout, after: Layout) -> Bool {
   before.table == after.table
-    and memory.has_key(before)
-    and memory.has_key(after)
-    and memory.only_adds_columns(before, after)
+    and before.has_key()
+    and after.has_key()
+    and after.only_adds_columns_to(before)
     and not after.columns[before.columns.size..].any(column => column.is_key)
 }
 
