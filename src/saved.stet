@@ -1,6 +1,7 @@
 // The form in which a state is saved. It leaves out whatever can be worked out again.
 //
-// Many rows share one layout, so each layout is saved once, and named by its number elsewhere.
+// Many rows share one layout, so each layout is saved once, and named by its number elsewhere. A
+// field's name is part of the format, so some differ from those that the program uses.
 import ./descriptions { Standing }
 import ./protocol { Layout, Lsn, Oid, RowChange, TruncateOptions, Value, Xid }
 import ./resume { Misfit }
@@ -16,6 +17,7 @@ pub data Table { layout: LayoutNumber, rows: List<List<Value?>> }
 
 pub data Version { description: Description, since: Int }
 
+// `reached` is the number of the version that the memory is at.
 pub data History { table: Oid, versions: List<Version>, reached: Int, origin: LayoutNumber? }
 
 pub data Timeline { tables: List<Table>, histories: List<History> }

@@ -16,14 +16,18 @@ import ./steps { RowStep }
 // A layout, with the arrival of the message that committed it.
 data Version { description: Description, since: Int }
 
+// A table's versions are numbered from 1, in the order that they were committed. The number 0
+// stands for a layout from before them all.
+type VersionNumber = Size
+
 type History {
   versions: List<Version> = [],
-  reached: Size = 0,  // How many of them the memory has been through.
-  settled: Size = 0,  // Those after this one only add columns.
-  counts: Map<Frozen<Layout>, List<Size>> = Map(),  // How many there were as each layout came.
+  memory_at: VersionNumber = 0,  // The one that the memory has been taken to.
+  last_reshaped: VersionNumber = 0,  // The latest that did more than add columns, or 0 if none has.
+  numbers_by_layout: Map<Frozen<Layout>, List<VersionNumber>> = Map(),  // Each list is in order.
   origin: Frozen<Layout>? = none,  // The last layout that a row brought from before them all.
 }
-  claim @reached <= @versions.size and @settled < max(@versions.size, 1)
+  claim @memory_at <= @versions.size and @last_reshaped <= @versions.size
 
 pub type Timeline { rows: Memory, histories: Map<Oid, History> = Map() }
 
@@ -43,7 +47,7 @@ pub fn Timeline.describe(edit self, description: Description, now: Int) {
     history.add(committed.description, now)
   }
 
-  history.move_to(history.versions.size, edit @rows)
+  history.move_to(history.latest(), edit @rows)
 }
 
 // Applies a row from a commit that arrived at `now`, and returns what was known of it before.
@@ -85,56 +89,61 @@ fn Timeline.prepare_for(edit self, step: RowStep, now: Int) -> Frozen<Layout>? {
   claim if result is some(latest) { widens(step.layout.value, latest.value) }
 
   edit history = try @histories.get(step.layout.table)
-  seen = history.seen_by(step, now)
-  latest = history.extension_of(step.layout, seen)
+  own = history.version_of(step, now)
+  latest = history.extension_of(step.layout, own)
   if latest is not none {
-    history.move_to(history.versions.size, edit @rows)
-  } else if seen == 0 {
+    history.move_to(history.latest(), edit @rows)
+  } else if own == 0 {
     history.move_before_first(step.layout, edit @rows)
   } else {
-    history.move_to(seen, edit @rows)
+    history.move_to(own, edit @rows)
   }
 
   latest
 }
 
-fn History.add(edit self, description: Description, now: Int) {
-  if @versions.last()?.description.layout is some(latest)
-      and not is_extension(latest.value, description.layout.value) {
-    @settled = @versions.size
-  }
+fn History.latest(self) -> VersionNumber { @versions.size }
 
-  @versions.push(Version { description, since: now })
-  @counts.get_or_insert(description.layout, []).push(@versions.size)
+fn History.layout_at(self, number: VersionNumber) -> read Frozen<Layout>? {
+  (try @versions.get(number - 1)).description.layout
 }
 
-// Counts the versions up to a row's own, which is the latest before it that has its layout. Its own
-// transaction's layouts come before it, once they're taken.
-fn History.seen_by(self, step: RowStep, now: Int) -> Size {
+fn History.add(edit self, description: Description, now: Int) {
+  reshapes = @layout_at(@latest()) is some(previous)
+    and not is_extension(previous.value, description.layout.value)
+  @versions.push(Version { description, since: now })
+  number = @latest()
+  if reshapes { @last_reshaped = number }
+  @numbers_by_layout.get_or_insert(description.layout, []).push(number)
+}
+
+// A row's version is the latest before it that has its layout. Its own transaction's layouts come
+// before it, once they're taken.
+fn History.version_of(self, step: RowStep, now: Int) -> VersionNumber {
   claim result <= @versions.size
 
-  earlier = if @versions.last()?.since == now {
-    @versions.size
+  last_before = if @versions.last()?.since == now {
+    @latest()
   } else {
     @versions.partition_point(version => version.since < step.arrival)
   }
 
-  if @versions.get(earlier - 1)?.description.layout == step.layout { return earlier }
+  if @layout_at(last_before) == step.layout { return last_before }
 
   // A transaction can keep using a layout after others have changed it.
-  counts = @counts.get(step.layout) else return 0
-  at = counts.partition_point(count => count <= earlier)
-  if at == 0 { 0 } else { counts[at - 1] }
+  numbers = @numbers_by_layout.get(step.layout) else return 0
+  at = numbers.partition_point(number => number <= last_before)
+  if at == 0 { 0 } else { numbers[at - 1] }
 }
 
 // Returns the latest layout, if columns have been added to a row's and nothing else has changed.
-fn History.extension_of(self, layout: Frozen<Layout>, seen: Size) -> Frozen<Layout>? {
-  require seen <= @versions.size
+fn History.extension_of(self, layout: Frozen<Layout>, own: VersionNumber) -> Frozen<Layout>? {
+  require own <= @versions.size
 
-  latest = (try @versions.last()).description.layout
-  start = max(seen, 1) - 1
-  if latest.columns.size <= layout.columns.size or start < @settled { return none }
-  for each in [@versions[start].description.layout.value, latest.value] {
+  latest = try @layout_at(@latest())
+  start = max(own, 1)  // A row from before them all has to get through the first too.
+  if latest.columns.size <= layout.columns.size or start < @last_reshaped { return none }
+  for each in [(try @layout_at(start)).value, latest.value] {
     if not is_extension(layout.value, each) { return none }
   }
 
@@ -202,15 +211,13 @@ fn padded_row(take row: List<Cell>, width: Size) -> Row {
   row
 }
 
-fn History.move_to(edit self, target: Size, edit rows: Memory) {
+fn History.move_to(edit self, target: VersionNumber, edit rows: Memory) {
   require target <= @versions.size
 
-  direction: Direction = if @reached < target { :forward } else { :back }
-  while @reached != target {
-    @reached = if @reached < target { @reached + 1 } else { @reached - 1 }
-    if @reached > 0 {
-      rows.describe(@versions[@reached - 1].description.layout, direction)
-    }
+  direction: Direction = if @memory_at < target { :forward } else { :back }
+  while @memory_at != target {
+    @memory_at = if @memory_at < target { @memory_at + 1 } else { @memory_at - 1 }
+    if @layout_at(@memory_at) is some(layout) { rows.describe(layout, direction) }
   }
 }
 

@@ -8,7 +8,7 @@ pub fn Timeline.into_saved(take self, edit numbering: saved.Numbering) -> saved.
       description: numbering.description(version.description),
       since: version.since,
     }),
-    reached: history.reached,
+    reached: history.memory_at,
     origin: history.origin.map(layout => numbering.number(layout)),
   })
 
@@ -32,7 +32,7 @@ fn History.restore(stored: saved.History, layouts: [Frozen<Layout>]) -> History?
   }
 
   if not 0 <= stored.reached <= history.versions.size { return none }
-  history.reached = stored.reached
+  history.memory_at = stored.reached
   if stored.origin is some(number) { history.origin = try layouts.get(number) }
   history
 }
