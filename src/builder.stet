@@ -24,8 +24,8 @@ pub fn Mistake.message(self) -> Text {
   }
 }
 
-// The savepoints of a transaction that's sent in blocks.
-type Savepoints {
+// How a script has nested the savepoints of a transaction that's sent in blocks.
+type Nesting {
   last_id: Xid,
   open: List<Xid> = [],       // The outermost is first.
   surviving: List<Xid> = [],  // Those that are open or released, in the order that they began.
@@ -35,7 +35,7 @@ pub type Builder {
   oids: Map<TableName, Oid> = Map(),
   used_oids: Set<Oid> = Set(),
   next_oid: Oid = first_oid,
-  streamed: Map<Xid, Savepoints> = Map(),
+  streamed: Map<Xid, Nesting> = Map(),
   block: Xid? = none,
   last_commit: Commit = Commit { lsn: 0, time: 0 },
 }
@@ -58,7 +58,7 @@ pub fn Builder.messages_for(edit self, take statement: Statement) -> List<Messag
     :commit => [:commit(@last_commit)]
     :stream(xid) => {
       is_first = not @streamed.has(xid)
-      if is_first { @streamed[xid] = Savepoints { last_id: xid } }
+      if is_first { @streamed[xid] = Nesting { last_id: xid } }
       @block = xid
       [:stream_start(xid, is_first)]
     }
@@ -68,18 +68,18 @@ pub fn Builder.messages_for(edit self, take statement: Statement) -> List<Messag
     }
     :savepoint(savepoint) => {
       xid = @block else fail Mistake.no_block
-      edit savepoints = @streamed.get(xid) else fail Mistake.no_block
-      savepoints.begin(xid, savepoint)
+      edit nesting = @streamed.get(xid) else fail Mistake.no_block
+      nesting.begin(xid, savepoint)
       []
     }
     :release(savepoint) => {
-      edit savepoints = @streamed.get(@block else fail Mistake.no_block) else fail Mistake.no_block
-      savepoints.close(savepoint)
+      edit nesting = @streamed.get(@block else fail Mistake.no_block) else fail Mistake.no_block
+      nesting.close(savepoint)
       []
     }
     :abort(xid, some(savepoint)) => {
-      edit savepoints = @streamed.get(xid) else fail Mistake.savepoint_not_open(savepoint)
-      aborts(xid, savepoints.roll_back(savepoint), savepoint)
+      edit nesting = @streamed.get(xid) else fail Mistake.savepoint_not_open(savepoint)
+      aborts(xid, nesting.roll_back(savepoint), savepoint)
     }
     :abort(xid, none) => aborts(xid, @streamed.swap_remove(xid)?.surviving else [], xid)
     :stream_commit(xid, options) => {
@@ -131,7 +131,7 @@ fn Builder.next_commit(edit self, options: CommitOptions) -> Commit {
 }
 
 // The decoder tells nesting from the order of ids, so a script has to keep the server's order.
-fn Savepoints.begin(edit self, xid: Xid, savepoint: Xid) {
+fn Nesting.begin(edit self, xid: Xid, savepoint: Xid) {
   is_later = 0 < i32.wrap(savepoint -% @last_id) and 0 < i32.wrap(savepoint -% xid)
   if not is_later { fail Mistake.id_too_low(@last_id) }
   @last_id = savepoint
@@ -139,14 +139,14 @@ fn Savepoints.begin(edit self, xid: Xid, savepoint: Xid) {
   @surviving.push(savepoint)
 }
 
-fn Savepoints.close(edit self, savepoint: Xid) {
+fn Nesting.close(edit self, savepoint: Xid) {
   at = @open.find_last_where(xid => xid == savepoint)
     else fail Mistake.savepoint_not_open(savepoint)
   @open.truncate(at)
 }
 
 // Returns the savepoints that were nested in it.
-fn Savepoints.roll_back(edit self, savepoint: Xid) -> List<Xid> {
+fn Nesting.roll_back(edit self, savepoint: Xid) -> List<Xid> {
   @close(savepoint)
   at = @surviving.find_last_where(xid => xid == savepoint) else panic("an open savepoint survives")
   nested = @surviving.split_off(at + 1)

@@ -98,8 +98,9 @@ fn print_stream(
     while stream.next() is some(message) {
       match state.resumer.accept(message) {
         :nothing => {}
-        :described(description, arrival) => state.rows.describe(description, arrival)
-        :committed(transaction) => print_transaction(transaction, choice, edit state.rows, print)
+        :described(description, arrival) => state.timeline.describe(description, arrival)
+        :committed(transaction) =>
+          print_transaction(transaction, choice, edit state.timeline, print)
       }
     }
   } catch e {

@@ -12,7 +12,7 @@ spec fn changes_written() -> Int {
 pub fn print_transaction(
   transaction: Transaction,
   choice: Choice,
-  edit rows: Timeline,
+  edit timeline: Timeline,
   print: fn([u8]) fails io.Error,
 ) {
   // A line is written for each change to a chosen table, in order, and for no other.
@@ -60,14 +60,14 @@ pub fn print_transaction(
   if is_shown { report.put_begin(edit unprinted, transaction) }
   for step in transaction.steps {
     match step {
-      :layout(description) => rows.describe(description, transaction.arrival)
-      :row(row) if not choice.shows_step(step) => rows.pass_over(row, transaction.arrival)
+      :layout(description) => timeline.describe(description, transaction.arrival)
+      :row(row) if not choice.shows_step(step) => timeline.pass_over(row, transaction.arrival)
       :row(row) => {
-        before = rows.apply(row, transaction.arrival)
+        before = timeline.apply(row, transaction.arrival)
         report.put_row_change(edit unprinted, row.layout.value, row.change, before)
       }
       :truncate(tables, options) => {
-        rows.truncate(tables)
+        timeline.truncate(tables)
         if choice.shows_step(step) {
           listed = tables.filter(layout => choice.has(layout.value))
           report.put_truncate(edit unprinted, listed, options)

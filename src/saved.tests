@@ -1,28 +1,28 @@
 import ./helpers { messages_of }
 import ./model
 import ./resume
-import ./timeline
+import ./timeline { Timeline }
 import ./transactions
 
-fn take_in(edit rows: timeline.Timeline, outcome: transactions.Outcome) {
-  if outcome is :described(description, arrival) { rows.describe(description, arrival) }
+fn take_in(edit timeline: Timeline, outcome: transactions.Outcome) {
+  if outcome is :described(description, arrival) { timeline.describe(description, arrival) }
   :committed(transaction) = outcome else return
   for step in transaction.steps {
     match step {
-      :layout(description) => rows.describe(description, transaction.arrival)
-      :row(row) => _ = rows.apply(row, transaction.arrival)
-      :truncate(tables, _) => rows.truncate(tables)
+      :layout(description) => timeline.describe(description, transaction.arrival)
+      :row(row) => _ = timeline.apply(row, transaction.arrival)
+      :truncate(tables, _) => timeline.truncate(tables)
     }
   }
 }
 
 test "a timeline is restored as it was, after any message" (seed: u32) {
-  var assembler = transactions.Assembler(), rows = timeline.Timeline()
+  var assembler = transactions.Assembler(), timeline = Timeline()
   for message in messages_of(model.run(seed, steps: 80).script) {
-    take_in(edit rows, assembler.accept(message))
+    take_in(edit timeline, assembler.accept(message))
     var numbering = Numbering()
-    stored = rows.into_saved(edit numbering)
-    expect timeline.Timeline.restore(stored, numbering.layouts()) == rows
+    stored = timeline.into_saved(edit numbering)
+    expect Timeline.restore(stored, numbering.layouts()) == timeline
   }
 }
 

@@ -29,9 +29,9 @@ type History {
 }
   claim @memory_at <= @versions.size and @last_reshaped <= @versions.size
 
-pub type Timeline { rows: Memory, histories: Map<Oid, History> = Map() }
+pub type Timeline { memory: Memory, histories: Map<Oid, History> = Map() }
 
-pub fn Timeline.new() -> Timeline { Timeline { rows: Memory() } }
+pub fn Timeline.new() -> Timeline { Timeline { memory: Memory() } }
 
 // Takes a layout from a commit that arrived at `now`, unless it's no news.
 pub fn Timeline.describe(edit self, description: Description, now: Int) {
@@ -47,7 +47,7 @@ pub fn Timeline.describe(edit self, description: Description, now: Int) {
     history.add(committed.description, now)
   }
 
-  history.move_to(history.latest(), edit @rows)
+  history.move_to(history.latest(), edit @memory)
 }
 
 // Applies a row from a commit that arrived at `now`, and returns what was known of it before.
@@ -60,8 +60,8 @@ pub fn Timeline.apply(edit self, step: RowStep, now: Int) -> KnownRow {
     and is_padded(step.change, change)
     and result.is_prefix_of(given)
 
-  latest = @prepare_for(step, now) else return @rows.apply(step.layout, step.change)
-  var before = @rows.apply(latest, padded(step.change, latest.columns.size))
+  latest = @prepare_for(step, now) else return @memory.apply(step.layout, step.change)
+  var before = @memory.apply(latest, padded(step.change, latest.columns.size))
   before.truncate(step.layout.columns.size)
   before
 }
@@ -70,18 +70,18 @@ pub fn Timeline.apply(edit self, step: RowStep, now: Int) -> KnownRow {
 // may have come under another of the table's names, or from an earlier run.
 pub fn Timeline.pass_over(edit self, step: RowStep, now: Int) {
   claim Memory.apply never called
-  claim if (old @rows).has_table(step.layout.table) {
+  claim if (old @memory).has_table(step.layout.table) {
     last Memory.pass_over(_, layout, change) returned _
       and (layout == step.layout or widens(step.layout.value, layout.value))
       and is_padded(step.change, change)
   }
 
-  if not @rows.has_table(step.layout.table) { return }
-  latest = @prepare_for(step, now) else return @rows.pass_over(step.layout, step.change)
-  @rows.pass_over(latest, padded(step.change, latest.columns.size))
+  if not @memory.has_table(step.layout.table) { return }
+  latest = @prepare_for(step, now) else return @memory.pass_over(step.layout, step.change)
+  @memory.pass_over(latest, padded(step.change, latest.columns.size))
 }
 
-pub fn Timeline.truncate(edit self, tables: [Frozen<Layout>]) { @rows.truncate(tables) }
+pub fn Timeline.truncate(edit self, tables: [Frozen<Layout>]) { @memory.truncate(tables) }
 
 // Takes the memory to a row's layout. If columns have only been added since, takes it to the latest
 // layout instead, and returns that.
@@ -92,11 +92,11 @@ fn Timeline.prepare_for(edit self, step: RowStep, now: Int) -> Frozen<Layout>? {
   own = history.version_of(step, now)
   latest = history.extension_of(step.layout, own)
   if latest is not none {
-    history.move_to(history.latest(), edit @rows)
+    history.move_to(history.latest(), edit @memory)
   } else if own == 0 {
-    history.move_before_first(step.layout, edit @rows)
+    history.move_before_first(step.layout, edit @memory)
   } else {
-    history.move_to(own, edit @rows)
+    history.move_to(own, edit @memory)
   }
 
   latest
@@ -211,24 +211,24 @@ fn padded_row(take row: List<Cell>, width: Size) -> Row {
   row
 }
 
-fn History.move_to(edit self, target: VersionNumber, edit rows: Memory) {
+fn History.move_to(edit self, target: VersionNumber, edit memory: Memory) {
   require target <= @versions.size
 
   direction: Direction = if @memory_at < target { :forward } else { :back }
   while @memory_at != target {
     @memory_at = if @memory_at < target { @memory_at + 1 } else { @memory_at - 1 }
-    if @layout_at(@memory_at) is some(layout) { rows.describe(layout, direction) }
+    if @layout_at(@memory_at) is some(layout) { memory.describe(layout, direction) }
   }
 }
 
 // Goes back to a layout from before the first version. Two of those may be in either order, so the
 // way from one to another is through that version.
-fn History.move_before_first(edit self, layout: Frozen<Layout>, edit rows: Memory) {
-  @move_to(0, edit rows)
+fn History.move_before_first(edit self, layout: Frozen<Layout>, edit memory: Memory) {
+  @move_to(0, edit memory)
   if @origin != layout and @versions.first() is some(first) {
-    rows.describe(first.description.layout, :forward)
+    memory.describe(first.description.layout, :forward)
   }
 
-  rows.describe(layout, :back)
+  memory.describe(layout, :back)
   @origin = layout
 }

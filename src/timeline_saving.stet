@@ -12,12 +12,12 @@ pub fn Timeline.into_saved(take self, edit numbering: saved.Numbering) -> saved.
     origin: history.origin.map(layout => numbering.number(layout)),
   })
 
-  saved.Timeline { tables: (take @rows).into_saved(edit numbering), histories }
+  saved.Timeline { tables: (take @memory).into_saved(edit numbering), histories }
 }
 
 // Returns none if no timeline could have been saved as this.
 pub fn Timeline.restore(take stored: saved.Timeline, layouts: [Frozen<Layout>]) -> Timeline? {
-  var timeline = Timeline { rows: try Memory.restore(take stored.tables, layouts) }
+  var timeline = Timeline { memory: try Memory.restore(take stored.tables, layouts) }
   for history in stored.histories {
     timeline.histories[history.table] = try History.restore(history, layouts)
   }
