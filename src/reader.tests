@@ -80,7 +80,7 @@ test "content has an owner only in a block" {
     ]
 }
 
-test "types, origins and application messages are passed over" {
+test "types, origins and application messages are ignored" {
   expect read_hex([
     "Y 00004001 7300 6d6f6f6400",
     "O 0000000000000001 6100",

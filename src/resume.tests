@@ -82,7 +82,7 @@ test "a change that commits early is refused, unless its id and position were pr
   })
 }
 
-test "an early commit with no changes is passed over, but only with the option" with scenarios {
+test "an early commit with no changes is dropped, but only with the option" with scenarios {
   start = "{docs}; begin 1; commit; begin 2; insert t (1, 'x'); commit; reconnect"
   (xid, lsn): (Xid, Str) = each((1, "0/200"), (2, "0/100"), (3, "0/200"), (1, "0/150"), (3, "0/50"))
   early = either_way(xid, lsn, "table t (id int4 key, b text)")

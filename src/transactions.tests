@@ -182,7 +182,7 @@ test "a transaction can change a layout and change it back" {
   ]) == ["20 a=1"]
 }
 
-test "an abort of a transaction that was never sent is passed over" {
+test "an abort of a transaction that was never sent is ignored" {
   expect assemble([[:stream_abort(10, each(10, 11))]]) == []
 }
 
