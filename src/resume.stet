@@ -272,13 +272,17 @@ fn Resumer.cut_off_current(edit self) {
   xid = @assembler.current() else return
   is_replay = @is_in_replay()
   if @assembler.place is :whole(_, announced) and not is_replay { @ledger.miss(xid, announced.lsn) }
-  @discard(xid)
+  @drop_contents(xid)
   @cut_off[xid] = CutOff.of(is_replay)
 }
 
 fn Resumer.discard(edit self, xid: Xid) {
-  @assembler.discard(xid)
+  @drop_contents(xid)
   @cut_off.swap_remove(xid)
+}
+
+fn Resumer.drop_contents(edit self, xid: Xid) {
+  @assembler.discard(xid)
   @misfits.swap_remove(xid)
 }
 
