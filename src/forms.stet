@@ -17,16 +17,30 @@ pub fn Tally.has_other_form_than(self, cell: Cell) -> Bool {
 pub spec fn is_text(row: [Value?], at: Int) -> Bool { row.get(at) is some(some(:text(_))) }
 pub spec fn is_binary(row: [Value?], at: Int) -> Bool { row.get(at) is some(some(:binary(_))) }
 
-// Counts a row in with 1, or out with -1.
-pub fn count_row(edit tallies: [Tally], row: [Value?], sign: Int) {
-  require row.size <= tallies.size, sign is 1 | -1
+// Whether a row is added to those that are counted, or taken from them.
+pub type Adjustment = add | subtract
+
+spec fn adjusted(count: Int, adjustment: Adjustment, is_counted: Bool) -> Int {
+  if adjustment is :add { count + Int(is_counted) } else { count - Int(is_counted) }
+}
+
+pub fn count_row(edit tallies: [Tally], row: [Value?], adjustment: Adjustment) {
+  require row.size <= tallies.size
   claim every at, tally in tallies {
-    tally.text == (old tallies)[at].text + (if is_text(row, at) { sign } else { 0 })
-      and tally.binary == (old tallies)[at].binary + (if is_binary(row, at) { sign } else { 0 })
+    tally.text == adjusted((old tallies)[at].text, adjustment, is_text(row, at))
+      and tally.binary == adjusted((old tallies)[at].binary, adjustment, is_binary(row, at))
   }
 
   for at, value in row {
-    if value is some(:text(_)) { tallies[at].text += sign }
-    if value is some(:binary(_)) { tallies[at].binary += sign }
+    if value is some(:text(_)) { adjust(edit tallies[at].text, adjustment) }
+    if value is some(:binary(_)) { adjust(edit tallies[at].binary, adjustment) }
+  }
+}
+
+// A step of one at a time is known not to overflow, where adding a signed number wouldn't be.
+fn adjust(edit count: Int, adjustment: Adjustment) {
+  match adjustment {
+    :add => count += 1
+    :subtract => count -= 1
   }
 }

@@ -316,16 +316,16 @@ fn Table.key_of(self, row: KnownRow) -> Key? {
 fn Table.put(edit self, key: Key, take row: KnownRow) -> Bool {
   proved require row.size <= @layout.columns.size, is_key_of(key, @key_columns, row)
 
-  forms.count_row(edit @tallies, row, sign: 1)
+  forms.count_row(edit @tallies, row, :add)
   replaced = @rows.put(key, row) else return false
-  forms.count_row(edit @tallies, replaced, sign: -1)
+  forms.count_row(edit @tallies, replaced, :subtract)
   true
 }
 
 // Returns what was known of the row.
 fn Table.remove(edit self, key: Key) -> KnownRow {
   row = @rows.swap_remove(key) else return []
-  forms.count_row(edit @tallies, row, sign: -1)
+  forms.count_row(edit @tallies, row, :subtract)
   row
 }
 
