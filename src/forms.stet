@@ -31,16 +31,14 @@ pub fn count_row(edit tallies: [Tally], row: [Value?], adjustment: Adjustment) {
       and tally.binary == adjusted((old tallies)[at].binary, adjustment, is_binary(row, at))
   }
 
+  // A count that moves by one is known not to overflow, where adding a signed number wouldn't be.
   for at, value in row {
-    if value is some(:text(_)) { adjust(edit tallies[at].text, adjustment) }
-    if value is some(:binary(_)) { adjust(edit tallies[at].binary, adjustment) }
-  }
-}
-
-// A step of one at a time is known not to overflow, where adding a signed number wouldn't be.
-fn adjust(edit count: Int, adjustment: Adjustment) {
-  match adjustment {
-    :add => count += 1
-    :subtract => count -= 1
+    match (value, adjustment) {
+      (some(:text(_)), :add) => tallies[at].text += 1
+      (some(:text(_)), :subtract) => tallies[at].text -= 1
+      (some(:binary(_)), :add) => tallies[at].binary += 1
+      (some(:binary(_)), :subtract) => tallies[at].binary -= 1
+      (some(:null) | none, _) => {}
+    }
   }
 }
