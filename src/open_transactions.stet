@@ -72,6 +72,12 @@ pub fn OpenTransactions.add_content(
   arrival: Int,
   committed: Map<Oid, Description>,
 ) {
+  claim if succeeds {
+    (old @by_id).get(xid) is some(before)
+      and @by_id.get(xid) is some(after)
+      and after.savepoints.highest == max(before.savepoints.highest, (owner else xid) -% xid)
+  }
+
   is_change = content is not :layout(_)
   edit pending = @by_id.get(xid) else panic("the current transaction is pending")
   pending.add(pending.rank_of(xid, owner), content, arrival, committed)

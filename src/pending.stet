@@ -112,6 +112,8 @@ pub fn Pending.add(
   arrival: Int,
   committed: Map<Oid, Description>,
 ) {
+  claim if succeeds { @savepoints.highest == max((old @savepoints).highest, rank) }
+
   step: Step = match take content {
     :layout(described) => {
       layout = checked_layout(described)
