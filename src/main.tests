@@ -1,6 +1,6 @@
 // The command line as a whole. These tests run the real main on a simulated machine.
 import server/scenarios { CommandResult, run_command, write_file }
-import ./helpers { built, with_tool }
+import ./helpers { built, expect_in_readme, with_tool }
 
 test "a stream that can't be read is refused" with scenarios {
   with_tool(() => {
@@ -19,6 +19,13 @@ test "the demo is built and decoded" with scenarios {
     write_file("demo.txt", demo_script)
     expect run_command("build demo.txt -o stream") == CommandResult {}
     expect run_command("decode stream") == CommandResult { stdout: demo_output.utf8_lossy() }
+  })
+}
+
+test "the README's first example runs as shown" with scenarios {
+  with_tool(() => {
+    write_file("examples/demo.txt", demo_script)
+    expect_in_readme(["build examples/demo.txt -o demo.stream", "decode demo.stream"])
   })
 }
 
