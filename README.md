@@ -73,7 +73,7 @@ but only one of those steps at a time. **That the steps add up to the right outp
 - A commit that's on that list releases nothing, and changes no committed layout. Any other is released
   or refused, unless it has no changes and isn't after the last one.
 - A transaction can always start over, and then holds nothing from before. While it's cut off, its
-  later blocks and its commit are refused.
+  later blocks and a commit that names it are refused.
 - If a whole transaction is cut off before it's printed, no other is released at or past its position
   until it comes back.
 - A message that's refused changes nothing, and the state is saved only after the output was written.
@@ -113,7 +113,7 @@ written as `panic` calls, and the overflow of plain counters, are checked at run
 - A state reads back as it was saved, so a stream's pieces print what the whole does. Damage to it is
   noticed, it's replaced whole, and it drops old values.
 - `--table` reads its name rightly, changes no refusal, names the same transactions as unfinished, and
-  forgets no more rows than it has to.
+  leaves a table's other rows known.
 - The rest of a printed line is right: its order, an old row's nulls, and its names, positions and times.
 - `build` makes the stream that its script describes.
 
