@@ -28,50 +28,49 @@ None.
     printed, within the limit that README.md gives.
 
 ## Other rules
-- Two-phase commit and parallel streaming (protocol versions 3 and 4) are refused.
+README.md explains the terms.
+
+### Messages and savepoints
+- Two-phase commit and parallel streaming (protocol versions 3 and 4) are refused, and so is a stream
+  that ends inside a message.
+- Type, origin and application messages are read and not printed.
 - Savepoints nest in the order of their ids, which wrap around. Rolling one back also discards those
-  with later ids in its transaction, up to the highest that the stream has had so far.
-- A change from a savepoint that's been rolled back, by itself or with an outer one, is refused.
-  Another rollback of it is passed over, unless it's a stray.
-- An abort of a transaction that was never sent is passed over, unless it's a stray rollback. Any other
-  use of one is refused.
-- For a stray rollback, a transaction that was cut off is unfinished, unless it's a known replay, and
-  holds nothing. A layout counts as sent under an id, but not as a change that's held. A type or an
-  application message counts as neither.
-- Without `--resume`, a commit whose position isn't after the last one is refused. So is a replay
-  after a reconnection, at its first repeated commit or start.
-- With `--resume`, an early commit with no changes left is passed over only if its transaction has
-  started, and nothing but its position is wrong. A layout isn't a change for this.
-- With `--resume`, a commit with the id and position of a printed one is a replay even if no blocks
-  came before it, unless that transaction was cut off.
+  with later ids in its transaction, up to the highest that the stream has had so far. That holds even
+  if nothing was sent under it.
+- A rollback is refused as a *stray* if its transaction has sent no change or layout under that id, and
+  another unfinished transaction has that id or holds a change under it. For this, a transaction that
+  was cut off is unfinished, unless it's a known replay, and holds nothing. A type or an application
+  message doesn't count as sent.
+- A transaction that was never sent, or a savepoint that's been rolled back by itself or with an outer
+  one, can't be used. An abort or a rollback of one is ignored, unless it's a stray. Anything else is
+  refused.
+
+### Reconnections
+- A commit with the id and position of a printed one is a replay even if no blocks came before it,
+  unless that transaction was cut off.
+- An early commit with no changes left is dropped only if its transaction has started, and nothing but
+  its position is wrong. A layout isn't a change for this.
 - A replay's row has to fit the replay's own layout, if it has one for that table. Otherwise any
   layout that the stream has described for the table will do. Blocks that needed an older layout, and
   then commit as a new transaction, are refused at that commit.
-- A transaction that was cut off is named as unfinished, unless it was a whole one that announced
-  the position at which it had been printed. An abort ends one that was cut off in a block.
+- A transaction that was cut off is named as unfinished, unless it's a *known replay*: a whole one that
+  announced the position at which it had been printed. An abort ends one that was cut off in a block.
 - A whole transaction that was cut off is awaited at the lowest position that it announced, until a
-  commit with its id is printed, at any position, or is passed over at that one for having no changes.
+  commit with its id is printed, at any position, or is dropped at that one for having no changes.
   It's awaited even if it's aborted, or lies before the last commit and so never can be printed.
-- With `--state`, unfinished transactions are named after a refusal too. If the stream's file can't
-  be read, the state stays as it was.
-- Without `--table`, a transaction that commits with no changes left is still printed, as `BEGIN` and
-  `COMMIT`.
-- A run with `--table` keeps what it knows of the other tables, in memory and in a state, apart from
-  the rows whose changes it passes over.
-- A `--table` NAME may have spaces around its parts, as in a script, but no comment.
-- A table whose schema is sent empty is printed under `pg_catalog`, and only that name chooses it.
-- A stream that ends between messages exits with 0. One that ends inside a message exits with 1.
-- Type, origin and application messages are read and not printed.
-- A layout outside any transaction applies at once. One that only repeats the committed layout, or
-  its transaction's own, isn't a change, so it doesn't replace a newer one at its commit.
-- A layout is a table's first if the table has no committed one, and none in that transaction. That
-  isn't a change either, and replaces only another first layout that arrived before it. Any other
-  layout is a change, as are all that follow it for that table in its transaction. Of two changes,
-  the one that commits last stays.
+- Unfinished transactions are named after a refusal only with `--state`. If the stream's file can't be
+  read, the state isn't saved.
+
+### Layouts
+- A layout outside any transaction applies at once. One in a transaction is one of three kinds:
+  - It's a *repeat* if it's the committed layout, and then doesn't replace a newer one at its commit.
+    Saying the transaction's own layout again alters nothing.
+  - It's a table's *first* if the table has no committed layout, and none in that transaction. It
+    replaces only another first layout that arrived before it.
+  - Any other is a *change*, as are all that follow it for that table in its transaction. Of two
+    changes, the one that commits last stays.
 - The rules for forgetting apply from each of a committed transaction's layouts for a table to its
   next, even if neither counts as a change.
-- A column's values are forgotten when it's dropped, renamed or given another type or modifier.
-  README.md says when the other columns of its type are forgotten too.
 - When two columns change places, the one that moved back is forgotten. So is the one that moved
   ahead, if a column of its type has gone. If they have one type, all of that type are forgotten.
 - A row that commits after another transaction has changed its table's layout shares values only
@@ -82,19 +81,24 @@ None.
   change from the other's layout.
 - A transaction may keep using its own layout after others have changed the table. Such a row counts
   as sent under the latest committed layout that looks like its own, or before them all if none does.
+
+### Keys
 - When a table's key changes, a row is kept if its new key is known and no other remembered row
-  shares it. A table with no key knows a row by all its values, so forgetting one column forgets its
-  rows.
-- An update or a delete whose row can't be identified makes the table's values unknown. On a table with
-  no key, an old key identifies its row only if it has a value in every column.
-- Each key column has its own form, text or binary, and null has none. In a table with no key, every
-  column counts. One remembered row in the other form is enough for all of the table's to be forgotten.
+  shares it.
+- A table with no key knows a row by all its values. So forgetting one column forgets its rows, an old
+  key identifies a row only if it has a value in every column, and the form of every column counts.
+- Each key column has its own form, and null has none. One remembered row in the other form, even from
+  an earlier run, is enough for all of that table's rows to be forgotten.
 - A null in a whole old row makes that column's unchanged value unknown, even if another is remembered.
+
+### Names, times and scripts
+- A `--table` NAME may have spaces around its parts, as in a script, but no comment.
+- A table whose schema is sent empty is printed under `pg_catalog`, and only that name chooses it.
 - A commit time outside the years 0 to 9999 is printed as microseconds since 2000.
-- In a script, a table's schema defaults to `public`, and table ids count up from 16384. A commit's
-  position defaults to 0x100 after the last one, and its time to the last one's, or the start of 2000.
-- In a script, a name keeps its table's id even after a rename, so a new table under the old name
-  needs an `oid` of its own.
+- In a script, table ids count up from 16384. A name keeps its table's id even after a rename, so a new
+  table under the old name needs an `oid` of its own.
+- In a script, a commit's position defaults to 0x100 after the last one, and its time to the last one's,
+  or the start of 2000.
 - After a `reconnect` that leaves a block open, `build` refuses a layout or a change before the next
   `begin` or `stream`, since `decode` would misread it as part of that block.
 - `build` refuses to write over its own script, whether that's named or redirected with `<`. It can't
