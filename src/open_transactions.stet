@@ -72,6 +72,7 @@ pub fn OpenTransactions.add_content(
   arrival: Int,
   committed: Map<Oid, Description>,
 ) {
+  // The assembler's proof takes twice as long without this, and the claim on `Pending.add`.
   claim if succeeds {
     (old @by_id).get(xid) is some(before)
       and @by_id.get(xid) is some(after)
